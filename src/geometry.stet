@@ -1,0 +1,21 @@
+// Rectangles of pixels. The origin is a page's top left corner, and y runs down.
+
+// PNG allows no page that's wider or taller than this.
+pub const max_side = (1 << 31) - 1
+
+pub type Coordinate = Int where 0 <= it <= max_side
+
+// Includes its left and top edges, but not its right and bottom ones. It's never empty.
+pub data Rect { left: Coordinate, top: Coordinate, right: Coordinate, bottom: Coordinate }
+  where left < right, top < bottom
+
+pub fn rect(left: Coordinate, top: Coordinate, width: Coordinate, height: Coordinate) -> Rect {
+  Rect { left, top, right: left + width, bottom: top + height }
+}
+
+pub fn Rect.width(self) -> Coordinate { @right - @left }
+pub fn Rect.height(self) -> Coordinate { @bottom - @top }
+
+pub spec fn is_covered(rects: [Rect], x: Int, y: Int) -> Bool {
+  any area in rects { area.left <= x < area.right and area.top <= y < area.bottom }
+}
