@@ -1,0 +1,52 @@
+import ./drawing { deepened, draw, filled_page }
+import ./geometry { rect }
+
+test "a pixel looks as it would on white paper" (color: u8, alpha: u8) {
+  seen = 255.0 - (255.0 - F64(color)) * F64(alpha) / 255.0
+  expected = u8(seen.round().to_int() else panic("it's between 0 and 255"))
+  expect flatten(filled_page(35, 2, [(:gray, color), (:alpha, alpha)]))
+    == filled_page(35, 2, [(:gray, expected)])
+}
+
+test "so does a 16-bit pixel" (color: u16, alpha: u16) {
+  var page = deepened(filled_page(1, 1, [(:red, 9), (:green, 9), (:blue, 9), (:alpha, 9)]))
+  for at, byte in concat([color.be_bytes(), alpha.be_bytes()]) {
+    page.planes[4 + at].rows = [[byte]]
+  }
+
+  seen = 65_535.0 - (65_535.0 - F64(color)) * F64(alpha) / 65_535.0
+  planes = flatten(page).planes
+  expect planes.size == 6
+  expect Int(planes[4].rows[0][0]) * 256 + planes[5].rows[0][0] == seen.round().to_int()
+}
+
+test "a palette's indexes are dropped" {
+  expect flatten(filled_page(2, 2, [(:gray, 7), (:palette_index, 3)]))
+    == filled_page(2, 2, [(:gray, 7)])
+}
+
+test "color stored under transparency is noticed, and doesn't survive flattening" {
+  var page = filled_page(70, 3, [(:red, 200), (:green, 200), (:blue, 200), (:alpha, 255)])
+  expect transparency_of(page) == :absent
+
+  draw(edit page.planes[3], rect(1, 1, 68, 1), 0)
+  page.planes[0].rows[0][0] = 0
+  expect transparency_of(page) == :present
+  blank = flatten(page)
+
+  page.planes[each(0..3)].rows[1][each(1, 40, 68)] = 199
+  expect transparency_of(page) == :over_stored_color
+  expect flatten(page) == blank
+}
+
+test "the low byte of a 16-bit alpha counts as transparency" {
+  var page = deepened(filled_page(3, 3, [(:gray, 0), (:alpha, 255)]))
+  page.planes[3].rows[2][2] = 254
+  expect transparency_of(page) == :present
+}
+
+test "overlapping covers are all black, and the rest is unchanged" {
+  var page = filled_page(4, 3, [(:gray, 9)])
+  paint(edit page, [rect(0, 0, 2, 2), rect(1, 1, 2, 2)])
+  expect page.planes[0].rows == [[0, 0, 9, 9], [0, 0, 0, 9], [9, 0, 0, 9]]
+}
