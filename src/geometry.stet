@@ -19,3 +19,7 @@ pub fn Rect.height(self) -> Coordinate { @bottom - @top }
 pub spec fn is_covered(rects: [Rect], x: Int, y: Int) -> Bool {
   any area in rects { area.left <= x < area.right and area.top <= y < area.bottom }
 }
+
+pub fn Rect.contains(self, other: Rect) -> Bool {
+  @left <= other.left and other.right <= @right and @top <= other.top and other.bottom <= @bottom
+}

@@ -1,0 +1,33 @@
+// What was learned about a page. It holds no pixels, and it's all that the reports get to see.
+import ./flattening { Transparency }
+import ./geometry { Rect }
+import ./inspection { Inspection }
+
+pub data Cover {
+  line: Int,  // in the list of areas
+  bounds: Rect,
+  inspection: Inspection,
+}
+
+pub fn Cover.is_safe(self) -> Bool {
+  claim if result { @inspection.is_solid() }
+
+  @inspection.is_solid()
+}
+
+pub data Findings {
+  page_name: Text,
+  bounds: Rect,
+  covers: List<Cover>,
+  transparency: Transparency,
+  has_extra_data: Bool,
+}
+
+// Whether the page could be published as it was given.
+pub fn Findings.is_safe(self) -> Bool {
+  claim if result {
+    every cover in @covers { cover.inspection.is_solid() }
+  }
+
+  @covers.all(cover => cover.is_safe()) and @transparency == :absent and not @has_extra_data
+}

@@ -1,0 +1,28 @@
+// Examines a page's covers.
+import ./areas { Area, BadLine }
+import ./findings { Cover, Findings }
+import ./flattening { transparency_of }
+import ./inspection { inspect }
+import ./png/reading { Picture }
+
+// `areas` are the ones that are listed for this page.
+pub fn examine(page_name: Str, picture: Picture, areas: [Area]) -> Findings {
+  page = picture.page
+
+  // This isn't clipped, since it suggests that all of the areas were measured at another scale.
+  if areas.first_where(area => not page.bounds().contains(area.rect)) is some(area) {
+    fail BadLine { line: area.line, mistake: :off_page }
+  }
+
+  covers = areas.filter(area => area.action == :hide).map(area => {
+    Cover { line: area.line, bounds: area.rect, inspection: inspect(page, [area.rect]) }
+  })
+
+  Findings {
+    page_name,
+    bounds: page.bounds(),
+    covers,
+    transparency: transparency_of(page),
+    has_extra_data: picture.has_extra_data,
+  }
+}

@@ -1,0 +1,52 @@
+// Puts findings into words.
+import ./findings { Cover, Findings }
+import ./geometry { Rect }
+import ./inspection { Variation }
+
+// In the order that the list of areas uses.
+pub fn position(area: Rect) -> Text { "{area.left} {area.top} {area.width()} {area.height()}" }
+
+pub fn origin(cover: Cover) -> Text { "listed on line {cover.line}" }
+
+fn variation_text(variation: Variation) -> Text {
+  if variation.channel == :palette_index { return "the palette index varies" }
+  amount = if variation.levels == 0 { "less than 1" } else { "{variation.levels}" }
+  "{variation.channel.name} varies by {amount}/255"
+}
+
+pub fn cover_faults(cover: Cover) -> List<Text> {
+  var faults = cover.inspection.variations.map(variation_text)
+  if cover.inspection.is_see_through { faults.push("it isn't opaque") }
+  faults
+}
+
+pub fn page_faults(findings: Findings) -> List<Text> {
+  var faults: List<Text> = match findings.transparency {
+    :absent => []
+    :present => ["some pixels are transparent"]
+    :over_stored_color => ["color is stored under transparent pixels"]
+  }
+
+  if findings.has_extra_data {
+    faults.push("the file holds extra data, such as text or a thumbnail")
+  }
+
+  faults
+}
+
+pub fn headline(findings: Findings) -> Text {
+  if findings.covers.is_empty() { return "no covers" }
+  doubtful = findings.covers.count(cover => not cover.is_safe())
+  "{findings.covers.size.with_noun("cover", "covers")}, {doubtful} doubtful"
+}
+
+pub fn terminal_lines(findings: Findings) -> List<Text> {
+  var lines: List<Text> = ["{findings.page_name}: {headline(findings)}"]
+  for index, cover in findings.covers {
+    verdict = if cover.is_safe() { "safe" } else { "DOUBTFUL: {cover_faults(cover).join(", ")}" }
+    lines.push("  {index + 1}. at {position(cover.bounds)}, {origin(cover)}: {verdict}")
+  }
+
+  for fault in page_faults(findings) { lines.push("  DOUBTFUL: {fault}") }
+  lines
+}
