@@ -7,6 +7,7 @@ pub data Cover {
   line: Int,  // in the list of areas
   bounds: Rect,
   inspection: Inspection,
+  boxes: List<Rect>,  // the final cover, which is painted
 }
 
 pub fn Cover.is_safe(self) -> Bool {

@@ -1,19 +1,23 @@
 // The command line and the files. No other module uses a port.
 import cli
 import cores
+import error
+import file_trees
 import io
 import printf
 import system
 import ./areas { Area, BadLine, parse_areas }
 import ./findings { Findings }
 import ./png/chunks { Problem }
-import ./png/reading { read_png }
+import ./png/reading { Picture, read_png }
+import ./png/writing { write_png }
 import ./redaction
 import ./report
 
 // Checks blacked-out PNG pages for detail that survives under the covers.
 type Command =
   | check(pages: Pages, Check)  // say whether the pages are safe to publish as they are
+  | fix(pages: Pages, Fix)      // write flattened pages with solid covers
 
 type Pages = List<cli.File> where it.size > 0
 
@@ -21,11 +25,20 @@ data Check {
   areas: cli.File?,  // a file of lines such as `hide X Y WIDTH HEIGHT page-1.png`
 }
 
+data Fix {
+  areas: cli.File?,  // a file of lines such as `hide X Y WIDTH HEIGHT page-1.png`
+  out: cli.File,     // a new folder for the results
+}
+
 Command is cli.Cli
 Check is cli.Cli { areas as "-a --areas FILE" }
+Fix is cli.Cli { areas as "-a --areas FILE", out as "-o --out FOLDER" }
 
 const exit_doubtful: u8 = 1
 const exit_failed: u8 = 2
+
+// How many finished pages are held in memory for each core, before they're saved.
+const pages_per_core = 8
 
 type Failure { message: Text }
 
@@ -57,24 +70,26 @@ fn plan_jobs(pages: [cli.File], areas_file: cli.File?) -> List<Job> {
   })
 }
 
-fn examine(job: Job) -> Findings {
-  picture = read_png(io.read(job.file.path())) catch Problem(problem) {
+fn read_page(job: Job) -> Picture {
+  read_png(io.read(job.file.path())) catch Problem(problem) {
     fail Failure { message: "{job.file.text()}: {problem.message}" }
   }
+}
 
+fn examine(job: Job, picture: Picture) -> Findings {
   redaction.examine(job.name, picture, job.areas) catch bad { fail line_failure(bad) }
 }
 
+fn print_line(line: Str) { Console.print(printf.replace_control_chars(line)) }
+
 fn print_findings(pages: [Findings]) {
   for findings in pages {
-    for line in report.terminal_lines(findings) {
-      Console.print(printf.replace_control_chars(line))
-    }
+    for line in report.terminal_lines(findings) { print_line(line) }
   }
 }
 
 fn check(pages: [cli.File], options: Check) -> u8 {
-  results = cores.map(plan_jobs(pages, options.areas), examine)
+  results = cores.map(plan_jobs(pages, options.areas), job => examine(job, read_page(job)))
   print_findings(results)
   unsafe = results.count(findings => not findings.is_safe())
   if unsafe == 0 {
@@ -86,9 +101,51 @@ fn check(pages: [cli.File], options: Check) -> u8 {
   exit_doubtful
 }
 
+// Returns what was found, and the file to publish.
+fn fix_page(job: Job) -> (Findings, List<u8>) {
+  picture = read_page(job)
+  findings = examine(job, picture)
+  Picture { page, hints, .. } = take picture
+  file = write_png(redaction.redact(page, findings.covers), hints)
+  (findings, file)
+}
+
+// The folder appears whole or not at all, and can't replace one that has anything in it. So no
+// original is overwritten, and no page from an earlier run is left among the new ones.
+fn save_fixed(jobs: [Job], out: cli.File) -> List<Findings> {
+  var results = List<Findings>()
+  options = system.TreeOptions {
+    max_total_bytes: Size.largest(),
+    mode: 0o666,
+    allow_empty_target: true,
+  }
+
+  file_trees.save_tree_with(out.path(), options, (edit tree) => {
+    for batch in jobs.chunks(pages_per_core * cores.count()) {
+      for (findings, file) in take cores.map(batch, fix_page) {
+        tree.add_file("pages/{findings.page_name}", fill: add => add(file))
+        results.push(findings)
+      }
+    }
+  }) catch error.Error(e) {
+    fail Failure { message: "can't write {out.text()}: {e}" }
+  }
+
+  results
+}
+
+fn fix(pages: [cli.File], options: Fix) -> u8 {
+  results = save_fixed(plan_jobs(pages, options.areas), options.out)
+  print_findings(results)
+  written = results.size.with_noun("page", "pages")
+  print_line("Wrote {written} with solid covers to {options.out.text()}/pages.")
+  0
+}
+
 fn run(command: Command) -> u8 {
   match command {
     :check(pages, options) => check(pages, options)
+    :fix(pages, options) => fix(pages, options)
   }
 }
 

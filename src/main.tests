@@ -1,5 +1,7 @@
 // These tests run the real main on a simulated machine.
-import server/scenarios { CommandResult, run_command, write_file }
+import server/scenarios {
+  CommandResult, check_all_or_nothing, check_concurrent, read_file_bytes, run_command, write_file,
+}
 import ./drawing { draw, filled_page }
 import ./geometry { rect }
 import ./png/writing { write_png }
@@ -72,4 +74,42 @@ test "mistakes in the input are refused" with scenarios {
     expect run_command("check x.png") == refusal("\"x.png\": no such file or folder")
     expect run_command("check").exit_code == 2
   })
+}
+
+test "fix writes the same page, whatever was beneath the cover or after the file's end"
+    with scenarios {
+  with_tool(() => {
+    write_file("faint.png", concat([page_file(each(1, 90, 255), each(20, 68)), "more"]))
+    result = run_command("fix solid.png faint.png -a both.txt -o out")
+    expect result.exit_code == 0 and result.stdout.contains("Wrote 2 pages")
+    expect read_file_bytes("out/pages/solid.png") == page_file(0)
+    expect read_file_bytes("out/pages/faint.png") == page_file(0)
+  })
+}
+
+test "fix writes nothing if one page fails" with scenarios {
+  with_tool(() => {
+    expect run_command("fix solid.png both.txt -o out").exit_code == 2
+    expect read_file_bytes("out/pages/solid.png") is none
+  })
+}
+
+test "fix never writes over a page" with scenarios {
+  with_tool(() => {
+    _ = run_command("fix faint.png -o out")
+    write_file("out/pages/faint.png", page_file(9))
+    expect run_command("fix out/pages/faint.png -o out")
+      == refusal("can't write out: it already exists")
+    expect run_command("fix faint.png -o faint.png").exit_code == 2
+    expect read_file_bytes("out/pages/faint.png") == page_file(9)
+    expect read_file_bytes("faint.png") == page_file(1)
+  })
+}
+
+test "whatever fails, there's a whole set of pages or none" with scenarios {
+  with_tool(() => check_all_or_nothing("fix solid.png faint.png -a both.txt -o out"))
+}
+
+test "two runs at once don't mix their pages" with scenarios {
+  with_tool(() => check_concurrent("fix solid.png -o out", "fix faint.png -o out", busy: ["busy"]))
 }

@@ -1,7 +1,8 @@
-// Examines a page's covers.
+// Examines a page's covers, and makes the page that can be published.
 import ./areas { Area, BadLine }
 import ./findings { Cover, Findings }
-import ./flattening { transparency_of }
+import ./flattening { flatten, paint, transparency_of }
+import ./page { Page }
 import ./inspection { inspect }
 import ./png/reading { Picture }
 
@@ -15,7 +16,12 @@ pub fn examine(page_name: Str, picture: Picture, areas: [Area]) -> Findings {
   }
 
   covers = areas.filter(area => area.action == :hide).map(area => {
-    Cover { line: area.line, bounds: area.rect, inspection: inspect(page, [area.rect]) }
+    Cover {
+      line: area.line,
+      bounds: area.rect,
+      inspection: inspect(page, [area.rect]),
+      boxes: [area.rect],
+    }
   })
 
   Findings {
@@ -25,4 +31,10 @@ pub fn examine(page_name: Str, picture: Picture, areas: [Area]) -> Findings {
     transparency: transparency_of(page),
     has_extra_data: picture.has_extra_data,
   }
+}
+
+pub fn redact(take page: Page, covers: [Cover]) -> Page {
+  var flat = flatten(page)
+  paint(edit flat, covers.flat_map(cover => cover.boxes))
+  flat
 }
