@@ -13,11 +13,12 @@ import ./png/reading { Picture, read_png }
 import ./png/writing { write_png }
 import ./redaction
 import ./report
+import ./review { review_sheet }
 
 // Checks blacked-out PNG pages for detail that survives under the covers.
 type Command =
   | check(pages: Pages, Check)  // say whether the pages are safe to publish as they are
-  | fix(pages: Pages, Fix)      // write flattened pages with solid covers
+  | fix(pages: Pages, Fix)      // write flattened pages with solid covers, and a review sheet
 
 type Pages = List<cli.File> where it.size > 0
 
@@ -127,6 +128,8 @@ fn save_fixed(jobs: [Job], out: cli.File) -> List<Findings> {
         results.push(findings)
       }
     }
+
+    tree.add_file("review.html", fill: add => add(review_sheet(results)))
   }) catch error.Error(e) {
     fail Failure { message: "can't write {out.text()}: {e}" }
   }
@@ -139,6 +142,7 @@ fn fix(pages: [cli.File], options: Fix) -> u8 {
   print_findings(results)
   written = results.size.with_noun("page", "pages")
   print_line("Wrote {written} with solid covers to {options.out.text()}/pages.")
+  print_line("Read {options.out.text()}/review.html before you publish them.")
   0
 }
 

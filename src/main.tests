@@ -1,6 +1,7 @@
 // These tests run the real main on a simulated machine.
 import server/scenarios {
-  CommandResult, check_all_or_nothing, check_concurrent, read_file_bytes, run_command, write_file,
+  CommandResult, check_all_or_nothing, check_concurrent, read_file, read_file_bytes, run_command,
+  write_file,
 }
 import ./drawing { draw, filled_page }
 import ./geometry { rect }
@@ -112,4 +113,25 @@ test "whatever fails, there's a whole set of pages or none" with scenarios {
 
 test "two runs at once don't mix their pages" with scenarios {
   with_tool(() => check_concurrent("fix solid.png -o out", "fix faint.png -o out", busy: ["busy"]))
+}
+
+test "the review sheet is the same whatever was hidden, and doesn't quote the list" with scenarios {
+  with_tool(() => {
+    _ = run_command("fix solid.png faint.png -a both.txt -o first")
+    write_file("faint.png", page_file(each(2, 120), each(24, 60)))
+    _ = run_command("fix solid.png faint.png -a both.txt -o second")
+    sheet = read_file("first/review.html") else panic("it was written")
+    expect read_file("second/review.html") == sheet
+    expect sheet.contains("Already solid.") and sheet.contains("Replaced: gray varies.")
+    expect not sheet.contains("Jane")
+  })
+}
+
+test "a page's name can't add markup to the sheet, or break its link" with scenarios {
+  with_tool(() => {
+    write_file("<b>#1.png", page_file(0))
+    expect run_command("fix <b>#1.png -o out").exit_code == 0
+    sheet = read_file("out/review.html") else panic("it was written")
+    expect sheet.contains("<h2>&lt;b&gt;#1.png") and sheet.contains("pages/%3Cb%3E%231.png")
+  })
 }

@@ -8,14 +8,16 @@ pub fn position(area: Rect) -> Text { "{area.left} {area.top} {area.width()} {ar
 
 pub fn origin(cover: Cover) -> Text { "listed on line {cover.line}" }
 
-fn variation_text(variation: Variation) -> Text {
+fn variation_text(variation: Variation, with_levels: Bool) -> Text {
   if variation.channel == :palette_index { return "the palette index varies" }
+  if not with_levels { return "{variation.channel.name} varies" }
   amount = if variation.levels == 0 { "less than 1" } else { "{variation.levels}" }
   "{variation.channel.name} varies by {amount}/255"
 }
 
-pub fn cover_faults(cover: Cover) -> List<Text> {
-  var faults = cover.inspection.variations.map(variation_text)
+// The levels are a measurement of what's hidden, so they're only for the reporter's terminal.
+pub fn cover_faults(cover: Cover, with_levels: Bool) -> List<Text> {
+  var faults = cover.inspection.variations.map(variation => variation_text(variation, with_levels))
   if cover.inspection.is_see_through { faults.push("it isn't opaque") }
   faults
 }
@@ -43,7 +45,8 @@ pub fn headline(findings: Findings) -> Text {
 pub fn terminal_lines(findings: Findings) -> List<Text> {
   var lines: List<Text> = ["{findings.page_name}: {headline(findings)}"]
   for index, cover in findings.covers {
-    verdict = if cover.is_safe() { "safe" } else { "DOUBTFUL: {cover_faults(cover).join(", ")}" }
+    faults = cover_faults(cover, with_levels: true).join(", ")
+    verdict = if cover.is_safe() { "safe" } else { "DOUBTFUL: {faults}" }
     lines.push("  {index + 1}. at {position(cover.bounds)}, {origin(cover)}: {verdict}")
   }
 

@@ -1,0 +1,73 @@
+// The review sheet. It's made from findings, which hold no pixels, and its pictures are links to
+// the fixed pages. So it can't show anything that those pages don't.
+import markup
+import ./findings { Cover, Findings }
+import ./geometry { Rect }
+import ./report
+
+const style: Html = embed "review_style.html"
+
+fn outline(area: Rect) -> Html {
+  """
+    <rect x="{area.left}" y="{area.top}" width="{area.width()}" height="{area.height()}"/>
+    """
+}
+
+fn outcome(cover: Cover) -> Str {
+  if cover.is_safe() { "safe" } else { "replaced" }
+}
+
+fn marker(number: Int, cover: Cover, text_size: Int) -> Html {
+  corner = cover.boxes[0]
+  """
+    <g class="{outcome(cover)}">{cover.boxes.map(outline)}
+    <text x="{corner.left}" y="{corner.top}" font-size="{text_size}">{number}</text></g>
+    """
+}
+
+fn note(cover: Cover) -> Html {
+  faults = report.cover_faults(cover, with_levels: false).join(", ")
+  verdict = if cover.is_safe() { "Already solid." } else { "Replaced: {faults}." }
+  """
+    <li><b class="{outcome(cover)}">{verdict}</b><br>
+    At {report.position(cover.bounds)}, {report.origin(cover)}.</li>
+    """
+}
+
+fn section(findings: Findings) -> Html {
+  (width, height) = (findings.bounds.width(), findings.bounds.height())
+  covers = findings.covers
+  markers = List.filled_by(covers.size, at => marker(at + 1, covers[at], width.ceil_div(50)))
+  var page_notes = List<Html>()
+  for fault in report.page_faults(findings) { page_notes.push("<p>Removed: {fault}.</p>") }
+  """
+    <section>
+    <h2>{findings.page_name} <small>{report.headline(findings)}</small></h2>
+    <div class="columns">
+    <div class="page">
+    <img src="pages/{findings.page_name}" width="{width}" height="{height}" loading="lazy" alt="The fixed page">
+    <svg viewBox="0 0 {width} {height}" aria-hidden="true">{markers}</svg>
+    </div>
+    <div class="notes"><ol>{covers.map(note)}</ol>{page_notes}</div>
+    </div>
+    </section>
+    """
+}
+
+pub fn review_sheet(pages: [Findings]) -> Text {
+  sheet: Html = """
+    <!doctype html>
+    <html lang="en">
+    <meta charset="utf-8">
+    <meta name="viewport" content="width=device-width">
+    <title>Redaction review</title>
+    {style}
+    <h1>Redaction review</h1>
+    <p>These are the fixed pages, with their final covers outlined. Whatever you can read here will be
+    published, so read each page before you let it go. The outlines and numbers aren't in the pages.</p>
+    {pages.map(section)}
+    </html>
+
+    """
+  sheet.into_text()
+}
