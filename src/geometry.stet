@@ -23,3 +23,27 @@ pub spec fn is_covered(rects: [Rect], x: Int, y: Int) -> Bool {
 pub fn Rect.contains(self, other: Rect) -> Bool {
   @left <= other.left and other.right <= @right and @top <= other.top and other.bottom <= @bottom
 }
+
+pub fn Rect.overlaps(self, other: Rect) -> Bool {
+  @left < other.right and other.left < @right and @top < other.bottom and other.top < @bottom
+}
+
+// The smallest rectangle that contains both.
+pub fn Rect.joined(self, other: Rect) -> Rect {
+  claim result.contains(self) and result.contains(other)
+
+  Rect {
+    left: min(@left, other.left),
+    top: min(@top, other.top),
+    right: max(@right, other.right),
+    bottom: max(@bottom, other.bottom),
+  }
+}
+
+pub fn bounds_of(rects: [Rect]) -> Rect {
+  require not rects.is_empty()
+
+  var bounds = rects[0]
+  for area in rects { bounds = bounds.joined(area) }
+  bounds
+}
