@@ -23,3 +23,10 @@ pub fn deepened(page: Page) -> Page {
 pub fn draw(edit plane: Plane, area: Rect, value: u8) {
   for y in area.top..area.bottom { plane.rows[y][area.left..area.right].fill(value) }
 }
+
+// Gray paper with black rectangles on it.
+pub fn inked_page(width: Int, height: Int, inks: [Rect]) -> Page {
+  var page = filled_page(width, height, [(:gray, 235)])
+  for area in inks { draw(edit page.planes[0], area, 0) }
+  page
+}

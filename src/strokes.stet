@@ -1,0 +1,127 @@
+// Finds the dark strokes and boxes on a page. What tells them from print is that a square as thick
+// as the thinnest cover fits inside them, with room for the pinholes that a marker leaves.
+import ./geometry { Rect, bounds_of }
+import ./page { Rows }
+import ./runs { add_runs, connected_shapes }
+import ./tones { paper_tone }
+
+// The thickness of the thinnest cover, in pixels. It's also the scale for every other distance.
+// A column's count of dark pixels has to fit in a byte.
+pub type Thickness = Int where 4 <= it <= 255
+
+// About 1.8 mm on a whole sheet of A4 or Letter, at any resolution.
+pub fn default_thickness(page: Rect) -> Thickness {
+  (max(page.width(), page.height()) / 160).clamp(6, 255)
+}
+
+// Slides a band of `thickness` rows down the page. Each list has a byte for each column.
+type Band {
+  thickness: Thickness,
+  dark_below: u8,
+  dark_counts: List<u8>,  // in the band's rows
+  posts: List<u8>,        // 1 if the column could be a square's left or right side
+  rows_left: List<u8>,    // how many more rows are in a square that has been found
+}
+
+simd fn count_row(edit counts: [u8], row: [u8], dark_below: u8, step: u8) {
+  require row.size == counts.size
+
+  for x in 0..row.size {
+    counts[x] +%= if row[x] < dark_below { step } else { 0 }
+  }
+}
+
+fn Band.enter(edit self, row: [u8]) { count_row(edit @dark_counts, row, @dark_below, 1) }
+fn Band.leave(edit self, row: [u8]) { count_row(edit @dark_counts, row, @dark_below, u8.wrap(-1)) }
+
+// Marks the columns where a square could start: its corners are dark, and so is half of each side.
+// That rules out nearly all print, and stops a square from hanging over a cover's edge.
+simd fn Band.mark_starts(edit self, top: [u8], bottom: [u8], edit starts: [u8]) {
+  (dark_below, half) = (@dark_below, u8(@thickness / 2))
+  counts = @dark_counts[..top.size]
+  last_row = bottom[..top.size]
+  edit posts = @posts[..top.size]
+  for x in 0..top.size {
+    posts[x] = if (max(top[x], last_row[x]) < dark_below) & (counts[x] >= half) { 1 } else { 0 }
+  }
+
+  (lefts, rights) = (posts[..starts.size], posts[@thickness - 1..][..starts.size])
+  for x in 0..starts.size { starts[x] = lefts[x] & rights[x] }
+}
+
+// Keeps each square that starts in `starts` and is at least seven eighths dark.
+fn Band.keep_dark_squares(edit self, starts: Rect) {
+  side = @thickness
+  var dark = @dark_counts[starts.left..starts.left + side - 1].sum(count => Int(count)), kept_to = 0
+  for x in starts.left..starts.right {
+    dark += @dark_counts[x + side - 1]
+    if 8 * dark >= 7 * side * side {
+      for column in max(x, kept_to)..x + side { @rows_left[column] = u8(side) }
+      kept_to = x + side
+    }
+
+    dark -= @dark_counts[x]
+  }
+}
+
+// Marks the pixels of the band's top row that are in a square, and counts that row off.
+simd fn take_top_row(edit rows_left: [u8], edit mask: [u8]) {
+  require mask.size == rows_left.size
+
+  for x in 0..mask.size {
+    mask[x] = min(rows_left[x], 1)
+    rows_left[x] -= mask[x]
+  }
+}
+
+// Returns the pixels that are in any dark square.
+fn thick_runs(tones: Rows, dark_below: u8, thickness: Thickness) -> List<Rect> {
+  zeros = List.filled(tones[0].size, u8(0))
+  if min(zeros.size, tones.size) < thickness { return [] }
+  var band = Band { thickness, dark_below, dark_counts: zeros, posts: zeros, rows_left: zeros }
+  var starts = copy zeros[thickness - 1..], mask = copy zeros
+  var runs = List<Rect>(), candidates = List<Rect>()
+  for row in tones[..thickness - 1] { band.enter(row) }
+  for y, row in tones {
+    if tones.get(y + thickness - 1) is some(bottom) {
+      band.enter(bottom)
+      band.mark_starts(row, bottom, edit starts)
+      candidates.clear()
+      add_runs(edit candidates, starts, 0, y)
+      for candidate in candidates { band.keep_dark_squares(candidate) }
+      band.leave(row)
+    }
+
+    take_top_row(edit band.rows_left, edit mask)
+    add_runs(edit runs, mask, 0, y)
+  }
+
+  runs
+}
+
+// A light gap in a stroke may be a letter showing through, so it has to count as part of it.
+fn with_gaps_closed(runs: [Rect], widest_gap: Int) -> List<Rect> {
+  var closed = List<Rect>()
+  for run in runs {
+    if edit closed.last() is some(last)
+        and last.top == run.top
+        and run.left - last.right <= widest_gap {
+      last.right = run.right
+    } else {
+      closed.push(run)
+    }
+  }
+
+  closed
+}
+
+// Returns each stroke as its runs. One that's shorter than twice the thickness is a bullet or a
+// blot.
+pub fn find_strokes(tones: Rows, thickness: Thickness) -> List<List<Rect>> {
+  dark_below = u8(Int(paper_tone(tones)) * 3 / 5)
+  connected_shapes(thick_runs(tones, dark_below, thickness)).filter_map(shape => {
+    bounds = bounds_of(shape)
+    if max(bounds.width(), bounds.height()) < 2 * thickness { return none }
+    with_gaps_closed(shape, 2 * thickness)
+  })
+}
