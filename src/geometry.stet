@@ -15,6 +15,7 @@ pub fn rect(left: Coordinate, top: Coordinate, width: Coordinate, height: Coordi
 
 pub fn Rect.width(self) -> Coordinate { @right - @left }
 pub fn Rect.height(self) -> Coordinate { @bottom - @top }
+pub fn Rect.area(self) -> Int { @width() * @height() }
 
 pub spec fn is_covered(rects: [Rect], x: Int, y: Int) -> Bool {
   any area in rects { area.left <= x < area.right and area.top <= y < area.bottom }
@@ -26,6 +27,16 @@ pub fn Rect.contains(self, other: Rect) -> Bool {
 
 pub fn Rect.overlaps(self, other: Rect) -> Bool {
   @left < other.right and other.left < @right and @top < other.bottom and other.top < @bottom
+}
+
+pub fn Rect.intersection(self, other: Rect) -> Rect? {
+  if not @overlaps(other) { return none }
+  Rect {
+    left: max(@left, other.left),
+    top: max(@top, other.top),
+    right: min(@right, other.right),
+    bottom: min(@bottom, other.bottom),
+  }
 }
 
 // The smallest rectangle that contains both.
