@@ -4,7 +4,7 @@ import ./geometry { Rect }
 import ./inspection { Inspection }
 
 pub data Cover {
-  line: Int,  // in the list of areas
+  line: Int?,  // in the list of areas, or none if it's unlisted
   bounds: Rect,
   inspection: Inspection,
   boxes: List<Rect>,  // the final cover, which is painted
@@ -20,6 +20,7 @@ pub data Findings {
   page_name: Text,
   bounds: Rect,
   covers: List<Cover>,
+  kept: List<Rect>,
   transparency: Transparency,
   has_extra_data: Bool,
 }

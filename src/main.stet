@@ -14,6 +14,7 @@ import ./png/writing { write_png }
 import ./redaction
 import ./report
 import ./review { review_sheet }
+import ./strokes { Thickness }
 
 // Checks blacked-out PNG pages for detail that survives under the covers.
 type Command =
@@ -23,17 +24,25 @@ type Command =
 type Pages = List<cli.File> where it.size > 0
 
 data Check {
-  areas: cli.File?,  // a file of lines such as `hide X Y WIDTH HEIGHT page-1.png`
+  areas: cli.File?,       // a file of lines such as `hide X Y WIDTH HEIGHT page-1.png`
+  thickness: Thickness?,  // the thinnest unlisted cover to look for, from 4 to 255
 }
 
 data Fix {
-  areas: cli.File?,  // a file of lines such as `hide X Y WIDTH HEIGHT page-1.png`
-  out: cli.File,     // a new folder for the results
+  areas: cli.File?,       // a file of lines such as `hide X Y WIDTH HEIGHT page-1.png`
+  out: cli.File,          // a new folder for the results
+  thickness: Thickness?,  // the thinnest unlisted cover to look for, from 4 to 255
 }
 
 Command is cli.Cli
-Check is cli.Cli { areas as "-a --areas FILE" }
-Fix is cli.Cli { areas as "-a --areas FILE", out as "-o --out FOLDER" }
+
+Check is cli.Cli {
+  areas as "-a --areas FILE", thickness as "--thickness PIXELS"
+}
+
+Fix is cli.Cli {
+  areas as "-a --areas FILE", out as "-o --out FOLDER", thickness as "--thickness PIXELS"
+}
 
 const exit_doubtful: u8 = 1
 const exit_failed: u8 = 2
@@ -44,7 +53,7 @@ const pages_per_core = 8
 type Failure { message: Text }
 
 // A page to work on. The list of areas knows it by its file's name, without the folders.
-type Job { file: cli.File, name: Text, areas: List<Area> }
+type Job { file: cli.File, name: Text, areas: List<Area>, thickness: Thickness? }
 
 fn line_failure(bad: BadLine) -> Failure {
   Failure { message: "line {bad.line} of the areas: {bad.mistake.message}" }
@@ -55,7 +64,7 @@ fn page_name(file: cli.File) -> Text {
   name else fail Failure { message: "{file.text()}: a page needs a file name in UTF-8" }
 }
 
-fn plan_jobs(pages: [cli.File], areas_file: cli.File?) -> List<Job> {
+fn plan_jobs(pages: [cli.File], areas_file: cli.File?, thickness: Thickness?) -> List<Job> {
   names = pages.map(page_name)
   var seen = Set<Text>()
   for name in names {
@@ -67,7 +76,7 @@ fn plan_jobs(pages: [cli.File], areas_file: cli.File?) -> List<Job> {
   listed = parse_areas(text, names) catch bad { fail line_failure(bad) }
   by_page = listed.group_by(area => area.page_name)
   List.filled_by(pages.size, at => {
-    Job { file: pages[at], name: names[at], areas: by_page.get(names[at]) else [] }
+    Job { file: pages[at], name: names[at], areas: by_page.get(names[at]) else [], thickness }
   })
 }
 
@@ -78,7 +87,9 @@ fn read_page(job: Job) -> Picture {
 }
 
 fn examine(job: Job, picture: Picture) -> Findings {
-  redaction.examine(job.name, picture, job.areas) catch bad { fail line_failure(bad) }
+  redaction.examine(job.name, picture, job.areas, job.thickness) catch bad {
+    fail line_failure(bad)
+  }
 }
 
 fn print_line(line: Str) { Console.print(printf.replace_control_chars(line)) }
@@ -90,7 +101,8 @@ fn print_findings(pages: [Findings]) {
 }
 
 fn check(pages: [cli.File], options: Check) -> u8 {
-  results = cores.map(plan_jobs(pages, options.areas), job => examine(job, read_page(job)))
+  jobs = plan_jobs(pages, options.areas, options.thickness)
+  results = cores.map(jobs, job => examine(job, read_page(job)))
   print_findings(results)
   unsafe = results.count(findings => not findings.is_safe())
   if unsafe == 0 {
@@ -138,7 +150,7 @@ fn save_fixed(jobs: [Job], out: cli.File) -> List<Findings> {
 }
 
 fn fix(pages: [cli.File], options: Fix) -> u8 {
-  results = save_fixed(plan_jobs(pages, options.areas), options.out)
+  results = save_fixed(plan_jobs(pages, options.areas, options.thickness), options.out)
   print_findings(results)
   written = results.size.with_noun("page", "pages")
   print_line("Wrote {written} with solid covers to {options.out.text()}/pages.")

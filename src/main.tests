@@ -135,3 +135,20 @@ test "a page's name can't add markup to the sheet, or break its link" with scena
     expect sheet.contains("<h2>&lt;b&gt;#1.png") and sheet.contains("pages/%3Cb%3E%231.png")
   })
 }
+
+test "a cover that isn't listed is found, unless it's kept or too thin" with scenarios {
+  with_tool(() => {
+    expect run_command("check faint.png").stdout.contains("at 20 20 50 12, unlisted: DOUBTFUL")
+    expect run_command("check faint.png --thickness 13").stdout.contains("faint.png: no covers")
+    expect run_command("check faint.png --thickness 3").exit_code == 2
+    write_file("keep.txt", "keep 10 10 80 40 faint.png")
+    expect run_command("check faint.png -a keep.txt") == CommandResult {
+      stdout: """
+        faint.png: no covers
+          kept at 10 10 80 40: not searched for covers
+        Nothing doubtful was found.
+
+        """,
+    }
+  })
+}

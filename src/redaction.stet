@@ -1,13 +1,47 @@
 // Examines a page's covers, and makes the page that can be published.
 import ./areas { Area, BadLine }
+import ./boxing { boxes_over, stacked }
 import ./findings { Cover, Findings }
 import ./flattening { flatten, paint, transparency_of }
-import ./page { Page }
+import ./geometry { Rect, bounds_of }
 import ./inspection { inspect }
+import ./page { Page }
 import ./png/reading { Picture }
+import ./strokes { Thickness, default_thickness, find_strokes }
+import ./tones { tones_of }
+
+// A cover as it was given. `shape` is exactly its pixels, and `boxes` fit over them.
+data Draft { line: Int?, shape: List<Rect>, boxes: List<Rect> }
+
+// A stroke that overlaps a listed area becomes part of that cover, since people list areas roughly.
+fn draft_covers(areas: [Area], strokes: [List<Rect>], thickness: Thickness) -> List<Draft> {
+  listed = areas.filter(area => area.action == :hide)
+  var drafts = listed.map(area => Draft { line: area.line, shape: [area.rect], boxes: [area.rect] })
+  for runs in strokes {
+    bounds = bounds_of(runs)
+    if areas.any(area => area.action == :keep and area.rect.contains(bounds)) { continue }
+    (shape, boxes) = (stacked(runs), boxes_over(runs, thickness))
+    match listed.find_where(area => shape.any(part => part.overlaps(area.rect))) {
+      some(at) => {
+        drafts[at].shape.append(shape.filter(part => not listed[at].rect.contains(part)))
+        drafts[at].boxes.append(boxes.filter(box => not listed[at].rect.contains(box)))
+      }
+      none => drafts.push(Draft { line: none, shape, boxes })
+    }
+  }
+
+  drafts
+}
+
+// A cover that's safe keeps its outline.
+fn judge(page: Page, draft: Draft) -> Cover {
+  inspection = inspect(page, draft.shape)
+  boxes = if inspection.is_solid() { draft.shape } else { draft.boxes }
+  Cover { line: draft.line, bounds: bounds_of(draft.shape), inspection, boxes }
+}
 
 // `areas` are the ones that are listed for this page.
-pub fn examine(page_name: Str, picture: Picture, areas: [Area]) -> Findings {
+pub fn examine(page_name: Str, picture: Picture, areas: [Area], chosen: Thickness?) -> Findings {
   page = picture.page
 
   // This isn't clipped, since it suggests that all of the areas were measured at another scale.
@@ -15,19 +49,13 @@ pub fn examine(page_name: Str, picture: Picture, areas: [Area]) -> Findings {
     fail BadLine { line: area.line, mistake: :off_page }
   }
 
-  covers = areas.filter(area => area.action == :hide).map(area => {
-    Cover {
-      line: area.line,
-      bounds: area.rect,
-      inspection: inspect(page, [area.rect]),
-      boxes: [area.rect],
-    }
-  })
-
+  thickness = chosen else default_thickness(page.bounds())
+  drafts = draft_covers(areas, find_strokes(tones_of(page), thickness), thickness)
   Findings {
     page_name,
     bounds: page.bounds(),
-    covers,
+    covers: drafts.map(draft => judge(page, draft)),
+    kept: areas.filter(area => area.action == :keep).map(area => area.rect),
     transparency: transparency_of(page),
     has_extra_data: picture.has_extra_data,
   }

@@ -6,7 +6,9 @@ import ./inspection { Variation }
 // In the order that the list of areas uses.
 pub fn position(area: Rect) -> Text { "{area.left} {area.top} {area.width()} {area.height()}" }
 
-pub fn origin(cover: Cover) -> Text { "listed on line {cover.line}" }
+pub fn origin(cover: Cover) -> Text {
+  if cover.line is some(line) { "listed on line {line}" } else { "unlisted" }
+}
 
 fn variation_text(variation: Variation, with_levels: Bool) -> Text {
   if variation.channel == :palette_index { return "the palette index varies" }
@@ -48,6 +50,10 @@ pub fn terminal_lines(findings: Findings) -> List<Text> {
     faults = cover_faults(cover, with_levels: true).join(", ")
     verdict = if cover.is_safe() { "safe" } else { "DOUBTFUL: {faults}" }
     lines.push("  {index + 1}. at {position(cover.bounds)}, {origin(cover)}: {verdict}")
+  }
+
+  for area in findings.kept {
+    lines.push("  kept at {position(area)}: not searched for covers")
   }
 
   for fault in page_faults(findings) { lines.push("  DOUBTFUL: {fault}") }

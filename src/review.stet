@@ -39,6 +39,10 @@ fn section(findings: Findings) -> Html {
   covers = findings.covers
   markers = List.filled_by(covers.size, at => marker(at + 1, covers[at], width.ceil_div(50)))
   var page_notes = List<Html>()
+  for area in findings.kept {
+    page_notes.push("<p class='kept'>Kept at {report.position(area)}: not searched for covers.</p>")
+  }
+
   for fault in report.page_faults(findings) { page_notes.push("<p>Removed: {fault}.</p>") }
   """
     <section>
@@ -46,7 +50,8 @@ fn section(findings: Findings) -> Html {
     <div class="columns">
     <div class="page">
     <img src="pages/{findings.page_name}" width="{width}" height="{height}" loading="lazy" alt="The fixed page">
-    <svg viewBox="0 0 {width} {height}" aria-hidden="true">{markers}</svg>
+    <svg viewBox="0 0 {width} {height}" aria-hidden="true">
+    <g class="kept">{findings.kept.map(outline)}</g>{markers}</svg>
     </div>
     <div class="notes"><ol>{covers.map(note)}</ol>{page_notes}</div>
     </div>
