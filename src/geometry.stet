@@ -39,6 +39,19 @@ pub fn Rect.intersection(self, other: Rect) -> Rect? {
   }
 }
 
+// Adds a margin on each side, as far as the page goes.
+pub fn Rect.grown(self, margin: Coordinate, page: Rect) -> Rect {
+  require page.contains(self)
+  claim result.contains(self) and page.contains(result)
+
+  Rect {
+    left: max(@left - margin, page.left),
+    top: max(@top - margin, page.top),
+    right: min(@right + margin, page.right),
+    bottom: min(@bottom + margin, page.bottom),
+  }
+}
+
 // The smallest rectangle that contains both.
 pub fn Rect.joined(self, other: Rect) -> Rect {
   claim result.contains(self) and result.contains(other)

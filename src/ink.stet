@@ -1,0 +1,107 @@
+// Finds the ink around each cover, which may be parts of the letters beneath it.
+import ./flattening { fill }
+import ./geometry { Rect, bounds_of }
+import ./page { Rows }
+import ./runs { add_runs, connected_shapes }
+import ./strokes { Thickness }
+import ./tones { covered }
+
+// The rim is the band around a cover that holds a marker's soft edge. Ink that reaches it counts as
+// touching the cover.
+pub fn rim_width(thickness: Thickness) -> Int { thickness / 8 + 1 }
+
+// How far ink is followed from a cover. It's about the size of a letter.
+pub fn reach(thickness: Thickness) -> Int { 2 * thickness }
+
+// A connected piece of ink beyond the rim.
+pub data Mark { runs: List<Rect>, is_touching: Bool }
+
+pub data Surroundings { has_ink_in_rim: Bool, marks: List<Mark> }
+
+// Where to look for one cover's ink. Each part of `rim` includes the part of the cover inside it.
+data Zone { window: Rect, rim: List<Rect>, ink_below: u8, has_ink_in_rim: Bool }
+
+// Ink is a fifth darker than the paper nearby, which may be shaded or unevenly lit. The paper's
+// tone is the median of every other row.
+fn ink_threshold(tones: Rows, window: Rect) -> u8 {
+  var counts = [0; 256]
+  for y in window.top..window.bottom by 2 {
+    for tone in tones[y][window.left..window.right] { counts[tone] += 1 }
+  }
+
+  var remaining = counts[..covered].sum() / 2, paper = 0
+  while remaining > counts[paper] {
+    remaining -= counts[paper]
+    paper += 1
+  }
+
+  u8(paper * 4 / 5)
+}
+
+simd fn has_ink(tones: Rows, area: Rect, ink_below: u8) -> Bool {
+  var darkest = covered
+  for row in tones[area.top..area.bottom] {
+    for tone in row[area.left..area.right] { darkest = min(darkest, tone) }
+  }
+
+  darkest < ink_below
+}
+
+simd fn ink_runs(tones: Rows, window: Rect, ink_below: u8) -> List<Rect> {
+  var runs = List<Rect>(), mask = List.filled(window.width(), u8(0))
+  for y in window.top..window.bottom {
+    row = tones[y][window.left..][..mask.size]
+    for x in 0..mask.size {
+      mask[x] = if row[x] < ink_below { 1 } else { 0 }
+    }
+
+    add_runs(edit runs, mask, window.left, y)
+  }
+
+  runs
+}
+
+fn marks_in(tones: Rows, zone: Zone) -> List<Mark> {
+  window = zone.window
+
+  // For each row of the window, the parts of this cover's rim that ink there could touch.
+  var beside: List<List<Rect>> = List.filled(window.height(), [])
+  for part in zone.rim {
+    near = part.grown(1, window)
+    for y in near.top..near.bottom { beside[y - window.top].push(near) }
+  }
+
+  connected_shapes(ink_runs(tones, window, zone.ink_below)).map(runs => {
+    is_touching = runs.any(run => beside[run.top - window.top].any(near => near.overlaps(run)))
+    Mark { runs, is_touching }
+  })
+}
+
+// Returns what's around each shape. All of them are first taken off the page, and then their rims,
+// so that one cover isn't taken for ink that sticks out of the next.
+pub fn surroundings_of(
+  take tones: Rows,
+  page: Rect,
+  shapes: [List<Rect>],
+  thickness: Thickness,
+) -> List<Surroundings> {
+  for shape in shapes { fill(edit tones, shape, covered) }
+  zones = shapes.map(shape => {
+    // The extra pixel shows whether ink goes on beyond the reach.
+    window = bounds_of(shape).grown(reach(thickness) + 1, page)
+    rim = shape.map(part => part.grown(rim_width(thickness), page))
+    ink_below = ink_threshold(tones, window)
+    Zone {
+      window,
+      rim,
+      ink_below,
+      has_ink_in_rim: rim.any(part => has_ink(tones, part, ink_below)),
+    }
+  })
+
+  for zone in zones { fill(edit tones, zone.rim, covered) }
+  zones.map(zone => Surroundings {
+    has_ink_in_rim: zone.has_ink_in_rim,
+    marks: marks_in(tones, zone),
+  })
+}
