@@ -1,0 +1,52 @@
+import ./drawing { inked_page }
+import ./geometry { rect }
+import ./ink { surroundings_of }
+import ./tones { tones_of }
+
+const bar = rect(40, 40, 60, 14)
+
+// At this thickness the margin is 2, the reach is 24, and a dot may be 6 away.
+fn widened(inks: [Rect], boxes: List<Rect> = [bar]) -> Widened {
+  page = inked_page(200, 100, boxes + inks)
+  widen(boxes, surroundings_of(tones_of(page), page.bounds(), [boxes], 12)[0], page.bounds(), 12)
+}
+
+test "nearby words and lines aren't taken in" {
+  neighbors = [rect(104, 50, 3, 3), rect(40, 24, 9, 12), rect(60, 58, 3, 14)]
+  expect widened(neighbors) == Widened { boxes: [rect(38, 38, 64, 18)], edge: :clean }
+}
+
+test "tips are covered on every side" {
+  tips = [rect(50, 35, 2, 5), rect(70, 54, 2, 4), rect(33, 45, 7, 2), rect(100, 45, 9, 2)]
+  expect widened(tips) == Widened { boxes: [rect(31, 33, 80, 27)], edge: :has_tips }
+}
+
+test "a tip is followed around its bend" {
+  expect widened([rect(98, 32, 2, 8), rect(98, 32, 8, 2)]).boxes == [rect(38, 30, 70, 26)]
+}
+
+test "the dot of an i is covered, but not the speck above it" {
+  expect widened([rect(60, 32, 3, 3), rect(60, 25, 3, 3)])
+    == Widened { boxes: [rect(38, 30, 64, 26)], edge: :has_tips }
+  expect widened([rect(60, 35, 3, 5), rect(60, 28, 3, 3)]).boxes == [rect(38, 26, 64, 30)]
+}
+
+test "ink that runs on is covered as far as the reach, and reported" {
+  expect widened([rect(60, 16, 9, 24)])
+    == Widened { boxes: [rect(38, 14, 64, 42)], edge: :has_tips }
+  expect widened([rect(60, 15, 9, 25)]) == Widened { boxes: [rect(38, 14, 64, 42)], edge: :runs_on }
+}
+
+test "a ruled line is reported, and isn't followed along its length" {
+  expect widened([rect(60, 0, 2, 100)]) == Widened { boxes: [rect(38, 38, 64, 18)], edge: :runs_on }
+  expect widened([rect(0, 55, 200, 3)]) == Widened { boxes: [rect(38, 38, 64, 22)], edge: :runs_on }
+}
+
+test "the outline doesn't show which step had the tall letter" {
+  steps: List<Rect> = [bar, rect(100, 46, 60, 14)]
+  expect widened([rect(50, 35, 2, 5)], steps) == widened([rect(140, 41, 2, 5)], steps)
+}
+
+test "a cover in the page's corner stays on the page" {
+  expect widened([rect(5, 0, 2, 5)], [rect(0, 4, 30, 12)]).boxes == [rect(0, 0, 32, 18)]
+}
