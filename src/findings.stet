@@ -2,19 +2,24 @@
 import ./flattening { Transparency }
 import ./geometry { Rect }
 import ./inspection { Inspection }
+import ./widening { Edge }
 
 pub data Cover {
   line: Int?,  // in the list of areas, or none if it's unlisted
   bounds: Rect,
   inspection: Inspection,
+  edge: Edge,
   boxes: List<Rect>,  // the final cover, which is painted
 }
 
 pub fn Cover.is_safe(self) -> Bool {
   claim if result { @inspection.is_solid() }
 
-  @inspection.is_solid()
+  @inspection.is_solid() and @edge == :clean
 }
+
+// Whether something may still show beside the final cover.
+pub fn Cover.needs_a_look(self) -> Bool { @edge == :runs_on }
 
 pub data Findings {
   page_name: Text,

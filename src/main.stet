@@ -155,7 +155,12 @@ fn fix(pages: [cli.File], options: Fix) -> u8 {
   written = results.size.with_noun("page", "pages")
   print_line("Wrote {written} with solid covers to {options.out.text()}/pages.")
   print_line("Read {options.out.text()}/review.html before you publish them.")
-  0
+  unsure = results.sum(findings => findings.covers.count(cover => cover.needs_a_look()))
+  if unsure == 0 { return 0 }
+  print_line(
+    "Ink runs on from {unsure.with_noun("cover", "covers")}, so look at what's left there."
+  )
+  exit_doubtful
 }
 
 fn run(command: Command) -> u8 {

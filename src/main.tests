@@ -3,14 +3,17 @@ import server/scenarios {
   CommandResult, check_all_or_nothing, check_concurrent, read_file, read_file_bytes, run_command,
   write_file,
 }
-import ./drawing { draw, filled_page }
-import ./geometry { rect }
+import ./drawing { draw, inked_page }
+import ./geometry { Rect, rect }
 import ./png/writing { write_png }
 
-// A black bar on white paper, with a stroke of the given level inside it, at `x`.
+const bar = rect(20, 20, 50, 12)
+
+fn solid_file(inks: [Rect]) -> List<u8> { write_png(inked_page(100, 60, inks), Map()) }
+
+// The black bar, with a stroke of the given level inside it, at `x`.
 fn page_file(level: u8, x: Int = 30) -> List<u8> {
-  var page = filled_page(100, 60, [(:gray, 255)])
-  draw(edit page.planes[0], rect(20, 20, 50, 12), 0)
+  var page = inked_page(100, 60, [bar])
   draw(edit page.planes[0], rect(x, 22, 2, 8), level)
   write_png(page, Map())
 }
@@ -84,7 +87,7 @@ test "fix writes the same page, whatever was beneath the cover or after the file
     result = run_command("fix solid.png faint.png -a both.txt -o out")
     expect result.exit_code == 0 and result.stdout.contains("Wrote 2 pages")
     expect read_file_bytes("out/pages/solid.png") == page_file(0)
-    expect read_file_bytes("out/pages/faint.png") == page_file(0)
+    expect read_file_bytes("out/pages/faint.png") == solid_file([rect(19, 19, 52, 14)])
   })
 }
 
@@ -150,5 +153,24 @@ test "a cover that isn't listed is found, unless it's kept or too thin" with sce
 
         """,
     }
+  })
+}
+
+test "fix covers letter tips, and its page then passes the check" with scenarios {
+  with_tool(() => {
+    write_file("tips.png", solid_file([bar, rect(30, 16, 2, 4)]))
+    expect run_command("check tips.png").stdout.contains("DOUBTFUL: ink sticks out of it")
+    expect run_command("fix tips.png -o out").exit_code == 0
+    expect read_file_bytes("out/pages/tips.png") == solid_file([rect(19, 15, 52, 18)])
+    expect run_command("check out/pages/tips.png").exit_code == 0
+  })
+}
+
+test "fix writes the pages but exits with 1 if ink runs on from a cover" with scenarios {
+  with_tool(() => {
+    write_file("line.png", solid_file([bar, rect(30, 0, 1, 60)]))
+    result = run_command("fix line.png -o out")
+    expect result.exit_code == 1 and result.stdout.contains("Ink runs on from 1 cover")
+    expect read_file("out/review.html") is some(sheet) and sheet.contains("Look at what")
   })
 }

@@ -4,11 +4,13 @@ import ./boxing { boxes_over, stacked }
 import ./findings { Cover, Findings }
 import ./flattening { flatten, paint, transparency_of }
 import ./geometry { Rect, bounds_of }
+import ./ink { Surroundings, surroundings_of }
 import ./inspection { inspect }
 import ./page { Page }
 import ./png/reading { Picture }
 import ./strokes { Thickness, default_thickness, find_strokes }
 import ./tones { tones_of }
+import ./widening { widen }
 
 // A cover as it was given. `shape` is exactly its pixels, and `boxes` fit over them.
 data Draft { line: Int?, shape: List<Rect>, boxes: List<Rect> }
@@ -33,11 +35,18 @@ fn draft_covers(areas: [Area], strokes: [List<Rect>], thickness: Thickness) -> L
   drafts
 }
 
-// A cover that's safe keeps its outline.
-fn judge(page: Page, draft: Draft) -> Cover {
-  inspection = inspect(page, draft.shape)
-  boxes = if inspection.is_solid() { draft.shape } else { draft.boxes }
-  Cover { line: draft.line, bounds: bounds_of(draft.shape), inspection, boxes }
+// A cover that's safe keeps its outline, and any other is replaced by its widened boxes.
+fn judge(page: Page, draft: Draft, around: Surroundings, thickness: Thickness) -> Cover {
+  widened = widen(draft.boxes, around, page.bounds(), thickness)
+  cover = Cover {
+    line: draft.line,
+    bounds: bounds_of(draft.shape),
+    inspection: inspect(page, draft.shape),
+    edge: widened.edge,
+    boxes: widened.boxes,
+  }
+
+  if cover.is_safe() { Cover { ..cover, boxes: draft.shape } } else { cover }
 }
 
 // `areas` are the ones that are listed for this page.
@@ -50,11 +59,13 @@ pub fn examine(page_name: Str, picture: Picture, areas: [Area], chosen: Thicknes
   }
 
   thickness = chosen else default_thickness(page.bounds())
-  drafts = draft_covers(areas, find_strokes(tones_of(page), thickness), thickness)
+  tones = tones_of(page)
+  drafts = draft_covers(areas, find_strokes(tones, thickness), thickness)
+  around = surroundings_of(tones, page.bounds(), drafts.map(draft => draft.shape), thickness)
   Findings {
     page_name,
     bounds: page.bounds(),
-    covers: drafts.map(draft => judge(page, draft)),
+    covers: List.filled_by(drafts.size, at => judge(page, drafts[at], around[at], thickness)),
     kept: areas.filter(area => area.action == :keep).map(area => area.rect),
     transparency: transparency_of(page),
     has_extra_data: picture.has_extra_data,

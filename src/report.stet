@@ -21,6 +21,12 @@ fn variation_text(variation: Variation, with_levels: Bool) -> Text {
 pub fn cover_faults(cover: Cover, with_levels: Bool) -> List<Text> {
   var faults = cover.inspection.variations.map(variation => variation_text(variation, with_levels))
   if cover.inspection.is_see_through { faults.push("it isn't opaque") }
+  match cover.edge {
+    :clean => {}
+    :has_tips => faults.push("ink sticks out of it")
+    :runs_on => faults.push("ink runs on from it, further than a letter would")
+  }
+
   faults
 }
 

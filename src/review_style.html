@@ -12,5 +12,6 @@
   text { fill: currentColor; stroke: white; stroke-width: 0.25em; stroke-linejoin: round; paint-order: stroke; font-weight: bold; }
   .safe { color: #0a7d38; }
   .replaced { color: #c75000; }
+  .look { color: #d0002a; }
   .kept { color: #1a5fb4; stroke-dasharray: 6 4; }
 </style>
