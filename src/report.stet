@@ -24,7 +24,7 @@ pub fn cover_faults(cover: Cover, with_levels: Bool) -> List<Text> {
   match cover.edge {
     :clean => {}
     :has_tips => faults.push("ink sticks out of it")
-    :runs_on => faults.push("ink runs on from it, further than a letter would")
+    :runs_on => faults.push("ink runs on from it into other print")
   }
 
   faults

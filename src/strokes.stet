@@ -11,7 +11,7 @@ pub type Thickness = Int where 4 <= it <= 255
 
 // About 1.8 mm on a whole sheet of A4 or Letter, at any resolution.
 pub fn default_thickness(page: Rect) -> Thickness {
-  (max(page.width(), page.height()) / 160).clamp(6, 255)
+  max(page.width(), page.height()).ceil_div(160).clamp(6, 255)
 }
 
 // Slides a band of `thickness` rows down the page. Each list has a byte for each column.

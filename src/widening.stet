@@ -3,7 +3,8 @@ import ./geometry { Rect, bounds_of }
 import ./ink { Mark, Surroundings, reach, rim_width }
 import ./strokes { Thickness }
 
-// Ink that runs on goes further than a letter would, so a person has to look at what it is.
+// Ink that runs on goes too far to be a letter's tip, or joins the next line of print. Some of it
+// is left showing, so a person has to look at what it is.
 pub type Edge = clean | has_tips | runs_on
 
 pub data Widened { boxes: List<Rect>, edge: Edge }
@@ -14,70 +15,100 @@ fn overhang(box: Rect, piece: Rect) -> Int {
   max(sideways, max(box.top - piece.top, piece.bottom - box.bottom))
 }
 
-// Cuts a mark into short pieces, and pairs each with the index of the box that it's nearest to.
-fn assign(mark: Mark, boxes: [Rect], thickness: Thickness) -> List<(Int, Rect)> {
-  var pieces = List<(Int, Rect)>()
+// Cuts a mark into short pieces, and groups them by the index of the nearest box.
+fn pieces_by_box(mark: Mark, boxes: [Rect], thickness: Thickness) -> Map<Int, List<Rect>> {
+  var pieces = Map<Int, List<Rect>>()
   for run in mark.runs {
     for left in run.left..run.right by thickness / 2 {
       piece = Rect { ..run, left, right: min(left + thickness / 2, run.right) }
       nearest = boxes.find_min_by(box => overhang(box, piece)) else panic("a cover has a box")
-      pieces.push((nearest, piece))
+      pieces.get_or_insert(nearest, []).push(piece)
     }
   }
 
   pieces
 }
 
-// Where a box may grow for ink that runs on. It doesn't follow a ruled line along its length, which
-// would take in the rows of a table above and below it.
-fn limit_for(box: Rect, mark: Rect, page: Rect, thickness: Thickness) -> Rect {
-  limit = box.grown(reach(thickness), page)
-  if 3 * mark.width() <= thickness { return Rect { ..limit, top: box.top, bottom: box.bottom } }
-  if 3 * mark.height() <= thickness { return Rect { ..limit, left: box.left, right: box.right } }
+// What a cover's boxes are widened against. `letters` are the larger marks that don't touch it.
+data Setting { page: Rect, thickness: Thickness, letters: List<Rect> }
+
+fn is_dot_sized(mark: Rect, thickness: Thickness) -> Bool {
+  3 * max(mark.width(), mark.height()) <= 2 * thickness
+}
+
+fn shares_columns(a: Rect, b: Rect) -> Bool { a.left < b.right and b.left < a.right }
+
+// A mark that's level with whole letters above or below the box belongs to the next line of print,
+// which the marker only grazed. So the box stops at the body of that line.
+fn Setting.short_of_next_line(self, box: Rect, mark: Rect) -> Rect {
+  var top: Int? = none, bottom: Int? = none
+  for letter in @letters {
+    middle = (letter.top + letter.bottom) / 2
+    is_beside_mark = mark.top <= middle < mark.bottom
+      and max(letter.left - mark.right, mark.left - letter.right) <= 2 * reach(@thickness)
+    if not is_beside_mark or not shares_columns(letter, box) { continue }
+    if middle < box.top { top = min(top else box.top, letter.bottom) }
+    if middle >= box.bottom { bottom = max(bottom else box.bottom, letter.top) }
+  }
+
+  Rect { ..@page, top: top else @page.top, bottom: bottom else @page.bottom }
+}
+
+// A box doesn't follow a ruled line along its length, which would take in the rows of a table.
+fn Setting.within_reach(self, box: Rect, mark: Rect) -> Rect {
+  limit = box.grown(reach(@thickness), @page)
+  is_long = max(mark.width(), mark.height()) > reach(@thickness) - rim_width(@thickness)
+  if not is_long or limit.contains(mark) { return limit }
+  if 3 * mark.width() <= @thickness { return Rect { ..limit, top: box.top, bottom: box.bottom } }
+  if 3 * mark.height() <= @thickness { return Rect { ..limit, left: box.left, right: box.right } }
   limit
 }
 
-// Grows `wider` over a mark that touches the cover.
-fn follow(mark: Mark, boxes: [Rect], edit wider: [Rect], page: Rect, thickness: Thickness) -> Edge {
-  pieces = assign(mark, boxes, thickness)
-  runs_on = pieces.any(((at, piece)) => overhang(boxes[at], piece) > reach(thickness))
+// Returns the boxes grown over a mark that touches the cover, and whether they hold all of it.
+fn Setting.follow(self, mark: Mark, boxes: [Rect]) -> (List<Rect>, Bool) {
   bounds = bounds_of(mark.runs)
-  for (at, piece) in pieces {
-    limit = if runs_on { limit_for(boxes[at], bounds, page, thickness) } else { page }
-    if piece.intersection(limit) is some(part) { wider[at] = wider[at].joined(part) }
+  var wider = boxes.list(), is_whole = true
+  for at, pieces in pieces_by_box(mark, boxes, @thickness) {
+    limit = @within_reach(boxes[at], bounds).intersection(@short_of_next_line(boxes[at], bounds))
+      else panic("both contain the box")
+    for piece in pieces {
+      if not limit.contains(piece) { is_whole = false }
+      if piece.intersection(limit) is some(part) { wider[at] = wider[at].joined(part) }
+    }
   }
 
-  if runs_on { :runs_on } else { :has_tips }
+  (wider, is_whole)
 }
 
 // Dots and accents float clear of their letters. One above may belong to a stem that sticks out
-// itself, so that gap is measured from the widened box.
-fn is_dot_of(mark: Rect, box: Rect, wider: Rect, thickness: Thickness) -> Bool {
-  is_small = 3 * max(mark.width(), mark.height()) <= 2 * thickness
-  is_in_line = mark.left < wider.right and wider.left < mark.right
-  gap = max(wider.top - mark.bottom, mark.top - box.bottom)
-  is_small and is_in_line and gap <= thickness / 2
+// itself, so that gap is measured from the widened box. One below may belong to the next line.
+fn Setting.is_dot_of(self, dot: Rect, box: Rect, wider: Rect) -> Bool {
+  drop = dot.top - box.bottom
+  max(wider.top - dot.bottom, drop) <= @thickness / 2
+    and shares_columns(dot, wider)
+    and not @letters.any(
+      letter => shares_columns(letter, dot) and 0 <= letter.top - dot.bottom < drop
+    )
 }
 
-// All of a cover's boxes go up and down by the same amount, or their steps would show where the
-// tall letters are. Then each gets a margin, for ink that's too faint to have been found.
-fn evened(boxes: [Rect], wider: [Rect], page: Rect, thickness: Thickness) -> List<Rect> {
+// Each box is joined with the one in the same place in `others`.
+fn join_each(edit boxes: [Rect], others: [Rect]) {
+  for at in 0..boxes.size { boxes[at] = boxes[at].joined(others[at]) }
+}
+
+// All of a cover's boxes go up and down by the same amount for tips, or their steps would show
+// where the tall letters are.
+fn even_out(edit wider: [Rect], boxes: [Rect], page: Rect) {
   var rise = 0, drop = 0
   for at, box in boxes {
     rise = max(rise, box.top - wider[at].top)
     drop = max(drop, wider[at].bottom - box.bottom)
   }
 
-  List.filled_by(boxes.size, at => {
-    box = boxes[at]
-    tall = Rect {
-      ..box,
-      top: max(box.top - rise, page.top),
-      bottom: min(box.bottom + drop, page.bottom),
-    }
-
-    tall.joined(wider[at]).grown(rim_width(thickness), page)
-  })
+  for at, box in boxes {
+    (top, bottom) = (max(box.top - rise, page.top), min(box.bottom + drop, page.bottom))
+    wider[at] = Rect { ..wider[at], top, bottom }
+  }
 }
 
 pub fn widen(boxes: [Rect], around: Surroundings, page: Rect, thickness: Thickness) -> Widened {
@@ -85,23 +116,38 @@ pub fn widen(boxes: [Rect], around: Surroundings, page: Rect, thickness: Thickne
   claim result.boxes.size == boxes.size
   claim every at in 0..boxes.size { result.boxes[at].contains(boxes[at]) }
 
-  var wider = boxes.list(), edge: Edge = if around.has_ink_in_rim { :has_tips } else { :clean }
+  loose = around.marks.filter(mark => not mark.is_touching).map(mark => bounds_of(mark.runs))
+  letters = loose.filter(mark => not is_dot_sized(mark, thickness))
+  setting = Setting { page, thickness, letters }
+  var over_tips = boxes.list(), over_other_print = boxes.list()
+  var has_tips = around.has_ink_in_rim, runs_on = false
   for mark in around.marks {
     if not mark.is_touching { continue }
-    outcome = follow(mark, boxes, edit wider, page, thickness)
-    if edge != :runs_on { edge = outcome }
-  }
-
-  // A dot doesn't bring in further dots, or a cover would creep across a speckled page.
-  over_tips = wider
-  for mark in around.marks {
-    bounds = bounds_of(mark.runs)
-    for at, box in boxes {
-      if not is_dot_of(bounds, box, over_tips[at], thickness) { continue }
-      wider[at] = wider[at].joined(bounds)
-      if edge == :clean { edge = :has_tips }
+    (wider, is_whole) = setting.follow(mark, boxes)
+    if is_whole {
+      has_tips = true
+      join_each(edit over_tips, wider)
+    } else {
+      runs_on = true
+      join_each(edit over_other_print, wider)
     }
   }
 
-  Widened { boxes: evened(boxes, wider, page, thickness), edge }
+  // A dot doesn't bring in further dots, or a cover would creep across a speckled page.
+  var over_dots = copy over_tips
+  for dot in loose.filter(mark => is_dot_sized(mark, thickness)) {
+    for at, box in boxes {
+      if not setting.is_dot_of(dot, box, over_tips[at]) { continue }
+      has_tips = true
+      over_dots[at] = over_dots[at].joined(dot)
+    }
+  }
+
+  even_out(edit over_dots, boxes, page)
+  join_each(edit over_dots, over_other_print)
+  Widened {
+    // The margin is for ink that's too faint to have been found.
+    boxes: over_dots.map(box => box.grown(rim_width(thickness), page)),
+    edge: if runs_on { :runs_on } else if has_tips { :has_tips } else { :clean },
+  }
 }

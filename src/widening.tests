@@ -50,3 +50,20 @@ test "the outline doesn't show which step had the tall letter" {
 test "a cover in the page's corner stays on the page" {
   expect widened([rect(5, 0, 2, 5)], [rect(0, 4, 30, 12)]).boxes == [rect(0, 0, 32, 18)]
 }
+
+test "a cover that grazes the next line stops at that line's small letters, and is reported" {
+  below = [rect(60, 55, 9, 19), rect(72, 61, 9, 13), rect(84, 58, 9, 16)]
+  expect widened(below) == Widened { boxes: [rect(38, 38, 64, 25)], edge: :runs_on }
+  above = [rect(60, 21, 9, 19), rect(72, 21, 9, 13)]
+  expect widened(above) == Widened { boxes: [rect(38, 32, 64, 24)], edge: :runs_on }
+}
+
+test "a tall tip is covered, though the next word on its own line is as tall" {
+  expect widened([rect(90, 24, 9, 16), rect(106, 22, 9, 26)])
+    == Widened { boxes: [rect(38, 22, 64, 34)], edge: :has_tips }
+}
+
+test "a dot below is covered, unless it's nearer to a letter of the next line" {
+  expect widened([rect(60, 58, 3, 3)]).edge == :has_tips
+  expect widened([rect(60, 58, 3, 3), rect(60, 63, 3, 12)]).edge == :clean
+}
