@@ -80,15 +80,22 @@ fn Setting.follow(self, mark: Mark, boxes: [Rect]) -> (List<Rect>, Bool) {
   (wider, is_whole)
 }
 
+// Whether a small mark is a comma of the line above the box, or an i's dot in the line below.
+fn Setting.is_on_next_line(self, dot: Rect, box: Rect) -> Bool {
+  @letters.any(letter => {
+    is_comma = letter.bottom <= box.top
+      and letter.top < dot.top < letter.bottom
+      and 3 * (dot.left - letter.right).abs() <= @thickness
+    is_comma
+      or (shares_columns(letter, dot) and 0 <= letter.top - dot.bottom < dot.top - box.bottom)
+  })
+}
+
 // Dots and accents float clear of their letters. One above may belong to a stem that sticks out
-// itself, so that gap is measured from the widened box. One below may belong to the next line.
+// itself, so that gap is measured from the widened box.
 fn Setting.is_dot_of(self, dot: Rect, box: Rect, wider: Rect) -> Bool {
-  drop = dot.top - box.bottom
-  max(wider.top - dot.bottom, drop) <= @thickness / 2
-    and shares_columns(dot, wider)
-    and not @letters.any(
-      letter => shares_columns(letter, dot) and 0 <= letter.top - dot.bottom < drop
-    )
+  gap = max(wider.top - dot.bottom, dot.top - box.bottom)
+  gap <= @thickness / 2 and shares_columns(dot, wider) and not @is_on_next_line(dot, box)
 }
 
 // Each box is joined with the one in the same place in `others`.

@@ -67,3 +67,8 @@ test "a dot below is covered, unless it's nearer to a letter of the next line" {
   expect widened([rect(60, 58, 3, 3)]).edge == :has_tips
   expect widened([rect(60, 58, 3, 3), rect(60, 63, 3, 12)]).edge == :clean
 }
+
+test "a comma of the line above isn't a dot" {
+  expect widened([rect(60, 30, 3, 6)]).edge == :has_tips
+  expect widened([rect(60, 30, 3, 6), rect(49, 20, 9, 13)]).edge == :clean
+}
