@@ -31,6 +31,9 @@ simd fn flatten_deep_row(edit high: [u8], edit low: [u8], high_alphas: [u8], low
 
 // Returns the page as it looks on white paper. It has only color planes.
 pub fn flatten(take page: Page) -> Page {
+  // A page that has nothing but color is left exactly as it is.
+  claim if (old page).planes.all(plane => plane.channel.is_color) { result == old page }
+
   var colors = List<Plane>(), alphas = List<Rows>()
   Page { width, height, planes } = take page
   for plane in take planes {
@@ -103,7 +106,7 @@ pub fn fill(edit rows: Rows, rects: [Rect], value: u8) {
   }
 }
 
-spec fn is_filled(rows: [List<u8>], before: [List<u8>], rects: [Rect], value: Int) -> Bool {
+pub spec fn is_filled(rows: [List<u8>], before: [List<u8>], rects: [Rect], value: Int) -> Bool {
   every x: Int, y: Int {
     sample_at(rows, x, y) == if is_covered(rects, x, y) { value } else { sample_at(before, x, y) }
   }

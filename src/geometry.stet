@@ -22,6 +22,12 @@ pub spec fn is_covered(rects: [Rect], x: Int, y: Int) -> Bool {
 }
 
 pub fn Rect.contains(self, other: Rect) -> Bool {
+  claim if result {
+    every x: Int, y: Int {
+      if is_covered([other], x, y) { is_covered([self], x, y) }
+    }
+  }
+
   @left <= other.left and other.right <= @right and @top <= other.top and other.bottom <= @bottom
 }
 

@@ -23,7 +23,7 @@ spec fn is_within(plane: Plane, shape: [Rect], low: Int, high: Int) -> Bool {
 }
 
 // Each sample in the shape equals the first one, and if they're alphas, that one is 255.
-spec fn is_flat(plane: Plane, shape: [Rect]) -> Bool {
+pub spec fn is_flat(plane: Plane, shape: [Rect]) -> Bool {
   corner = shape.first() else return true
   first = sample_at(plane.rows, corner.left, corner.top)
   is_within(plane, shape, first, first) and (plane.channel != :alpha or first == 255)

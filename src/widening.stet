@@ -100,6 +100,11 @@ fn Setting.is_dot_of(self, dot: Rect, box: Rect, wider: Rect) -> Bool {
 
 // Each box is joined with the one in the same place in `others`.
 fn join_each(edit boxes: [Rect], others: [Rect]) {
+  require others.size == boxes.size
+  claim every at in 0..boxes.size {
+    boxes[at].contains((old boxes)[at]) and boxes[at].contains(others[at])
+  }
+
   for at in 0..boxes.size { boxes[at] = boxes[at].joined(others[at]) }
 }
 
@@ -129,6 +134,9 @@ pub fn widen(boxes: [Rect], around: Surroundings, page: Rect, thickness: Thickne
   var over_tips = boxes.list(), over_other_print = boxes.list()
   var has_tips = around.has_ink_in_rim, runs_on = false
   for mark in around.marks {
+    invariant over_other_print.size == boxes.size
+    invariant every at in 0..boxes.size { over_other_print[at].contains(boxes[at]) }
+
     if not mark.is_touching { continue }
     (wider, is_whole) = setting.follow(mark, boxes)
     if is_whole {
