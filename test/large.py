@@ -1,0 +1,65 @@
+#!/usr/bin/env python3
+"""Fixes a noisy A4 page of 600 dpi in color, and a batch of pages, with the built program."""
+import functools
+import os
+import random
+import subprocess
+import sys
+import zlib
+from pathlib import Path
+
+sys.dont_write_bytecode = True
+from png_files import assemble, stored_rows
+
+WIDTH, HEIGHT = 4961, 7016
+LEFT, TOP, RIGHT, BOTTOM = 900, 6000, 4000, 6100
+MARGIN = 6  # at this size of page
+rng = random.Random(1)
+PAPER = [bytes(rng.randrange(232, 240) for _ in range(3 * WIDTH)) for _ in range(7)]
+
+
+@functools.cache
+def row(paper, bar_left, bar_right, level):
+    return PAPER[paper][:3 * bar_left] + bytes([level]) * 3 * (bar_right - bar_left) \
+        + PAPER[paper][3 * bar_right:]
+
+
+def page_rows(margin, level):
+    return [row(y % 7, LEFT - margin, RIGHT + margin, level) if TOP - margin <= y < BOTTOM + margin
+            else PAPER[y % 7] for y in range(HEIGHT)]
+
+
+@functools.cache
+def difference(line, above):
+    return b"\2" + bytes((a - b) % 256 for a, b in zip(line, above))
+
+
+def run(*arguments):
+    return subprocess.run([os.environ["PROGRAM"], *arguments], capture_output=True, text=True)
+
+
+# Only the blue of the bar's very last pixel differs, and by one level.
+rows = page_rows(0, 20)
+rows[BOTTOM - 1] = rows[BOTTOM - 1][:3 * RIGHT - 1] + b"\x15" + rows[BOTTOM - 1][3 * RIGHT:]
+compressed = zlib.compress(b"".join(b"\0" + line for line in rows), 1)
+Path("large.png").write_bytes(assemble(WIDTH, HEIGHT, 8, 2, compressed))
+
+checked = run("check", "large.png")
+assert checked.returncode == 1, checked
+assert "at 900 6000 3100 100, unlisted: DOUBTFUL: blue varies by 1/255\n" in checked.stdout, checked
+
+assert run("fix", "large.png", "-o", "one").returncode == 0
+fixed = page_rows(MARGIN, 0)
+expected = b"".join(map(difference, fixed, [bytes(3 * WIDTH)] + fixed))
+assert stored_rows(Path("one/pages/large.png").read_bytes()) == expected
+assert run("check", "one/pages/large.png").returncode == 0
+
+# More pages than fit in one batch. Each has its own width, so that a mix-up would show.
+names = [f"{n}.png" for n in range(1, 301)]
+for width, name in enumerate(names, 1):
+    Path(name).write_bytes(assemble(width, 1, 8, 0, zlib.compress(b"\0" + b"\xee" * width)))
+batch = run("fix", *names, "-o", "many")
+assert batch.returncode == 0, batch
+assert batch.stdout.splitlines()[:300] == [f"{name}: no covers" for name in names]
+for width, name in enumerate(names, 1):
+    assert stored_rows(Path("many/pages", name).read_bytes())[1:] == b"\xee" * width
