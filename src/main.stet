@@ -25,13 +25,13 @@ type Pages = List<cli.File> where it.size > 0
 
 data Check {
   areas: cli.File?,       // a file of lines such as `hide X Y WIDTH HEIGHT page-1.png`
-  thickness: Thickness?,  // the thinnest unlisted cover to look for, from 4 to 255
+  thickness: Thickness?,  // the thinnest unlisted cover to look for
 }
 
 data Fix {
   areas: cli.File?,       // a file of lines such as `hide X Y WIDTH HEIGHT page-1.png`
   out: cli.File,          // a new folder for the results
-  thickness: Thickness?,  // the thinnest unlisted cover to look for, from 4 to 255
+  thickness: Thickness?,  // the thinnest unlisted cover to look for
 }
 
 Command is cli.Cli
