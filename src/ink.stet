@@ -13,6 +13,10 @@ pub fn rim_width(thickness: Thickness) -> Int { thickness / 8 + 1 }
 // How far ink is followed from a cover. It's about the size of a letter.
 pub fn reach(thickness: Thickness) -> Int { 2 * thickness }
 
+// A cover that's all of one color has no soft edge, so it has no rim, and print can come right up
+// to it.
+pub data Outline { shape: List<Rect>, is_solid: Bool }
+
 // A connected piece of ink beyond the rim.
 pub data Mark { runs: List<Rect>, is_touching: Bool }
 
@@ -77,19 +81,20 @@ fn marks_in(tones: Rows, zone: Zone) -> List<Mark> {
   })
 }
 
-// Returns what's around each shape. All of them are first taken off the page, and then their rims,
+// Returns what's around each cover. All of them are first taken off the page, and then their rims,
 // so that one cover isn't taken for ink that sticks out of the next.
 pub fn surroundings_of(
   take tones: Rows,
   page: Rect,
-  shapes: [List<Rect>],
+  outlines: [Outline],
   thickness: Thickness,
 ) -> List<Surroundings> {
-  for shape in shapes { fill(edit tones, shape, covered) }
-  zones = shapes.map(shape => {
+  for outline in outlines { fill(edit tones, outline.shape, covered) }
+  zones = outlines.map(outline => {
     // The extra pixel shows whether ink goes on beyond the reach.
-    window = bounds_of(shape).grown(reach(thickness) + 1, page)
-    rim = shape.map(part => part.grown(rim_width(thickness), page))
+    window = bounds_of(outline.shape).grown(reach(thickness) + 1, page)
+    width = if outline.is_solid { 0 } else { rim_width(thickness) }
+    rim = outline.shape.map(part => part.grown(width, page))
     ink_below = ink_threshold(tones, window)
     Zone {
       window,

@@ -6,8 +6,13 @@ import ./tones { tones_of }
 const bar = rect(30, 30, 40, 12)
 
 // Whether the bar's rim has ink, and each mark's bounds and whether it touches the bar.
-fn around_bar(page: Page, others: [List<Rect>] = []) -> (Bool, List<(Rect, Bool)>) {
-  found = surroundings_of(tones_of(page), page.bounds(), others + [[bar]], 8)[others.size]
+fn around_bar(
+  page: Page,
+  others: [List<Rect>] = [],
+  is_solid: Bool = false,
+) -> (Bool, List<(Rect, Bool)>) {
+  outlines = (others + [[bar]]).map(shape => Outline { shape, is_solid })
+  found = surroundings_of(tones_of(page), page.bounds(), outlines, 8)[others.size]
   (found.has_ink_in_rim, found.marks.map(mark => (bounds_of(mark.runs), mark.is_touching)))
 }
 
@@ -33,4 +38,10 @@ test "shading behind a cover isn't ink" {
 test "the next cover isn't ink" {
   next = rect(30, 43, 40, 12)
   expect around_bar(inked_page(100, 70, [bar, next]), [[next]]) == (false, [])
+}
+
+test "only ink that's right against a solid cover touches it" {
+  (tip, word) = (rect(40, 29, 1, 1), rect(71, 32, 5, 8))
+  expect around_bar(inked_page(100, 70, [bar, tip, word]), is_solid: true)
+    == (false, [(tip, true), (word, false)])
 }

@@ -4,8 +4,8 @@ import ./boxing { boxes_over, stacked }
 import ./findings { Cover, Findings }
 import ./flattening { flatten, paint, transparency_of }
 import ./geometry { Rect, bounds_of, is_covered }
-import ./ink { Surroundings, surroundings_of }
-import ./inspection { inspect, is_flat }
+import ./ink { Outline, Surroundings, surroundings_of }
+import ./inspection { Inspection, inspect, is_flat }
 import ./page { Page, sample_at }
 import ./png/reading { Picture }
 import ./strokes { Thickness, default_thickness, find_strokes }
@@ -49,20 +49,24 @@ fn draft_covers(areas: [Area], strokes: [List<Rect>], thickness: Thickness) -> L
 }
 
 // A cover that's safe keeps its outline, and any other is replaced by its widened boxes.
-fn judge(page: Page, draft: Draft, around: Surroundings, thickness: Thickness) -> Cover {
-  claim if result.is_safe() {
-    every plane in page.planes { is_flat(plane, result.boxes) }
-  }
+fn judge(
+  page: Rect,
+  draft: Draft,
+  inspection: Inspection,
+  around: Surroundings,
+  thickness: Thickness,
+) -> Cover {
+  claim if result.is_safe() { inspection.is_solid() and result.boxes == draft.shape }
 
   claim every area: Rect {
     if starts_with_area(draft, area) { result.boxes.size > 0 and result.boxes[0].contains(area) }
   }
 
-  widened = widen(draft.boxes, around, page.bounds(), thickness)
+  widened = widen(draft.boxes, around, page, thickness)
   cover = Cover {
     line: draft.line,
     bounds: bounds_of(draft.shape),
-    inspection: inspect(page, draft.shape),
+    inspection,
     edge: widened.edge,
     boxes: widened.boxes,
   }
@@ -100,11 +104,18 @@ pub fn examine(page_name: Str, picture: Picture, areas: [Area], chosen: Thicknes
   thickness = chosen else default_thickness(page.bounds())
   tones = tones_of(page)
   drafts = draft_covers(areas, find_strokes(tones, thickness), thickness)
-  around = surroundings_of(tones, page.bounds(), drafts.map(draft => draft.shape), thickness)
+  inspections = drafts.map(draft => inspect(page, draft.shape))
+  outlines = List.filled_by(drafts.size, at => {
+    Outline { shape: drafts[at].shape, is_solid: inspections[at].is_solid() }
+  })
+
+  around = surroundings_of(tones, page.bounds(), outlines, thickness)
   Findings {
     page_name,
     bounds: page.bounds(),
-    covers: List.filled_by(drafts.size, at => judge(page, drafts[at], around[at], thickness)),
+    covers: List.filled_by(drafts.size, at => {
+      judge(page.bounds(), drafts[at], inspections[at], around[at], thickness)
+    }),
     kept: areas.filter(area => area.action == :keep).map(area => area.rect),
     transparency: transparency_of(page),
     has_extra_data: picture.has_extra_data,

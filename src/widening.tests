@@ -1,6 +1,6 @@
 import ./drawing { inked_page }
 import ./geometry { rect }
-import ./ink { surroundings_of }
+import ./ink { Outline, surroundings_of }
 import ./tones { tones_of }
 
 const bar = rect(40, 40, 60, 14)
@@ -8,7 +8,8 @@ const bar = rect(40, 40, 60, 14)
 // At this thickness the margin is 2, the reach is 24, and a dot may be 6 away.
 fn widened(inks: [Rect], boxes: List<Rect> = [bar]) -> Widened {
   page = inked_page(200, 100, boxes + inks)
-  widen(boxes, surroundings_of(tones_of(page), page.bounds(), [boxes], 12)[0], page.bounds(), 12)
+  outline = Outline { shape: boxes, is_solid: false }
+  widen(boxes, surroundings_of(tones_of(page), page.bounds(), [outline], 12)[0], page.bounds(), 12)
 }
 
 test "nearby words and lines aren't taken in" {
