@@ -17,11 +17,13 @@ fn outcome(cover: Cover) -> Str {
   if cover.is_safe() { "safe" } else if cover.needs_a_look() { "look" } else { "replaced" }
 }
 
+// The number goes inside the cover, where it can't hide anything that the reader should see.
 fn marker(number: Int, cover: Cover, text_size: Int) -> Html {
-  corner = cover.boxes[0]
+  box = cover.boxes.max_by(box => box.area()) else panic("a cover has a box")
+  (x, y) = (box.left + box.width() / 2, box.top + box.height() / 2)
   """
     <g class="{outcome(cover)}">{cover.boxes.map(outline)}
-    <text x="{corner.left}" y="{corner.top}" font-size="{text_size}">{number}</text></g>
+    <text x="{x}" y="{y}" dy="0.35em" font-size="{text_size}">{number}</text></g>
     """
 }
 
@@ -38,7 +40,7 @@ fn note(cover: Cover) -> Html {
 fn section(findings: Findings) -> Html {
   (width, height) = (findings.bounds.width(), findings.bounds.height())
   covers = findings.covers
-  markers = List.filled_by(covers.size, at => marker(at + 1, covers[at], width.ceil_div(50)))
+  markers = List.filled_by(covers.size, at => marker(at + 1, covers[at], width.ceil_div(60)))
   var page_notes = List<Html>()
   for area in findings.kept {
     page_notes.push("<p class='kept'>Kept at {report.position(area)}: not searched for covers.</p>")

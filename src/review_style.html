@@ -9,7 +9,7 @@
   .notes { flex: 2 1 18rem; }
   li { margin-bottom: 0.6rem; }
   rect { fill: none; stroke: currentColor; stroke-width: 2px; vector-effect: non-scaling-stroke; }
-  text { fill: currentColor; stroke: white; stroke-width: 0.25em; stroke-linejoin: round; paint-order: stroke; font-weight: bold; }
+  text { fill: white; font-weight: bold; text-anchor: middle; }
   .safe { color: #0a7d38; }
   .replaced { color: #c75000; }
   .look { color: #d0002a; }
