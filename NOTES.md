@@ -10,6 +10,9 @@ The spec is a short brief, so these were decided here. The owner may want them o
   publication, and hiding too little can't be undone after it.
 - **May the review sheet say why a cover was doubtful?** It names the kind of fault, such as "red
   varies", but gives no measurement of what was beneath.
+- **How far should a cover follow ink that joins a table's rule or the next line of print?** Only
+  part of the way, and then the reporter is told to look. Following all of it would black out text
+  that was meant to be read.
 
 ## Rules that must always hold
 1. Every pixel in a final cover has exactly one color, whatever was beneath it.
@@ -19,3 +22,39 @@ The spec is a short brief, so these were decided here. The owner may want them o
 5. Every area that I list is covered in full, or else nothing is written.
 6. A written page holds only what can be seen: no color under transparency, and no extra data.
 7. My originals are never changed, and I never get half of a set of pages.
+
+## Other rules
+Covers
+- All final covers are black, including one that was safe in another color.
+- A safe cover keeps its outline. Any other becomes one or a few rectangles, with a margin of an
+  eighth of the thickness plus a pixel.
+- There's no tolerance, so nearly every scanned marker stroke is doubtful. So is a listed area that
+  takes in some paper, or one where only a palette's index varies.
+- An unlisted cover is darker than three fifths of the paper's tone, or is more than half
+  transparent on a page that's mostly opaque. So a scanner's black border counts, and a page of light
+  text on dark is one large cover.
+- A stroke that overlaps a listed area is part of that area's cover.
+- `keep` only spares a stroke that's wholly inside it. It doesn't stop another cover from widening
+  into it.
+- The default thickness is never under 6 pixels or over 255.
+
+Widening
+- Ink is a fifth darker than the paper nearby. A cover that ink touches is doubtful, even if it's
+  solid, so a fixed page can fail `check` where a final cover meets other print.
+- Touching ink is followed for up to twice the thickness. It isn't followed along a ruled line, or
+  into the body of the next line of print. If any is left, it "runs on".
+- Dots and accents are covered if they're above or below a cover, within half the thickness. Pages
+  are taken to be upright for this.
+- All the rectangles of one cover grow up and down by the same amount for tips, so that their steps
+  don't show where the tall letters are.
+
+Files
+- `check` doesn't pass a page that has any transparency or extra data, wherever it is.
+- Pages are flattened onto white, and written as gray or RGB. A 16-bit page stays 16-bit.
+- Only the resolution, gamma, primaries and sRGB chunks are passed on. Color profiles, EXIF rotation
+  and later frames of an animation aren't.
+- A PNG that's damaged, or has more rows than its header says, is refused.
+- A mistaken line in the list of areas stops the run. So does an area that doesn't fit on its page,
+  or whose page wasn't given, and two pages with the same file name.
+- `--out` has to be new or empty, in a folder that exists.
+- The review sheet shows the pages' file names, but never a comment from the list of areas.
