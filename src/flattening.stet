@@ -99,11 +99,7 @@ simd fn varies_unseen(plane: Plane, alpha: Plane) -> Bool {
 pub fn fill(edit rows: Rows, rects: [Rect], value: u8) {
   claim is_filled(rows, old rows, rects, value)
 
-  for done, area in rects {
-    invariant is_filled(rows, old rows, rects[..done], value)
-
-    fill_one(edit rows, area, value)
-  }
+  for area in rects { fill_one(edit rows, area, value) }
 }
 
 pub spec fn is_filled(rows: [List<u8>], before: [List<u8>], rects: [Rect], value: Int) -> Bool {
@@ -118,15 +114,7 @@ fn fill_one(edit rows: Rows, area: Rect, value: u8) {
     sample_at(rows, x, y) == if is_inside { value } else { sample_at(old rows, x, y) }
   }
 
-  for row in area.top..area.bottom {
-    invariant rows.size == (old rows).size
-    invariant every x: Int, y: Int {
-      is_done = area.left <= x < area.right and area.top <= y < row
-      sample_at(rows, x, y) == if is_done { value } else { sample_at(old rows, x, y) }
-    }
-
-    rows[row][area.left..area.right].fill(value)
-  }
+  for row in area.top..area.bottom { rows[row][area.left..area.right].fill(value) }
 }
 
 // Paints the rectangles black. All covers get the same color, so that they can overlap.

@@ -46,17 +46,8 @@ fn range_of(plane: Plane, shape: [Rect]) -> Range {
   claim is_within(plane, shape, result.low, result.high)
 
   var range = Range {}
-  for done, area in shape {
-    invariant is_within(plane, shape[..done], range.low, range.high)
-
+  for area in shape {
     for y in area.top..area.bottom {
-      invariant is_within(plane, shape[..done], range.low, range.high)
-      invariant every above in area.top..y {
-        every x in area.left..area.right {
-          range.low <= sample_at(plane.rows, x, above) <= range.high
-        }
-      }
-
       range = range.including(plane.rows[y][area.left..area.right])
     }
   }
@@ -72,11 +63,7 @@ pub fn inspect(page: Page, shape: [Rect]) -> Inspection {
   }
 
   var variations = List<Variation>(), is_see_through = false
-  for done, plane in page.planes {
-    invariant if variations.is_empty() and not is_see_through {
-      every i in 0..done { is_flat(page.planes[i], shape) }
-    }
-
+  for plane in page.planes {
     range = range_of(plane, shape)
     if plane.channel == :alpha and range.low != opaque { is_see_through = true }
     if range.low < range.high and not variations.any(known => known.channel == plane.channel) {

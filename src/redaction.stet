@@ -30,9 +30,6 @@ fn draft_covers(areas: [Area], strokes: [List<Rect>], thickness: Thickness) -> L
   listed = areas.filter(area => area.action == :hide)
   var drafts = listed.map(area => Draft { line: area.line, shape: [area.rect], boxes: [area.rect] })
   for runs in strokes {
-    invariant drafts.size >= listed.size
-    invariant every at in 0..listed.size { starts_with_area(drafts[at], listed[at].rect) }
-
     bounds = bounds_of(runs)
     if areas.any(area => area.action == :keep and area.rect.contains(bounds)) { continue }
     (shape, boxes) = (stacked(runs), boxes_over(runs, thickness))

@@ -134,7 +134,6 @@ pub fn widen(boxes: [Rect], around: Surroundings, page: Rect, thickness: Thickne
   var over_tips = boxes.list(), over_other_print = boxes.list()
   var has_tips = around.has_ink_in_rim, runs_on = false
   for mark in around.marks {
-    invariant over_other_print.size == boxes.size
     invariant every at in 0..boxes.size { over_other_print[at].contains(boxes[at]) }
 
     if not mark.is_touching { continue }
