@@ -1,5 +1,5 @@
 // A page's pixels, with each channel in a plane of its own, so that a vector holds 32 pixels.
-import ./geometry { Coordinate, Rect }
+import ./geometry { Coordinate, Rect, rect }
 
 pub table Channel | is_color: Bool {
   gray            | true
@@ -21,7 +21,7 @@ pub data Plane { channel: Channel, is_low_byte: Bool = false, rows: Rows }
 pub data Page { width: Coordinate, height: Coordinate, planes: List<Plane> }
   where width > 0, height > 0
 
-pub fn Page.bounds(self) -> Rect { Rect { left: 0, top: 0, right: @width, bottom: @height } }
+pub fn Page.bounds(self) -> Rect { rect(0, 0, @width, @height) }
 
 pub const opaque: u8 = 255
 

@@ -1,7 +1,7 @@
 // A run is a rectangle that's one pixel high. A shape of any outline is kept as a list of runs,
 // from top to bottom and then from left to right.
 import graph { UnionFind }
-import ./geometry { Rect }
+import ./geometry { Rect, rect }
 
 // Adds the runs of 1s in a mask of 0s and 1s, whose first byte is the pixel at (left, y).
 pub fn add_runs(edit runs: List<Rect>, mask: [u8], left: Int, y: Int) {
@@ -9,7 +9,7 @@ pub fn add_runs(edit runs: List<Rect>, mask: [u8], left: Int, y: Int) {
   while mask[at..].find(1) is some(gap) {
     start = at + gap
     at = start + mask[start..].find_or_end(0)
-    runs.push(Rect { left: left + start, top: y, right: left + at, bottom: y + 1 })
+    runs.push(rect(left + start, y, at - start, 1))
   }
 }
 

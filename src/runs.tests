@@ -1,5 +1,3 @@
-import ./geometry { rect }
-
 type Grid = [[Bool; 6]; 5]
 
 // Spreads the lowest label to every neighbor until nothing changes. Empty cells are labeled none.
