@@ -43,8 +43,8 @@ Widening
   solid, so a fixed page can fail `check` where a final cover meets other print.
 - Touching ink is followed for up to twice the thickness. It isn't followed along a ruled line, or
   into the body of the next line of print. If any is left, it "runs on".
-- Dots and accents are covered if they're above or below a cover, within half the thickness. Pages
-  are taken to be upright for this.
+- Dots and accents are covered if they're above or below a cover, within half the thickness. One may
+  be as wide as the thickness if it's flat, as a tilde is. Pages are taken to be upright for this.
 - All the rectangles of one cover grow up and down by the same amount for tips, so that their steps
   don't show where the tall letters are.
 

@@ -17,7 +17,7 @@ pub fn reach(thickness: Thickness) -> Int { 2 * thickness }
 // to it.
 pub data Outline { shape: List<Rect>, is_solid: Bool }
 
-// A connected piece of ink beyond the rim.
+// A connected piece of ink, from the rim's outermost pixel outward.
 pub data Mark { runs: List<Rect>, is_touching: Bool }
 
 pub data Surroundings { has_ink_in_rim: Bool, marks: List<Mark> }
@@ -104,7 +104,13 @@ pub fn surroundings_of(
     }
   })
 
-  for zone in zones { fill(edit tones, zone.rim, covered) }
+  // Ink in a rim's outermost pixel stays, and is followed as a tip. The margin alone would end
+  // right at that ink, and leave its faint fringe showing.
+  for outline in outlines {
+    if outline.is_solid { continue }
+    fill(edit tones, outline.shape.map(part => part.grown(rim_width(thickness) - 1, page)), covered)
+  }
+
   zones.map(zone => Surroundings {
     has_ink_in_rim: zone.has_ink_in_rim,
     marks: marks_in(tones, zone),

@@ -18,7 +18,7 @@ fn around_bar(
 
 test "a tip touches the cover, and the next word doesn't" {
   page = inked_page(100, 70, [bar, rect(40, 24, 2, 10), rect(74, 32, 5, 8)])
-  expect around_bar(page) == (true, [(rect(40, 24, 2, 4), true), (rect(74, 32, 5, 8), false)])
+  expect around_bar(page) == (true, [(rect(40, 24, 2, 5), true), (rect(74, 32, 5, 8), false)])
 }
 
 test "a single faint pixel at the cover's edge is noticed" {

@@ -32,8 +32,10 @@ fn pieces_by_box(mark: Mark, boxes: [Rect], thickness: Thickness) -> Map<Int, Li
 // What a cover's boxes are widened against. `letters` are the larger marks that don't touch it.
 data Setting { page: Rect, thickness: Thickness, letters: List<Rect> }
 
+// A tilde or a circumflex is as wide as a letter, but much flatter.
 fn is_dot_sized(mark: Rect, thickness: Thickness) -> Bool {
   3 * max(mark.width(), mark.height()) <= 2 * thickness
+    or (2 * mark.height() <= thickness and mark.width() <= thickness)
 }
 
 fn shares_columns(a: Rect, b: Rect) -> Bool { a.left < b.right and b.left < a.right }

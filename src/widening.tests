@@ -73,3 +73,13 @@ test "a comma of the line above isn't a dot" {
   expect widened([rect(60, 30, 3, 6)]).edge == :has_tips
   expect widened([rect(60, 30, 3, 6), rect(49, 20, 9, 13)]).edge == :clean
 }
+
+test "a tip that ends with the rim still gets a margin" {
+  expect widened([rect(50, 38, 2, 2)]).boxes == [rect(38, 36, 64, 20)]
+  expect widened([rect(50, 39, 2, 1)]) == Widened { boxes: [rect(38, 38, 64, 18)], edge: :has_tips }
+}
+
+test "a tilde is covered, though it's wider than a dot" {
+  expect widened([rect(60, 31, 11, 4)])
+    == Widened { boxes: [rect(38, 29, 64, 27)], edge: :has_tips }
+}
