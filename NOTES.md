@@ -8,6 +8,9 @@ The spec is a short brief, so these were decided here. The owner may want them o
 - **Is a dark photo, logo or very heavy headline an unlisted cover?** It can't be told from one, so
   it's covered, unless the reporter marks it `keep`. Hiding too much can be undone before
   publication, and hiding too little can't be undone after it.
+- **Is a light gap in a dark stroke part of the cover?** A small or enclosed one is, so a word that's
+  walled in by covers on all sides is blacked out unless it's marked `keep`. A larger opening is taken
+  for the page, and faint marks in it aren't noticed, any more than elsewhere on the paper.
 - **May the review sheet say why a cover was doubtful?** It names the kind of fault, such as "red
   varies", but gives no measurement of what was beneath.
 - **How far should a cover follow ink that joins a table's rule or the next line of print?** Only
@@ -27,20 +30,24 @@ The spec is a short brief, so these were decided here. The owner may want them o
 Covers
 - All final covers are black, including one that was safe in another color.
 - A safe cover keeps its outline. Any other becomes one or a few rectangles, with a margin of an
-  eighth of the thickness plus a pixel.
+  eighth of the thickness plus a pixel, and with any bites between them filled.
 - There's no tolerance, so nearly every scanned marker stroke is doubtful. So is a listed area that
   takes in some paper, or one where only a palette's index varies.
 - An unlisted cover is darker than three fifths of the paper's tone, or is more than half
   transparent on a page that's mostly opaque. So a scanner's black border counts, and a page of light
   text on dark is one large cover.
 - A stroke that overlaps a listed area is part of that area's cover.
-- `keep` only spares a stroke that's wholly inside it. It doesn't stop another cover from widening
-  into it.
+- A stroke includes these gaps: one that's at most twice the thickness wide, or less than the
+  thickness high; a bite out of a corner, of up to twice the thickness each way; and a window that it
+  encloses, unless that's over eight times the thickness each way, as inside a scanner's border.
+- `keep` only spares a stroke or a window that's wholly inside it. It doesn't stop another cover from
+  widening into it.
 - The default thickness is never under 6 pixels or over 255.
 
 Widening
 - Ink is a fifth darker than the paper nearby. A cover that ink touches is doubtful, even if it's
-  solid, so a fixed page can fail `check` where a final cover meets other print.
+  solid, so a fixed page can fail `check` where a final cover meets other print. It can also fail
+  where two final covers meet and leave a gap between them.
 - Touching ink is followed for up to twice the thickness. It isn't followed along a ruled line, or
   into the body of the next line of print. If any is left, it "runs on".
 - Dots and accents are covered if they're above or below a cover, within half the thickness. One may

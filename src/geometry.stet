@@ -35,6 +35,11 @@ pub fn Rect.overlaps(self, other: Rect) -> Bool {
   @left < other.right and other.left < @right and @top < other.bottom and other.top < @bottom
 }
 
+// Whether they overlap, or meet along an edge or at a corner.
+pub fn Rect.touches(self, other: Rect) -> Bool {
+  @left <= other.right and other.left <= @right and @top <= other.bottom and other.top <= @bottom
+}
+
 pub fn Rect.intersection(self, other: Rect) -> Rect? {
   if not @overlaps(other) { return none }
   Rect {

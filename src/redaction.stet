@@ -3,6 +3,7 @@ import ./areas { Area, BadLine }
 import ./boxing { boxes_over, stacked }
 import ./findings { Cover, Findings }
 import ./flattening { flatten, paint, transparency_of }
+import ./gaps { with_bites_filled }
 import ./geometry { Rect, bounds_of, is_covered }
 import ./ink { Outline, Surroundings, surroundings_of }
 import ./inspection { Inspection, inspect, is_flat }
@@ -65,7 +66,7 @@ fn judge(
     bounds: bounds_of(draft.shape),
     inspection,
     edge: widened.edge,
-    boxes: widened.boxes,
+    boxes: with_bites_filled(widened.boxes, thickness),
   }
 
   if cover.is_safe() { Cover { ..cover, boxes: draft.shape } } else { cover }
@@ -100,7 +101,8 @@ pub fn examine(page_name: Str, picture: Picture, areas: [Area], chosen: Thicknes
 
   thickness = chosen else default_thickness(page.bounds())
   tones = tones_of(page)
-  drafts = draft_covers(areas, find_strokes(tones, thickness), thickness)
+  kept = areas.filter(area => area.action == :keep).map(area => area.rect)
+  drafts = draft_covers(areas, find_strokes(tones, thickness, kept), thickness)
   inspections = drafts.map(draft => inspect(page, draft.shape))
   outlines = List.filled_by(drafts.size, at => {
     Outline { shape: drafts[at].shape, is_solid: inspections[at].is_solid() }
@@ -113,7 +115,7 @@ pub fn examine(page_name: Str, picture: Picture, areas: [Area], chosen: Thicknes
     covers: List.filled_by(drafts.size, at => {
       judge(page.bounds(), drafts[at], inspections[at], around[at], thickness)
     }),
-    kept: areas.filter(area => area.action == :keep).map(area => area.rect),
+    kept,
     transparency: transparency_of(page),
     has_extra_data: picture.has_extra_data,
   }

@@ -3,9 +3,9 @@ import ./areas { Action }
 import ./drawing { deepened, draw, filled_page, inked_page }
 import ./geometry { rect }
 
-fn examined(page: Page, marks: [(Action, Rect)] = []) -> Findings {
+fn examined(page: Page, marks: [(Action, Rect)] = [], thickness: Thickness = 8) -> Findings {
   areas = marks.map(((action, area)) => Area { line: 1, action, rect: area, page_name: "a.png" })
-  examine("a.png", Picture { page, hints: Map(), has_extra_data: false }, areas, 8)
+  examine("a.png", Picture { page, hints: Map(), has_extra_data: false }, areas, thickness)
 }
 
 const bar = rect(20, 20, 60, 12)
@@ -19,8 +19,72 @@ test "an unlisted solid bar is safe, and stays as it is" {
 
 test "one odd pixel anywhere in an unlisted bar makes it doubtful" {
   var page = inked_page(60, 30, [rect(10, 10, 20, 9)])
-  page.planes[0].rows[each(10..19)][each(11..29)] = each(1, 235)
+  page.planes[0].rows[each(10..19)][each(10..30)] = each(1, 235)
   expect not examined(page).is_safe()
+}
+
+const wide_bar = rect(20, 20, 120, 30)
+
+fn page_of_240(patches: [(Rect, u8)]) -> Page {
+  var page = filled_page(200, 100, [(:gray, 240)])
+  for (area, level) in patches { draw(edit page.planes[0], area, level) }
+  page
+}
+
+fn expect_replaced_in_full(patches: [(Rect, u8)], thickness: Thickness) {
+  page = page_of_240([(wide_bar, u8(0))] + patches)
+  findings = examined(page, [], thickness)
+  expect not findings.is_safe()
+  expect inspect(redact(page, findings.covers), [wide_bar]).is_solid()
+}
+
+test "a faint corner, or a faint stroke in a window, is part of the bar" {
+  expect_replaced_in_full([(rect(20, 20, 1, 1), 235)], 6)
+  expect_replaced_in_full([(rect(50, 28, 40, 14), 240), (rect(60, 31, 2, 8), 235)], 6)
+}
+
+// The places next to an end are tried as often as all the others.
+fn any_offset(edit rng: random.Rng, room: Int) -> Int {
+  rng.choice([0, min(1, room), rng.between(0, room), max(room - 1, 0), room])
+    else panic("not empty")
+}
+
+test "a bar with a letter-sized patch anywhere in it is replaced in full" (seed: u32, level: u8) {
+  var rng = random.new(seed)
+  thickness = rng.between(4, 12)
+  (width, height) = (rng.between(1, 2 * thickness), rng.between(1, 2 * thickness))
+  (x, y) = (any_offset(edit rng, 120 - width), any_offset(edit rng, 30 - height))
+  expect_replaced_in_full(
+    [(rect(20 + x, 20 + y, width, height), each(max(level, 1), 240))],
+    thickness,
+  )
+}
+
+// Walls that are thinner than a cover can't be told from a table's rules, so they're only ink.
+test "a bar with a window is replaced in full, or if a wall is thin, is reported" (seed: u32) {
+  var rng = random.new(seed)
+  (width, height) = (rng.between(1, 100), rng.between(1, 28))
+  (x, y) = (any_offset(edit rng, 118 - width), any_offset(edit rng, 28 - height))
+  window = rect(21 + x, 21 + y, width, height)
+  page = page_of_240([(wide_bar, 0), (window, each(u8(rng.between(1, 255)), 240))])
+  findings = examined(page, [], 6)
+  has_thin_wall = not wide_bar.contains(window.grown(6, page.bounds()))
+  expect not findings.is_safe()
+  expect inspect(redact(page, findings.covers), [wide_bar]).is_solid()
+    or (has_thin_wall and findings.covers.any(cover => cover.needs_a_look()))
+}
+
+test "a solid border, a step and a kept window are safe, and stay as they are" {
+  window = rect(50, 28, 40, 14)
+  page = page_of_240(
+    each(
+      [(rect(0, 0, 200, 100), u8(0)), (rect(10, 10, 180, 80), u8(240))],
+      [(wide_bar, u8(0)), (rect(20, 20, 40, 15), u8(240))],
+      [(wide_bar, u8(0)), (window, u8(240))],
+    )
+  )
+  findings = examined(page, [(:keep, window)], 6)
+  expect findings.covers.size == 1 and findings.is_safe() and redact(page, findings.covers) == page
 }
 
 test "an erased patch is an unlisted cover" {

@@ -13,9 +13,57 @@ pub fn add_runs(edit runs: List<Rect>, mask: [u8], left: Int, y: Int) {
   }
 }
 
-// Groups the runs that touch, even if only at a corner. Groups are in the order of their first
-// runs.
-pub fn connected_shapes(runs: [Rect]) -> List<List<Rect>> {
+// Joins the runs of each row that overlap, or are at most `widest_gap` apart.
+pub fn joined_across(runs: [Rect], widest_gap: Int) -> List<Rect> {
+  var joined = List<Rect>()
+  for run in runs {
+    if edit joined.last() is some(last)
+        and last.top == run.top
+        and run.left - last.right <= widest_gap {
+      last.right = max(last.right, run.right)
+    } else {
+      joined.push(run)
+    }
+  }
+
+  joined
+}
+
+// The pixels that are in any of the rectangles, which may overlap and be in any order.
+pub fn runs_of(rects: [Rect]) -> List<Rect> {
+  var runs = List<Rect>()
+  for area in rects {
+    for y in area.top..area.bottom { runs.push(Rect { ..area, top: y, bottom: y + 1 }) }
+  }
+
+  runs.sort_by(run => (run.top, run.left))
+  joined_across(runs, 0)
+}
+
+// The pixels of `runs` that aren't in any of the rectangles.
+pub fn without(runs: [Rect], rects: [Rect]) -> List<Rect> {
+  cuts = runs_of(rects)
+  var rest = List<Rect>(), first = 0
+  for run in runs {
+    while first < cuts.size and (cuts[first].top, cuts[first].right) <= (run.top, run.left) {
+      first += 1
+    }
+
+    var left = run.left
+    for cut in cuts[first..] {
+      if cut.top != run.top or cut.left >= run.right { break }
+      if left < cut.left { rest.push(Rect { ..run, left, right: cut.left }) }
+      left = cut.right
+    }
+
+    if left < run.right { rest.push(Rect { ..run, left }) }
+  }
+
+  rest
+}
+
+// Groups the runs that touch. Groups are in the order of their first runs.
+pub fn connected_shapes(runs: [Rect], corners_touch: Bool = true) -> List<List<Rect>> {
   var sets = UnionFind.new(), first_above = 0
   for index, run in runs {
     while (runs[first_above].bottom, runs[first_above].right) < (run.top, run.left) {
@@ -24,7 +72,8 @@ pub fn connected_shapes(runs: [Rect]) -> List<List<Rect>> {
 
     for above in first_above..index {
       if runs[above].bottom != run.top or runs[above].left > run.right { break }
-      _ = sets.union(above, index)
+      is_at_corner = runs[above].left == run.right or runs[above].right == run.left
+      if corners_touch or not is_at_corner { _ = sets.union(above, index) }
     }
   }
 

@@ -1,5 +1,6 @@
 // Finds the dark strokes and boxes on a page. What tells them from print is that a square as thick
 // as the thinnest cover fits inside them, with room for the pinholes that a marker leaves.
+import ./gaps { with_gaps_filled }
 import ./geometry { Rect, bounds_of }
 import ./page { Rows }
 import ./runs { add_runs, connected_shapes }
@@ -99,29 +100,13 @@ fn thick_runs(tones: Rows, dark_below: u8, thickness: Thickness) -> List<Rect> {
   runs
 }
 
-// A light gap in a stroke may be a letter showing through, so it has to count as part of it.
-fn with_gaps_closed(runs: [Rect], widest_gap: Int) -> List<Rect> {
-  var closed = List<Rect>()
-  for run in runs {
-    if edit closed.last() is some(last)
-        and last.top == run.top
-        and run.left - last.right <= widest_gap {
-      last.right = run.right
-    } else {
-      closed.push(run)
-    }
-  }
-
-  closed
-}
-
 // Returns each stroke as its runs. One that's shorter than twice the thickness is a bullet or a
 // blot.
-pub fn find_strokes(tones: Rows, thickness: Thickness) -> List<List<Rect>> {
+pub fn find_strokes(tones: Rows, thickness: Thickness, kept: [Rect] = []) -> List<List<Rect>> {
   dark_below = u8(Int(paper_tone(tones)) * 3 / 5)
   connected_shapes(thick_runs(tones, dark_below, thickness)).filter_map(shape => {
     bounds = bounds_of(shape)
     if max(bounds.width(), bounds.height()) < 2 * thickness { return none }
-    with_gaps_closed(shape, 2 * thickness)
+    with_gaps_filled(shape, kept, thickness)
   })
 }
