@@ -20,7 +20,13 @@ The spec is a short brief, so these were decided here. The owner may want them o
 ## Rules that must always hold
 1. Every pixel in a final cover has exactly one color, whatever was beneath it.
 2. A cover with any remaining variation is never passed as safe.
-3. The review sheet never reveals hidden content.
+3. The review sheet never reveals hidden content. The sheet and the fixed page may depend only on:
+   - the list of areas, the thickness, and the page's name, size, colors (gray or RGB), depth and hints
+   - the kinds of fault that were found: for each cover, which channels vary and whether it's opaque,
+     and for the page, whether it has transparency, color under that, or extra data
+   - the pixels outside the listed areas, since an unlisted cover has to be found from them. But
+     detail within such a cover changes nothing while it's dark enough to be part of it, and darker
+     than mid-gray.
 4. Visible pixels outside the covers stay unchanged.
 5. Every area that I list is covered in full, or else nothing is written.
 6. A written page holds only what can be seen: no color under transparency, and no extra data.
@@ -36,12 +42,13 @@ Covers
 - An unlisted cover is darker than three fifths of the paper's tone, or is more than half
   transparent on a page that's mostly opaque. So a scanner's black border counts, and a page of light
   text on dark is one large cover.
-- A stroke that overlaps a listed area is part of that area's cover.
+- The search takes every listed area to be solid black. So a stroke that overlaps or touches one is
+  part of that area's cover, and so is another listed area.
 - A stroke includes these gaps: one that's at most twice the thickness wide, or less than the
   thickness high; a bite out of a corner, of up to twice the thickness each way; and a window that it
   encloses, unless that's over eight times the thickness each way, as inside a scanner's border.
-- `keep` only spares a stroke or a window that's wholly inside it. It doesn't stop another cover from
-  widening into it.
+- `keep` only spares a stroke or a window that's wholly inside it, apart from any listed areas. It
+  doesn't stop another cover from widening into it.
 - The default thickness is never under 6 pixels or over 255.
 
 Widening

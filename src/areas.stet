@@ -6,6 +6,10 @@ pub type Action = hide | keep
 
 pub data Area { line: Int, action: Action, rect: Rect, page_name: Text }
 
+pub fn rects_to(action: Action, areas: [Area]) -> List<Rect> {
+  areas.filter(area => area.action == action).map(area => area.rect)
+}
+
 // No message quotes the line, which might name what's being hidden.
 pub table Mistake | message: Str {
   bad_form        | "expected `hide` or `keep`, then X Y WIDTH HEIGHT and the page's file name"

@@ -1,14 +1,15 @@
 // Examines a page's covers, and makes the page that can be published.
-import ./areas { Area, BadLine }
+import ./areas { Area, BadLine, rects_to }
 import ./boxing { boxes_over, stacked }
 import ./findings { Cover, Findings }
 import ./flattening { flatten, paint, transparency_of }
-import ./gaps { with_bites_filled }
+import ./gaps { with_bites_filled, with_gaps_filled }
 import ./geometry { Rect, bounds_of, is_covered }
 import ./ink { Outline, Surroundings, surroundings_of }
 import ./inspection { Inspection, inspect, is_flat }
-import ./page { Page, sample_at }
+import ./page { Page, Rows, sample_at }
 import ./png/reading { Picture }
+import ./runs { without }
 import ./strokes { Thickness, default_thickness, find_strokes }
 import ./tones { tones_of }
 import ./widening { widen }
@@ -17,29 +18,55 @@ import ./widening { widen }
 data Draft { line: Int?, shape: List<Rect>, boxes: List<Rect> }
 
 spec fn starts_with_area(draft: Draft, area: Rect) -> Bool {
-  draft.shape.first() == area and draft.boxes.first() == area
+  draft.shape.first() == area and draft.boxes.size > 0 and draft.boxes[0].contains(area)
+}
+
+// Listed areas that only touch each other are taken exactly as they were listed.
+fn draft_stroke(stroke: [Rect], listed: [Rect], kept: [Rect], thickness: Thickness) -> Draft {
+  bounds = bounds_of(stroke)
+  if without(stroke, listed.filter(area => area.overlaps(bounds))).is_empty() {
+    shape = stacked(stroke)
+    return Draft { line: none, shape, boxes: shape }
+  }
+
+  runs = with_gaps_filled(stroke, kept, thickness)
+  Draft { line: none, shape: stacked(runs), boxes: boxes_over(runs, thickness) }
+}
+
+// Adds a stroke to the cover of a listed area.
+fn Draft.absorb(edit self, stroke: Draft) {
+  claim every area: Rect {
+    if starts_with_area(old self, area) { starts_with_area(self, area) }
+  }
+
+  area = @shape[0]
+  @shape.append(stroke.shape.filter(part => not area.contains(part)))
+  for box in stroke.boxes {
+    if box.contains(@boxes[0]) {
+      @boxes[0] = box
+    } else if not @boxes[0].contains(box) {
+      @boxes.push(box)
+    }
+  }
 }
 
 // A stroke that overlaps a listed area becomes part of that cover, since people list areas roughly.
-fn draft_covers(areas: [Area], strokes: [List<Rect>], thickness: Thickness) -> List<Draft> {
+fn draft_covers(areas: [Area], tones: Rows, thickness: Thickness) -> List<Draft> {
   claim every area in areas {
     if area.action == :hide {
       any draft in result { starts_with_area(draft, area.rect) }
     }
   }
 
-  listed = areas.filter(area => area.action == :hide)
-  var drafts = listed.map(area => Draft { line: area.line, shape: [area.rect], boxes: [area.rect] })
-  for runs in strokes {
-    bounds = bounds_of(runs)
-    if areas.any(area => area.action == :keep and area.rect.contains(bounds)) { continue }
-    (shape, boxes) = (stacked(runs), boxes_over(runs, thickness))
-    match listed.find_where(area => shape.any(part => part.overlaps(area.rect))) {
-      some(at) => {
-        drafts[at].shape.append(shape.filter(part => not listed[at].rect.contains(part)))
-        drafts[at].boxes.append(boxes.filter(box => not listed[at].rect.contains(box)))
-      }
-      none => drafts.push(Draft { line: none, shape, boxes })
+  (listed, kept) = (rects_to(:hide, areas), rects_to(:keep, areas))
+  var drafts = areas
+    .filter(area => area.action == :hide)
+    .map(area => Draft { line: area.line, shape: [area.rect], boxes: [area.rect] })
+  for runs in find_strokes(tones, thickness, listed, kept) {
+    stroke = draft_stroke(runs, listed, kept, thickness)
+    match listed.find_where(area => stroke.shape.any(part => part.overlaps(area))) {
+      some(at) => drafts[at].absorb(stroke)
+      none => drafts.push(stroke)
     }
   }
 
@@ -100,9 +127,8 @@ pub fn examine(page_name: Str, picture: Picture, areas: [Area], chosen: Thicknes
   }
 
   thickness = chosen else default_thickness(page.bounds())
-  tones = tones_of(page)
-  kept = areas.filter(area => area.action == :keep).map(area => area.rect)
-  drafts = draft_covers(areas, find_strokes(tones, thickness, kept), thickness)
+  tones = tones_of(page, rects_to(:hide, areas))
+  drafts = draft_covers(areas, tones, thickness)
   inspections = drafts.map(draft => inspect(page, draft.shape))
   outlines = List.filled_by(drafts.size, at => {
     Outline { shape: drafts[at].shape, is_solid: inspections[at].is_solid() }
@@ -115,7 +141,7 @@ pub fn examine(page_name: Str, picture: Picture, areas: [Area], chosen: Thicknes
     covers: List.filled_by(drafts.size, at => {
       judge(page.bounds(), drafts[at], inspections[at], around[at], thickness)
     }),
-    kept,
+    kept: rects_to(:keep, areas),
     transparency: transparency_of(page),
     has_extra_data: picture.has_extra_data,
   }

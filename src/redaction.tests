@@ -111,6 +111,22 @@ test "keep spares a stroke that's wholly inside it, but never a listed area" {
   expect examined(page, [(:keep, page.bounds()), (:hide, bar)]).covers.size == 1
 }
 
+test "a kept photo is spared though a listed area sticks out of it" {
+  photo = rect(10, 10, 60, 80)
+  findings = examined(page_of_240([(photo, 40)]), [(:keep, photo), (:hide, rect(60, 40, 60, 12))])
+  expect findings.covers.map(cover => cover.bounds) == [rect(60, 40, 60, 12)]
+}
+
+test "listed areas that touch are inspected together, and what they surround is left alone" {
+  ring = [rect(20, 20, 120, 14), rect(20, 34, 50, 14), rect(90, 34, 50, 14), rect(20, 48, 120, 14)]
+  page = page_of_240([(ring[0], 0), (ring[1], 0), (ring[2], 1), (ring[3], 0)])
+  findings = examined(page, ring.map(area => (Action.hide, area)))
+  expect not findings.is_safe()
+  expect findings.covers.all(
+    cover => not cover.boxes.any(box => box.overlaps(rect(72, 36, 16, 10)))
+  )
+}
+
 // Paper with strokes, specks and lines of any color on it, in 8 or 16 bits.
 fn messy_page(edit rng: random.Rng) -> Page {
   var page = filled_page(70, 50, [(:red, 240), (:green, 235), (:blue, 220), (:alpha, 255)])

@@ -1,9 +1,8 @@
 // Finds the dark strokes and boxes on a page. What tells them from print is that a square as thick
 // as the thinnest cover fits inside them, with room for the pinholes that a marker leaves.
-import ./gaps { with_gaps_filled }
 import ./geometry { Rect, bounds_of }
 import ./page { Rows }
-import ./runs { add_runs, connected_shapes }
+import ./runs { add_runs, connected_shapes, without }
 import ./tones { paper_tone }
 
 // The thickness of the thinnest cover, in pixels. It's also the scale for every other distance.
@@ -101,12 +100,21 @@ fn thick_runs(tones: Rows, dark_below: u8, thickness: Thickness) -> List<Rect> {
 }
 
 // Returns each stroke as its runs. One that's shorter than twice the thickness is a bullet or a
-// blot.
-pub fn find_strokes(tones: Rows, thickness: Thickness, kept: [Rect] = []) -> List<List<Rect>> {
-  dark_below = u8(Int(paper_tone(tones)) * 3 / 5)
-  connected_shapes(thick_runs(tones, dark_below, thickness)).filter_map(shape => {
+// blot. A kept photo is spared even if a listed area, which is dark in `tones`, sticks out of it.
+pub fn find_strokes(
+  tones: Rows,
+  thickness: Thickness,
+  listed: [Rect] = [],
+  kept: [Rect] = [],
+) -> List<List<Rect>> {
+  thick = thick_runs(tones, u8(Int(paper_tone(tones)) * 3 / 5), thickness)
+  spared = connected_shapes(without(thick, listed)).filter(piece => {
+    bounds = bounds_of(piece)
+    kept.any(area => area.contains(bounds))
+  })
+
+  connected_shapes(without(thick, spared.flatten())).filter(shape => {
     bounds = bounds_of(shape)
-    if max(bounds.width(), bounds.height()) < 2 * thickness { return none }
-    with_gaps_filled(shape, kept, thickness)
+    max(bounds.width(), bounds.height()) >= 2 * thickness
   })
 }

@@ -1,5 +1,6 @@
 import random
 import ./drawing { draw, inked_page }
+import ./gaps { with_gaps_filled }
 import ./geometry { rect }
 import ./page { Page }
 import ./tones { tones_of }
@@ -64,7 +65,8 @@ test "a marker that's gray and full of pinholes is still one stroke" {
 test "a light letter in a stroke is part of it" {
   var page = inked_page(100, 60, [rect(10, 10, 80, 30)])
   draw(edit page.planes[0], rect(40, 19, 10, 12), 235)
-  expect find_strokes(tones_of(page), 8) == [List.filled_by(30, y => rect(10, 10 + y, 80, 1))]
+  strokes = find_strokes(tones_of(page), 8).map(stroke => with_gaps_filled(stroke, [], 8))
+  expect strokes == [List.filled_by(30, y => rect(10, 10 + y, 80, 1))]
 }
 
 test "the thickest setting doesn't overflow a column's count" {

@@ -1,6 +1,9 @@
 // How light each pixel looks. This only guides the search for covers and letter tips. Whether a
 // cover varies is always decided from the page's own samples.
-import ./page { Channel, Page, Plane, Rows }
+import ./flattening { fill }
+import ./geometry { Rect }
+import ./page { Channel, Page, Plane, Rows, opaque }
+import ./runs { runs_of }
 
 // No pixel has this tone, so it can mark those that are already part of a cover.
 pub const covered: u8 = 255
@@ -37,21 +40,36 @@ simd fn apply_alphas(edit tones: [u8], alphas: [u8], erased_is_dark: Bool) {
   }
 }
 
-// Erasing a patch is a way to cover it, so an erased pixel counts as black. But if most of the page
-// is transparent, that's just its paper.
-pub fn tones_of(page: Page) -> Rows {
+fn color_tones(page: Page, listed: [Rect]) -> Rows {
   var tones = match (high_bytes(page, :red), high_bytes(page, :green), high_bytes(page, :blue)) {
     (some(red), some(green), some(blue)) =>
       List.filled_by(page.height, y => { tones_of_color(red.rows[y], green.rows[y], blue.rows[y]) })
     else => page.planes[0].rows.map(row => tones_of_gray(row))
   }
 
-  if high_bytes(page, :alpha) is some(alpha) {
-    is_mostly_opaque = alpha.rows.sum(row => count_erased(row)) < page.width * page.height / 2
-    for y in 0..page.height { apply_alphas(edit tones[y], alpha.rows[y], is_mostly_opaque) }
-  }
-
+  fill(edit tones, listed, 0)
   tones
+}
+
+fn alphas_of(page: Page, listed: [Rect]) -> Rows? {
+  var alphas = copy (try high_bytes(page, :alpha)).rows
+  fill(edit alphas, listed, opaque)
+  alphas
+}
+
+// Erasing a patch is a way to cover it, so an erased pixel counts as black. But if most of the page
+// is transparent, that's just its paper.
+fn seen_through(take tones: Rows, alphas: Rows, unlisted_pixels: Int) -> Rows {
+  is_mostly_opaque = alphas.sum(row => count_erased(row)) < unlisted_pixels / 2
+  for y, row in alphas { apply_alphas(edit tones[y], row, is_mostly_opaque) }
+  tones
+}
+
+// The listed areas come out black, so that nothing in them can steer the search or shape a cover.
+pub fn tones_of(page: Page, listed: [Rect] = []) -> Rows {
+  tones = color_tones(page, listed)
+  alphas = alphas_of(page, listed) else return tones
+  seen_through(tones, alphas, page.bounds().area() - runs_of(listed).sum(run => run.area()))
 }
 
 // The commonest tone in the lighter half of the scale, judging by every eighth row.
