@@ -29,3 +29,32 @@ pub const opaque: u8 = 255
 pub spec fn sample_at(rows: [List<u8>], x: Int, y: Int) -> Int {
   if 0 <= y < rows.size and 0 <= x < rows[y].size { rows[y][x] } else { -1 }
 }
+
+pub spec fn color_planes(page: Page) -> [Plane] {
+  page.planes.filter(plane => plane.channel is :gray | :red | :green | :blue)
+}
+
+// Whether `page` has the size and the color planes of `original`, in order, and no other planes.
+pub spec fn has_only_colors_of(page: Page, original: Page) -> Bool {
+  colors = color_planes(original)
+  page.width == original.width
+    and page.height == original.height
+    and page.planes.size == colors.size
+    and every i in 0..colors.size {
+      page.planes[i].channel == colors[i].channel
+        and page.planes[i].is_low_byte == colors[i].is_low_byte
+    }
+}
+
+// Every pixel of a page with no alpha is opaque.
+pub spec fn is_opaque_at(page: Page, x: Int, y: Int) -> Bool {
+  every plane in page.planes {
+    if plane.channel == :alpha { sample_at(plane.rows, x, y) == 255 }
+  }
+}
+
+pub spec fn is_unseen_at(page: Page, x: Int, y: Int) -> Bool {
+  (any plane in page.planes { plane.channel == :alpha }) and every plane in page.planes {
+    if plane.channel == :alpha { sample_at(plane.rows, x, y) == 0 }
+  }
+}

@@ -7,7 +7,9 @@ import ./gaps { with_bites_filled, with_gaps_filled }
 import ./geometry { Rect, bounds_of, is_covered }
 import ./ink { Outline, Surroundings, surroundings_of }
 import ./inspection { Inspection, inspect, is_flat }
-import ./page { Page, Rows, sample_at }
+import ./page {
+  Page, Rows, color_planes, has_only_colors_of, is_opaque_at, is_unseen_at, sample_at,
+}
 import ./png/reading { Picture }
 import ./runs { without }
 import ./strokes { Thickness, default_thickness, find_strokes }
@@ -157,12 +159,17 @@ pub fn redact(take page: Page, covers: [Cover]) -> Page {
     }
   }
 
-  // On a page with nothing to flatten, every other pixel is unchanged.
-  claim if (old page).planes.all(plane => plane.channel.is_color) {
-    result.planes.size == (old page).planes.size and every i in 0..result.planes.size {
-      every x: Int, y: Int {
-        (any cover in covers { is_covered(cover.boxes, x, y) })
-          or sample_at(result.planes[i].rows, x, y) == sample_at((old page).planes[i].rows, x, y)
+  // No alpha or palette index is kept, and no color is lost.
+  claim has_only_colors_of(result, old page)
+
+  // Outside the covers, an opaque pixel is unchanged and a fully transparent one is white.
+  claim every i in 0..result.planes.size {
+    every x: Int, y: Int {
+      before = sample_at(color_planes(old page)[i].rows, x, y)
+      after = sample_at(result.planes[i].rows, x, y)
+      if not (any cover in covers { is_covered(cover.boxes, x, y) }) {
+        (if is_opaque_at(old page, x, y) { after == before })
+          and (if is_unseen_at(old page, x, y) and before >= 0 { after == 255 })
       }
     }
   }
