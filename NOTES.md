@@ -65,8 +65,10 @@ Widening
 Files
 - `check` doesn't pass a page that has any transparency or extra data, wherever it is.
 - Pages are flattened onto white, and written as gray or RGB. A 16-bit page stays 16-bit.
-- Only the resolution, gamma, primaries and sRGB chunks are passed on. Color profiles, EXIF rotation
-  and later frames of an animation aren't.
+- Only the hints are passed on, which are the resolution, gamma, primaries and sRGB chunks. Color
+  profiles, EXIF rotation and later frames of an animation aren't.
+- A hint is extra data unless its values are ordinary: up to 400,000 pixels a meter, a gamma from 0.1
+  to 3, and the primaries of sRGB, Adobe RGB, Display P3 or Rec. 2020.
 - A PNG that's damaged, or has more rows than its header says, is refused.
 - A mistaken line in the list of areas stops the run. So does an area that doesn't fit on its page,
   or whose page wasn't given, and two pages with the same file name.

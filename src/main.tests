@@ -5,17 +5,19 @@ import server/scenarios {
 }
 import ./drawing { draw, inked_page }
 import ./geometry { Rect, rect }
+import ./png/chunks { add_chunk }
+import ./png/hints { Hints }
 import ./png/writing { write_png }
 
 const bar = rect(20, 20, 50, 12)
 
-fn solid_file(inks: [Rect]) -> List<u8> { write_png(inked_page(100, 60, inks), Map()) }
+fn solid_file(inks: [Rect]) -> List<u8> { write_png(inked_page(100, 60, inks), Hints()) }
 
 // The black bar, with a stroke of the given level inside it, at `x`.
 fn page_file(level: u8, x: Int = 30) -> List<u8> {
   var page = inked_page(100, 60, [bar])
   draw(edit page.planes[0], rect(x, 22, 2, 8), level)
-  write_png(page, Map())
+  write_png(page, Hints())
 }
 
 fn with_tool(scene: fn()) {
@@ -62,6 +64,19 @@ test "check doesn't pass a file with bytes after its end" with scenarios {
     write_file("solid.png", concat([page_file(0), "the uncropped page"]))
     result = run_command("check solid.png")
     expect result.exit_code == 1 and result.stdout.contains("DOUBTFUL: the file holds extra data")
+  })
+}
+
+test "text in a cHRM chunk doesn't pass, and isn't passed on" with scenarios {
+  with_tool(() => {
+    (plain, header_end) = (page_file(0), 33)
+    var file = copy plain[..header_end]
+    add_chunk(edit file, "cHRM", "The source is Jane Doe, floor 3.")
+    write_file("solid.png", concat([file, plain[header_end..]]))
+    result = run_command("check solid.png")
+    expect result.exit_code == 1 and result.stdout.contains("DOUBTFUL: the file holds extra data")
+    expect run_command("fix solid.png -o out").exit_code == 0
+    expect read_file_bytes("out/pages/solid.png") == plain
   })
 }
 

@@ -2,10 +2,11 @@ import random
 import ./areas { Action }
 import ./drawing { deepened, draw, filled_page, inked_page }
 import ./geometry { rect }
+import ./png/hints { Hints }
 
 fn examined(page: Page, marks: [(Action, Rect)] = [], thickness: Thickness = 8) -> Findings {
   areas = marks.map(((action, area)) => Area { line: 1, action, rect: area, page_name: "a.png" })
-  examine("a.png", Picture { page, hints: Map(), has_extra_data: false }, areas, thickness)
+  examine("a.png", Picture { page, hints: Hints(), has_extra_data: false }, areas, thickness)
 }
 
 const bar = rect(20, 20, 60, 12)

@@ -4,12 +4,13 @@ import ./areas { Area }
 import ./drawing { deepened, draw, filled_page }
 import ./geometry { rect }
 import ./page { Channel, Page }
+import ./png/hints { Hints }
 import ./png/reading { Picture }
 import ./redaction { examine, redact }
 
 fn published(page: Page, listed: [Rect]) -> (Text, Page) {
   areas = listed.map(area => Area { line: 1, action: :hide, rect: area, page_name: "a.png" })
-  findings = examine("a.png", Picture { page, hints: Map(), has_extra_data: false }, areas, none)
+  findings = examine("a.png", Picture { page, hints: Hints(), has_extra_data: false }, areas, none)
   (review_sheet([findings]), redact(page, findings.covers))
 }
 

@@ -6,6 +6,7 @@ import ./drawing { filled_page }
 import ./findings { Findings }
 import ./geometry { Rect, bounds_of, rect }
 import ./page { Page, Rows }
+import ./png/hints { Hints }
 import ./png/reading { Picture, read_png }
 import ./redaction { examine, redact }
 import ./strokes { default_thickness }
@@ -124,7 +125,7 @@ fn scan(dpi: Int, line_pitch: Int, edit rng: random.Rng) -> Scan {
 fn examined(page: Page, dpi: Int, listed: [Rect]) -> Findings {
   areas = listed.map(area => Area { line: 1, action: :hide, rect: area, page_name: "a.png" })
   thickness = default_thickness(rect(0, 0, 8 * dpi, 117 * dpi / 10))
-  examine("a.png", Picture { page, hints: Map(), has_extra_data: false }, areas, thickness)
+  examine("a.png", Picture { page, hints: Hints(), has_extra_data: false }, areas, thickness)
 }
 
 fn inked_pixels(layer: Rows) -> List<Rect> {

@@ -4,17 +4,7 @@ import ../page { Channel, Page, Plane, Rows, opaque }
 import ../zlib/inflate
 import ./chunks { Chunk, Problem }
 import ./filters
-
-// The chunks that say how large and how bright a page is shown. Their sizes are small and fixed, so
-// they have no room for a thumbnail or a note, and they're the only ones that are passed on.
-pub table Hint | chunk_name: Str | size: Int {
-  resolution   | "pHYs"          | 9
-  gamma        | "gAMA"          | 4
-  primaries    | "cHRM"          | 32
-  srgb         | "sRGB"          | 1
-}
-
-pub type Hints = Map<Hint, List<u8>>
+import ./hints { Hints }
 
 // Extra data is anything else in the file: text, thumbnails, more frames or bytes after the end.
 pub data Picture { page: Page, hints: Hints, has_extra_data: Bool }
@@ -203,10 +193,8 @@ pub fn read_png(file: [u8]) -> Picture {
   header = read_header(parts.first() else fail Problem.bad_header)
   has_palette = header.channels.has(:palette_index)
   var compressed = List<u8>(), palette: [u8]? = none, transparent: [u8]? = none
-  var hints: Hints = Map(), has_other_chunks = false
+  var hints = Hints(), has_other_chunks = false
   for chunk in parts[1..] {
-    hint =
-      Hint.all.first_where(hint => chunk.name == hint.chunk_name and chunk.body.size == hint.size)
     if chunk.name == "IDAT" {
       compressed.extend(chunk.body)
     } else if chunk.name == "PLTE" and has_palette {
@@ -215,10 +203,8 @@ pub fn read_png(file: [u8]) -> Picture {
     } else if chunk.name == "tRNS" and not header.channels.has(:alpha) {
       if transparent is not none { fail Problem.bad_palette }
       transparent = chunk.body
-    } else if hint is some(kind) and not hints.has(kind) {
-      hints[kind] = chunk.body.list()
     } else if chunk.name[0] is 'a'..='z' or chunk.name == "PLTE" {
-      has_other_chunks = true
+      if not hints.add(chunk.name, chunk.body) { has_other_chunks = true }
     } else {
       fail Problem.unknown_chunk
     }

@@ -53,11 +53,11 @@ test "an interlaced page is put back in order" {
 test "hints are kept, and other chunks are extra data" {
   gamma = Chunk { name: "gAMA", body: [0, 0, 177, 143] }
   plain = read_png(png(header(1, 1, 8, 0), [0, 0], [gamma]))
-  expect plain.hints.get(:gamma) == gamma.body and not plain.has_extra_data
+  expect plain.hints.bodies.get(:gamma) == gamma.body and not plain.has_extra_data
 
   other = Chunk { name: each("tEXt", "eXIf", "fdAT", "gAMA", "pHYs", "PLTE"), body: "name" }
   picture = read_png(png(header(1, 1, 8, 0), [0, 0], [gamma, other]))
-  expect picture.hints == plain.hints and picture.has_extra_data
+  expect picture.hints.bodies == plain.hints.bodies and picture.has_extra_data
 }
 
 test "rows that the header leaves out, or only pretends to have, are refused" {

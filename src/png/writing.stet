@@ -2,7 +2,7 @@
 import ../page { Page }
 import ../zlib/deflate { deflate }
 import ./chunks { add_chunk }
-import ./reading { Hints }
+import ./hints { Hints }
 
 const up_filter: u8 = 2
 const max_chunk_size = 1 << 20
@@ -44,7 +44,7 @@ pub fn write_png(page: Page, hints: Hints) -> List<u8> {
   size = concat([u32(page.width).be_bytes(), u32(page.height).be_bytes()])
   var file = chunks.signature.list()
   add_chunk(edit file, "IHDR", concat([size, [depth, color_type, 0, 0, 0]]))
-  for hint, body in hints { add_chunk(edit file, hint.chunk_name, body) }
+  for hint, body in hints.bodies { add_chunk(edit file, hint.chunk_name, body) }
   for piece in deflate(filtered_rows(page)).chunks(max_chunk_size) {
     add_chunk(edit file, "IDAT", piece)
   }

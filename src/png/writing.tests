@@ -18,13 +18,13 @@ test "a page is read back exactly" (
   }
 
   if is_deep { page = deepened(page) }
-  var rng = random.new(seed), hints: Hints = Map()
+  var rng = random.new(seed), hints = Hints()
   for edit plane in page.planes {
     for edit row in plane.rows {
       if rng.chance(0.3) { row = rng.bytes(width) }
     }
   }
 
-  hints[:resolution] = rng.bytes(9)
+  expect hints.add("pHYs", concat([[0, 0], rng.bytes(2), [0, 0], rng.bytes(2), [1]]))
   expect read_png(write_png(page, hints)) == Picture { page, hints, has_extra_data: false }
 }
