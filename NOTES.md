@@ -63,7 +63,9 @@ Widening
   don't show where the tall letters are.
 
 Files
-- `check` doesn't pass a page that has any transparency or extra data, wherever it is.
+- `check` doesn't pass a page that has any transparency or extra data, wherever it is. That includes
+  a palette's unused colors other than grays, two entries in use with the same color, and a
+  transparency table that makes no pixel transparent.
 - Pages are flattened onto white, and written as gray or RGB. A 16-bit page stays 16-bit.
 - Only the hints are passed on, which are the resolution, gamma, primaries and sRGB chunks. Color
   profiles, EXIF rotation and later frames of an animation aren't.

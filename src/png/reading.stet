@@ -1,4 +1,5 @@
 // Reads a PNG file of any color type and depth, interlaced or not, and loses no bit of any pixel.
+import ../flattening { transparency_of }
 import ../geometry { Coordinate }
 import ../page { Channel, Page, Plane, Rows, opaque }
 import ../zlib/inflate
@@ -157,6 +158,26 @@ fn expand_palette(take indexes: Plane, palette: [u8], alphas: [u8]?) -> List<Pla
   planes
 }
 
+// Entries that no pixel uses have room for a note, though editors pad a palette with grays. And
+// letters can be drawn in a second entry of the same color, where nobody sees them.
+fn palette_hides_data(indexes: Rows, palette: [u8]) -> Bool {
+  var is_used = [false; 256], used_colors = Set<List<u8>>()
+  for row in indexes {
+    for index in row { is_used[index] = true }
+  }
+
+  for index, color in palette.chunks(3).list().first_items(256) {
+    if is_used[index] {
+      if used_colors.has(color) { return true }
+      used_colors.add(color.list())
+    } else if color.any(sample => sample != color[0]) {
+      return true
+    }
+  }
+
+  false
+}
+
 // A file with no alpha channel can name one color, the key, that's fully transparent.
 fn add_alpha_for_key(header: Header, key: [u8], edit planes: List<Plane>) {
   if key.size != 2 * header.channels.size { fail Problem.bad_palette }
@@ -211,16 +232,25 @@ pub fn read_png(file: [u8]) -> Picture {
   }
 
   var (planes, has_spare_bytes) = read_planes(header, compressed)
+  var has_spare_colors = false
   if has_palette {
-    planes = expand_palette(planes.remove(0), palette else fail Problem.bad_palette, transparent)
+    colors = palette else fail Problem.bad_palette
+    has_spare_colors = palette_hides_data(planes[0].rows, colors)
+    planes = expand_palette(planes.remove(0), colors, transparent)
   } else {
     if transparent is some(key) { add_alpha_for_key(header, key, edit planes) }
     if header.depth < 8 { stretch(edit planes[0], header.depth) }
   }
 
+  page = Page { width: header.width, height: header.height, planes }
+  has_idle_table = transparent is not none and transparency_of(page) == :absent
   Picture {
-    page: Page { width: header.width, height: header.height, planes },
+    page,
     hints,
-    has_extra_data: has_tail or has_other_chunks or has_spare_bytes,
+    has_extra_data: has_tail
+      or has_other_chunks
+      or has_spare_bytes
+      or has_spare_colors
+      or has_idle_table,
   }
 }

@@ -60,6 +60,32 @@ test "hints are kept, and other chunks are extra data" {
   expect picture.hints.bodies == plain.hints.bodies and picture.has_extra_data
 }
 
+fn has_extra_data(head: [u8], stored: [u8], name: Str, body: [u8]) -> Bool {
+  read_png(png(head, stored, [Chunk { name, body }])).has_extra_data
+}
+
+test "a palette's unused colors and twin entries are extra data, but its padding isn't" {
+  (head, stored) = (header(2, 1, 8, 3), [u8(0), 0, 1])
+  used = [u8(9), 0, 0, 200, 210, 220]
+  expect not has_extra_data(head, stored, "PLTE", concat([used, [0, 0, 0, 7, 7, 7]]))
+  expect has_extra_data(head, stored, "PLTE", concat([used, "Jane Doe."]))
+  expect has_extra_data(head, stored, "PLTE", [255, 255, 255, 255, 255, 255])
+}
+
+test "a transparent color that no pixel has is extra data" {
+  expect has_extra_data(header(1, 1, 16, 2), [0, 1, 2, 3, 4, 5, 6], "tRNS", "J. Doe")
+  expect not has_extra_data(header(1, 1, 16, 2), [0, 1, 2, 3, 4, 5, 6], "tRNS", [1, 2, 3, 4, 5, 6])
+}
+
+test "so are bytes after the pixels' stream, or in the last chunk" {
+  var file = chunks.signature.list()
+  (after_stream, in_end) = each(("", ""), ("name", ""), ("", "name"))
+  chunks.add_chunk(edit file, "IHDR", header(1, 1, 8, 0))
+  chunks.add_chunk(edit file, "IDAT", concat([deflate([0, 0]), after_stream]))
+  chunks.add_chunk(edit file, "IEND", in_end)
+  expect read_png(file).has_extra_data == (after_stream != in_end)
+}
+
 test "rows that the header leaves out, or only pretends to have, are refused" {
   expect read_png(png(header(1, 1, 8, 0), [0, 1, 0, 2])) fails :bad_pixels
   expect read_png(png(header(0x7fff_ffff, each(1, 0x7fff_ffff), 16, 6), [0])) fails :bad_pixels
