@@ -32,9 +32,10 @@ pub data Findings {
 
 // Whether the page could be published as it was given.
 pub fn Findings.is_safe(self) -> Bool {
-  claim if result {
-    every cover in @covers { cover.inspection.is_solid() }
-  }
+  claim result
+    == (@transparency == :absent
+      and not @has_extra_data
+      and every cover in @covers { cover.inspection.is_solid() and cover.edge == :clean })
 
   @covers.all(cover => cover.is_safe()) and @transparency == :absent and not @has_extra_data
 }

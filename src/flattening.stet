@@ -1,8 +1,8 @@
 // Turns a page into just what can be seen of it, and paints its covers.
 import ./geometry { Rect, is_covered }
 import ./page {
-  Page, Plane, Rows, color_planes, has_only_colors_of, is_opaque_at, is_unseen_at, opaque,
-  sample_at,
+  Page, Plane, Rows, color_planes, has_only_colors_of, is_all_opaque, is_opaque_at, is_unseen_at,
+  opaque, sample_at,
 }
 
 // Lays a color over white paper. `full` is the highest sample, which is 255 or 65,535.
@@ -160,6 +160,8 @@ pub type Transparency = absent | present | over_stored_color
 // Any pixel that's less than opaque counts, since the alphas alone can spell out letters. Color is
 // stored under transparency if pixels that can't be seen at all differ from each other.
 pub fn transparency_of(page: Page) -> Transparency {
+  claim (result == :absent) == is_all_opaque(page)
+
   alpha = page.planes.first_where(plane => plane.channel == :alpha) else return :absent
   if page.planes.all(plane => plane.channel != :alpha or plane.rows.all(row => is_opaque(row))) {
     return :absent
@@ -170,6 +172,8 @@ pub fn transparency_of(page: Page) -> Transparency {
 }
 
 simd fn is_opaque(alphas: [u8]) -> Bool {
+  claim result == every alpha in alphas { alpha == 255 }
+
   var lowest = opaque
   for alpha in alphas { lowest = min(lowest, alpha) }
   lowest == opaque

@@ -5,9 +5,10 @@ import server/scenarios {
 }
 import ./drawing { draw, inked_page }
 import ./geometry { Rect, rect }
-import ./png/chunks { add_chunk }
+import ./png/chunks { add_chunk, signature }
 import ./png/hints { Hints }
 import ./png/writing { write_png }
+import ./zlib/deflate { deflate }
 
 const bar = rect(20, 20, 50, 12)
 
@@ -64,6 +65,20 @@ test "check doesn't pass a file with bytes after its end" with scenarios {
     write_file("solid.png", concat([page_file(0), "the uncropped page"]))
     result = run_command("check solid.png")
     expect result.exit_code == 1 and result.stdout.contains("DOUBTFUL: the file holds extra data")
+  })
+}
+
+test "check doesn't pass one pixel that's less than opaque, far from any cover" with scenarios {
+  with_tool(() => {
+    alpha = each(u8(255), 254, 0)
+    var file = signature.list()
+    add_chunk(edit file, "IHDR", [0, 0, 0, 2, 0, 0, 0, 1, 8, 4, 0, 0, 0])
+    add_chunk(edit file, "IDAT", deflate([0, 240, 255, 240, alpha]))
+    add_chunk(edit file, "IEND", "")
+    write_file("clear.png", file)
+    result = run_command("check solid.png clear.png")
+    expect result.exit_code == if alpha == 255 { 0 } else { 1 }
+    expect result.stdout.contains("DOUBTFUL: some pixels are transparent") == (alpha != 255)
   })
 }
 

@@ -58,3 +58,11 @@ pub spec fn is_unseen_at(page: Page, x: Int, y: Int) -> Bool {
     if plane.channel == :alpha { sample_at(plane.rows, x, y) == 0 }
   }
 }
+
+pub spec fn is_all_opaque(page: Page) -> Bool {
+  every plane in page.planes {
+    plane.channel != :alpha or every row in plane.rows {
+      every alpha in row { alpha == 255 }
+    }
+  }
+}

@@ -8,7 +8,8 @@ import ./geometry { Rect, bounds_of, is_covered }
 import ./ink { Outline, Surroundings, surroundings_of }
 import ./inspection { Inspection, inspect, is_flat }
 import ./page {
-  Page, Rows, color_planes, has_only_colors_of, is_opaque_at, is_unseen_at, sample_at,
+  Page, Rows, color_planes, has_only_colors_of, is_all_opaque, is_opaque_at, is_unseen_at,
+  sample_at,
 }
 import ./png/reading { Picture }
 import ./runs { without }
@@ -110,6 +111,23 @@ pub fn examine(page_name: Str, picture: Picture, areas: [Area], chosen: Thicknes
         every plane in picture.page.planes { is_flat(plane, cover.boxes) }
       }
     }
+  }
+
+  // A page that's passed as safe has no pixel that's less than opaque, and no extra data.
+  claim if succeeds and result.is_safe() {
+    is_all_opaque(picture.page) and not picture.has_extra_data
+  }
+
+  // Nor has it any cover with variation.
+  claim if succeeds and result.is_safe() {
+    every cover in result.covers {
+      every plane in picture.page.planes { is_flat(plane, cover.boxes) }
+    }
+  }
+
+  // A page is only refused for an area that doesn't fit on it.
+  claim fails == any area in areas {
+    area.rect.right > picture.page.width or area.rect.bottom > picture.page.height
   }
 
   // Every area that's listed to be hidden lies within a final cover.
