@@ -74,5 +74,6 @@ Files
 - A PNG that's damaged, or has more rows than its header says, is refused.
 - A mistaken line in the list of areas stops the run. So does an area that doesn't fit on its page,
   or whose page wasn't given, and two pages with the same file name.
+- An option that's given twice is refused.
 - `--out` has to be new or empty, in a folder that exists.
 - The review sheet shows the pages' file names, but never a comment from the list of areas.

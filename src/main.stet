@@ -171,7 +171,8 @@ fn run(command: Command) -> u8 {
 }
 
 fn main() -> u8 {
-  command = cli.read<Command>("blackout") catch e { return cli.report(e) }
+  // A second --areas would replace the first, and leave its areas uncovered.
+  command = cli.read<Command>("blackout", reject_repeats: true) catch e { return cli.report(e) }
   run(command) catch e {
     match e {
       Failure(failure) =>

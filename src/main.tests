@@ -4,10 +4,11 @@ import server/scenarios {
   write_file,
 }
 import ./drawing { draw, inked_page }
-import ./geometry { Rect, rect }
+import ./geometry { Rect, bounds_of, rect }
 import ./png/chunks { add_chunk, signature }
 import ./png/hints { Hints }
 import ./png/writing { write_png }
+import ./runs { runs_of, without }
 import ./zlib/deflate { deflate }
 
 const bar = rect(20, 20, 50, 12)
@@ -118,6 +119,56 @@ test "fix writes the same page, whatever was beneath the cover or after the file
     expect result.exit_code == 0 and result.stdout.contains("Wrote 2 pages")
     expect read_file_bytes("out/pages/solid.png") == page_file(0)
     expect read_file_bytes("out/pages/faint.png") == solid_file([rect(19, 19, 52, 14)])
+  })
+}
+
+test "a second list of areas is refused, and doesn't replace the first" with scenarios {
+  with_tool(() => {
+    write_file("none.txt", "")
+    result = run_command("fix solid.png -a solid.txt --areas none.txt -o out")
+    expect result.exit_code == 2 and result.stderr.contains("was given twice")
+    expect read_file_bytes("out/pages/solid.png") is none
+  })
+}
+
+type Place = Int where 0 <= it < 30
+data Listing { is_on_second: Bool, is_kept: Bool, numbers: [Place; 4] }
+type Listings = List<Listing> where it.size <= 6
+
+test "each listed area is black on its own page, and nothing far from one is" (listings: Listings)
+    with scenarios {
+  with_tool(() => {
+    names = ["first.png", "second.png"]
+    var list = "", hidden: List<List<Rect>> = [[], []]
+    for Listing { is_on_second, is_kept, numbers: [x, y, width, height] } in listings {
+      verb = if is_kept { "keep" } else { "hide" }
+      list.add("{verb} {x} {y} {width + 1} {height + 1} {names[Int(is_on_second)]}\n")
+      if not is_kept {
+        hidden[Int(is_on_second)].push(rect(x, y, width + 1, height + 1))
+      }
+    }
+
+    var page = inked_page(100, 60, [])
+    for y, edit row in page.planes[0].rows { row.fill(u8(230 + y % 2)) }
+    for name in names { write_file(name, write_png(page, Hints())) }
+    write_file("list.txt", list)
+    expect run_command("fix first.png second.png -a list.txt -o out").exit_code == 0
+    for at, name in names {
+      fixed = read_png(read_file_bytes("out/pages/{name}") else panic("it was written")).page
+      var expected = copy fixed
+      near: List<Rect> = if hidden[at].is_empty() {
+        []
+      } else {
+        [bounds_of(hidden[at]).grown(1, page.bounds())]
+      }
+
+      for run in without(runs_of([page.bounds()]), near) {
+        draw(edit expected.planes[0], run, u8(230 + run.top % 2))
+      }
+
+      for area in hidden[at] { draw(edit expected.planes[0], area, 0) }
+      expect fixed == expected
+    }
   })
 }
 
