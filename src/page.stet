@@ -1,5 +1,5 @@
 // A page's pixels, with each channel in a plane of its own, so that a vector holds 32 pixels.
-import ./geometry { Coordinate, Rect, rect }
+import ./geometry { Coordinate, Rect, is_covered, rect }
 
 pub table Channel | is_color: Bool {
   gray            | true
@@ -64,5 +64,22 @@ pub spec fn is_all_opaque(page: Page) -> Bool {
     plane.channel != :alpha or every row in plane.rows {
       every alpha in row { alpha == 255 }
     }
+  }
+}
+
+// Whether two pages have the same size and channels, and the same samples outside the rectangles.
+pub spec fn agree_outside(a: Page, b: Page, rects: [Rect]) -> Bool {
+  a.width == b.width
+    and a.height == b.height
+    and a.planes.size == b.planes.size
+    and every i in 0..a.planes.size {
+      a.planes[i].channel == b.planes[i].channel
+        and rows_agree_outside(a.planes[i].rows, b.planes[i].rows, rects)
+    }
+}
+
+pub spec fn rows_agree_outside(a: [List<u8>], b: [List<u8>], rects: [Rect]) -> Bool {
+  a.size == b.size and every x: Int, y: Int {
+    is_covered(rects, x, y) or sample_at(a, x, y) == sample_at(b, x, y)
   }
 }

@@ -8,14 +8,16 @@ import ./geometry { Rect, bounds_of, is_covered }
 import ./ink { Outline, Surroundings, surroundings_of }
 import ./inspection { Inspection, inspect, is_flat }
 import ./page {
-  Page, Rows, color_planes, has_only_colors_of, is_all_opaque, is_opaque_at, is_unseen_at,
-  sample_at,
+  Page, Rows, agree_outside, color_planes, has_only_colors_of, is_all_opaque, is_opaque_at,
+  is_unseen_at, sample_at,
 }
 import ./png/reading { Picture }
 import ./runs { without }
 import ./strokes { Thickness, default_thickness, find_strokes }
-import ./tones { tones_of }
+import ./tones { tones_ignore_listed, tones_of }
 import ./widening { widen }
+
+part proofs/redaction
 
 // A cover as it was given. `shape` is exactly its pixels, and `boxes` fit over them.
 data Draft { line: Int?, shape: List<Rect>, boxes: List<Rect> }
@@ -102,6 +104,27 @@ fn judge(
   if cover.is_safe() { Cover { ..cover, boxes: draft.shape } } else { cover }
 }
 
+fn outlines_of(drafts: [Draft], inspections: [Inspection]) -> List<Outline> {
+  List.filled_by(drafts.size, at => {
+    Outline { shape: drafts[at].shape, is_solid: inspections[at].is_solid() }
+  })
+}
+
+fn inspect_each(page: Page, drafts: [Draft]) -> List<Inspection> {
+  drafts.map(draft => inspect(page, draft.shape))
+}
+
+// Only the inspections see what's in the listed areas.
+fn covers_on(page: Page, areas: [Area], thickness: Thickness) -> List<Cover> {
+  tones = tones_of(page, rects_to(:hide, areas))
+  drafts = draft_covers(areas, tones, thickness)
+  inspections = inspect_each(page, drafts)
+  around = surroundings_of(tones, page.bounds(), outlines_of(drafts, inspections), thickness)
+  List.filled_by(drafts.size, at => {
+    judge(page.bounds(), drafts[at], inspections[at], around[at], thickness)
+  })
+}
+
 // `areas` are the ones that are listed for this page.
 pub fn examine(page_name: Str, picture: Picture, areas: [Area], chosen: Thickness?) -> Findings {
   // A cover that's passed as safe was already opaque and all of one color.
@@ -146,21 +169,10 @@ pub fn examine(page_name: Str, picture: Picture, areas: [Area], chosen: Thicknes
     fail BadLine { line: area.line, mistake: :off_page }
   }
 
-  thickness = chosen else default_thickness(page.bounds())
-  tones = tones_of(page, rects_to(:hide, areas))
-  drafts = draft_covers(areas, tones, thickness)
-  inspections = drafts.map(draft => inspect(page, draft.shape))
-  outlines = List.filled_by(drafts.size, at => {
-    Outline { shape: drafts[at].shape, is_solid: inspections[at].is_solid() }
-  })
-
-  around = surroundings_of(tones, page.bounds(), outlines, thickness)
   Findings {
     page_name,
     bounds: page.bounds(),
-    covers: List.filled_by(drafts.size, at => {
-      judge(page.bounds(), drafts[at], inspections[at], around[at], thickness)
-    }),
+    covers: covers_on(page, areas, chosen else default_thickness(page.bounds())),
     kept: rects_to(:keep, areas),
     transparency: transparency_of(page),
     has_extra_data: picture.has_extra_data,

@@ -1,9 +1,11 @@
 // How light each pixel looks. This only guides the search for covers and letter tips. Whether a
 // cover varies is always decided from the page's own samples.
 import ./flattening { fill }
-import ./geometry { Rect }
-import ./page { Channel, Page, Plane, Rows, opaque }
+import ./geometry { Rect, is_covered }
+import ./page { Channel, Page, Plane, Rows, agree_outside, opaque, rows_agree_outside, sample_at }
 import ./runs { runs_of }
+
+part proofs/tones
 
 // No pixel has this tone, so it can mark those that are already part of a cover.
 pub const covered: u8 = 255
@@ -40,7 +42,40 @@ simd fn apply_alphas(edit tones: [u8], alphas: [u8], erased_is_dark: Bool) {
   }
 }
 
+// The sample of a channel's first plane, or -1 if there's none.
+spec fn channel_at(page: Page, channel: Channel, x: Int, y: Int) -> Int {
+  at = page.planes.find_where(plane => plane.channel == channel) else return -1
+  sample_at(page.planes[at].rows, x, y)
+}
+
+spec fn has_channel(page: Page, channel: Channel) -> Bool {
+  page.planes.find_where(plane => plane.channel == channel) is not none
+}
+
+spec fn is_rgb(page: Page) -> Bool {
+  has_channel(page, :red) and has_channel(page, :green) and has_channel(page, :blue)
+}
+
+// A pixel's tone comes from its own samples alone.
+spec fn tone_at(page: Page, x: Int, y: Int) -> Int {
+  if not is_rgb(page) {
+    return if page.planes.is_empty() { -1 } else { min(sample_at(page.planes[0].rows, x, y), 254) }
+  }
+
+  red = channel_at(page, :red, x, y)
+  if red < 0 or y >= page.height { return -1 }
+  min(
+    (77 * red + 150 * channel_at(page, :green, x, y) + 29 * channel_at(page, :blue, x, y)) / 256,
+    254,
+  )
+}
+
 fn color_tones(page: Page, listed: [Rect]) -> Rows {
+  claim result.size == if is_rgb(page) { page.height } else { page.planes[0].rows.size }
+  claim every x: Int, y: Int {
+    sample_at(result, x, y) == if is_covered(listed, x, y) { 0 } else { tone_at(page, x, y) }
+  }
+
   var tones = match (high_bytes(page, :red), high_bytes(page, :green), high_bytes(page, :blue)) {
     (some(red), some(green), some(blue)) =>
       List.filled_by(page.height, y => { tones_of_color(red.rows[y], green.rows[y], blue.rows[y]) })
@@ -52,6 +87,15 @@ fn color_tones(page: Page, listed: [Rect]) -> Rows {
 }
 
 fn alphas_of(page: Page, listed: [Rect]) -> Rows? {
+  claim (result is not none) == has_channel(page, :alpha)
+  claim if result is some(alphas)
+      and page.planes.find_where(plane => plane.channel == :alpha) is some(at) {
+    alphas.size == page.planes[at].rows.size and every x: Int, y: Int {
+      sample_at(alphas, x, y)
+        == if is_covered(listed, x, y) { 255 } else { channel_at(page, :alpha, x, y) }
+    }
+  }
+
   var alphas = copy (try high_bytes(page, :alpha)).rows
   fill(edit alphas, listed, opaque)
   alphas
