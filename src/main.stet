@@ -44,6 +44,14 @@ Fix is cli.Cli {
   areas as "-a --areas FILE", out as "-o --out FOLDER", thickness as "--thickness PIXELS"
 }
 
+// The one way to change a file is to add a whole new folder.
+claim never uses files except [
+  io.read,
+  io.read_text,
+  file_trees.save_tree_with,
+  file_trees.TreeWriter.add_file,
+]
+
 const exit_doubtful: u8 = 1
 const exit_failed: u8 = 2
 
@@ -101,6 +109,16 @@ fn print_findings(pages: [Findings]) {
 }
 
 fn check(pages: [cli.File], options: Check) -> u8 {
+  claim never uses files except [io.read, io.read_text]
+
+  // It reports on as many pages as it was given, and exits with 0 just when they are all safe.
+  claim if succeeds {
+    any print_findings(reported) returned _ {
+      reported.size == pages.size
+        and (result == 0) == every findings in reported { findings.is_safe() }
+    }
+  }
+
   jobs = plan_jobs(pages, options.areas, options.thickness)
   results = cores.map(jobs, job => examine(job, read_page(job)))
   print_findings(results)
@@ -116,6 +134,14 @@ fn check(pages: [cli.File], options: Check) -> u8 {
 
 // Returns what was found, and the file to publish.
 fn fix_page(job: Job) -> (Findings, List<u8>) {
+  // The file is made from the redacted page, with the very covers that are reported.
+  claim if succeeds {
+    any redaction.redact(_, covers) returned fixed {
+      covers == result.0.covers
+        and any write_png(page, _) returned file { page == fixed and file == result.1 }
+    }
+  }
+
   picture = read_page(job)
   findings = examine(job, picture)
   Picture { page, hints, .. } = take picture
@@ -126,6 +152,8 @@ fn fix_page(job: Job) -> (Findings, List<u8>) {
 // The folder appears whole or not at all, and can't replace one that has anything in it. So no
 // original is overwritten, and no page from an earlier run is left among the new ones.
 fn save_fixed(jobs: [Job], out: cli.File) -> List<Findings> {
+  claim before file_trees.save_tree_with(_, given, _) { not given.replace_target }
+
   var results = List<Findings>()
   options = system.TreeOptions {
     max_total_bytes: Size.largest(),
