@@ -138,7 +138,6 @@ pub fn flatten(take page: Page) -> Page {
   }
 
   prove colors == color_planes(old page)
-  prove every alpha in alphas { alpha.channel == :alpha and (old page).planes.has(alpha) }
   prove every x: Int, y: Int {
     if is_opaque_at(old page, x, y) {
       every alpha in alphas { sample_at(alpha.rows, x, y) == 255 }

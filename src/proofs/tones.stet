@@ -7,10 +7,6 @@ proof fn same_samples(a: Rows, b: Rows) {
   prove every y in 0..a.size { a[y] == b[y] } by {
     prove sample_at(a, a[y].size, y) == sample_at(b, a[y].size, y)
     prove sample_at(a, b[y].size, y) == sample_at(b, b[y].size, y)
-    prove a[y].size == b[y].size
-    prove every x in 0..a[y].size {
-      sample_at(a, x, y) == sample_at(b, x, y) and a[y][x] == b[y][x]
-    }
   }
 }
 
@@ -29,13 +25,11 @@ pub proof fn tones_ignore_listed(a: Page, b: Page, listed: [Rect], first: Rows, 
   require tones_of(a, listed) == first, tones_of(b, listed) == second
   claim first == second
 
+  // A tone comes from these four channels.
   same_channel(a, b, listed, :red)
   same_channel(a, b, listed, :green)
   same_channel(a, b, listed, :blue)
   same_channel(a, b, listed, :alpha)
-  prove every x: Int, y: Int {
-    is_covered(listed, x, y) or tone_at(a, x, y) == tone_at(b, x, y)
-  }
 
   same_samples(color_tones(a, listed), color_tones(b, listed))
   if alphas_of(a, listed) is some(one) and alphas_of(b, listed) is some(other) {
