@@ -7,6 +7,11 @@ pub type Action = hide | keep
 pub data Area { line: Int, action: Action, rect: Rect, page_name: Text }
 
 pub fn rects_to(action: Action, areas: [Area]) -> List<Rect> {
+  claim every area in areas { area.action != action or result.has(area.rect) }
+  claim every found in result {
+    any area in areas { area.action == action and area.rect == found }
+  }
+
   areas.filter(area => area.action == action).map(area => area.rect)
 }
 

@@ -15,6 +15,11 @@ test "an erased patch is black, but transparent paper is white" {
   expect tones_of(page)[0][5..] == [254, 254, 200]
 }
 
+test "listed areas are black, and don't count toward the page being opaque" {
+  page = filled_page(8, 1, [(:gray, 200), (:alpha, 0)])
+  expect tones_of(page, [rect(0, 0, 5, 1), rect(4, 0, 2, 1)]) == [[0, 0, 0, 0, 0, 0, 254, 254]]
+}
+
 test "the paper's tone is found on a page that's mostly blacked out" {
   var page = filled_page(20, 20, [(:gray, 215)])
   draw(edit page.planes[0], rect(1, 0, 19, 20), 10)
