@@ -8,9 +8,9 @@ The spec is a short brief, so these were decided here. The owner may want them o
 - **Is a dark photo, logo or very heavy headline an unlisted cover?** It can't be told from one, so
   it's covered, unless the reporter marks it `keep`. Hiding too much can be undone before
   publication, and hiding too little can't be undone after it.
-- **Is a light gap in a dark stroke part of the cover?** A small or enclosed one is, so a word that's
-  walled in by covers on all sides is blacked out unless it's marked `keep`. A larger opening is taken
-  for the page, and faint marks in it aren't noticed, any more than elsewhere on the paper.
+- **Is a light gap in a dark stroke part of the cover?** A small or enclosed one is, so a word
+  that's walled in by covers on all sides is blacked out unless it's marked `keep`. A larger opening
+  is taken for the page, and faint marks in it aren't noticed, any more than elsewhere on the paper.
 - **May the review sheet say why a cover was doubtful?** It names the kind of fault, such as "red
   varies", but gives no measurement of what was beneath.
 - **How far should a cover follow ink that joins a table's rule or the next line of print?** Only
@@ -21,9 +21,10 @@ The spec is a short brief, so these were decided here. The owner may want them o
 1. Every pixel in a final cover has exactly one color, whatever was beneath it.
 2. A cover with any remaining variation is never passed as safe.
 3. The review sheet never reveals hidden content. The sheet and the fixed page may depend only on:
-   - the list of areas, the thickness, and the page's name, size, colors (gray or RGB), depth and hints
-   - the kinds of fault that were found: for each cover, which channels vary and whether it's opaque,
-     and for the page, whether it has transparency, color under that, or extra data
+   - the list of areas, the thickness, and the page's name, size, colors (gray or RGB), depth and
+     hints
+   - the kinds of fault that were found: for each cover, which channels vary and whether it's
+     opaque, and for the page, whether it has transparency, color under that, or extra data
    - the pixels outside the listed areas, since an unlisted cover has to be found from them. But
      detail within such a cover changes nothing while it's dark enough to be part of it, and darker
      than mid-gray.
@@ -40,13 +41,14 @@ Covers
 - There's no tolerance, so nearly every scanned marker stroke is doubtful. So is a listed area that
   takes in some paper, or one where only a palette's index varies.
 - An unlisted cover is darker than three fifths of the paper's tone, or is more than half
-  transparent on a page that's mostly opaque. So a scanner's black border counts, and a page of light
-  text on dark is one large cover.
+  transparent on a page that's mostly opaque. So a scanner's black border counts, and a page of
+  light text on dark is one large cover.
 - The search takes every listed area to be solid black. So a stroke that overlaps or touches one is
-  part of that area's cover, and so is another listed area.
+  part of that area's cover, and so is another listed area. Gaps aren't filled in a cover that's
+  made of listed areas alone, apart from bites when it's replaced.
 - A stroke includes these gaps: one that's at most twice the thickness wide, or less than the
-  thickness high; a bite out of a corner, of up to twice the thickness each way; and a window that it
-  encloses, unless that's over eight times the thickness each way, as inside a scanner's border.
+  thickness high; a bite out of a corner, of up to twice the thickness each way; and a window that
+  it encloses, unless that's over eight times the thickness each way, as inside a scanner's border.
 - `keep` only spares a stroke or a window that's wholly inside it, apart from any listed areas. It
   doesn't stop another cover from widening into it.
 - The default thickness is never under 6 pixels or over 255.
@@ -69,8 +71,8 @@ Files
 - Pages are flattened onto white, and written as gray or RGB. A 16-bit page stays 16-bit.
 - Only the hints are passed on, which are the resolution, gamma, primaries and sRGB chunks. Color
   profiles, EXIF rotation and later frames of an animation aren't.
-- A hint is extra data unless its values are ordinary: up to 400,000 pixels a meter, a gamma from 0.1
-  to 3, and the primaries of sRGB, Adobe RGB, Display P3 or Rec. 2020.
+- A hint is extra data unless its values are ordinary: up to 400,000 pixels a meter, a gamma from
+  0.1 to 3, and the primaries of sRGB, Adobe RGB, Display P3 or Rec. 2020.
 - A PNG that's damaged, or has more rows than its header says, is refused.
 - A mistaken line in the list of areas stops the run. So does an area that doesn't fit on its page,
   or whose page wasn't given, and two pages with the same file name.

@@ -34,7 +34,8 @@ top left corner, then the page's file name without its folders.
     keep 150 150 450 50 memo.png
 
 `hide` is always covered, whether or not it's already blacked out. `keep` spares a photo, a logo or
-a heavy headline that would otherwise be taken for an unlisted cover.
+a heavy headline that would otherwise be taken for an unlisted cover. It also spares a word that's
+walled in by covers, if it takes in the whole opening.
 
 **List everything that you mean to hide.** The search for unlisted covers is a safety net. It finds
 dark strokes and erased patches that are at least 1/160 of the page's longer side thick (about
@@ -44,23 +45,37 @@ suggest how long a name is, so list a wider area where that matters.
 
 ## How sure it is
 
-Proved, for every page once it has been decoded:
+Proved, for every page once it has been decoded, and for the covers that were listed or found:
 - A cover is only called safe if it's fully opaque and every bit of every channel is the same all
   over it.
+- A page is only called safe if all its covers are, no pixel is less than opaque, and the PNG reader
+  reported no extra data. `check` exits with 0 just when every page that it reports on is safe.
 - Every area that's listed to be hidden lies within a final cover, and widening never uncovers
   anything.
 - Every pixel in a final cover is black, whatever was beneath it.
-- On a gray or RGB page with no transparency or palette, every pixel outside the final covers is
-  unchanged.
-- The formula for flattening leaves an opaque sample alone, and makes a fully transparent one white.
+- Outside the final covers, every opaque pixel is unchanged, and every fully transparent one is
+  white. The fixed page has the original's size and color channels, and no alpha or palette.
+- What's in the listed areas can't move a cover. Two pages that differ only there get the same
+  covers and the same final outlines, as long as the same covers are solid.
+- The resolution, gamma and color chunks that are passed on have at most 32 bytes each, and never
+  three printable ones in a row.
+- `fix` encodes the page that it painted, with the covers that it reports. `check` changes no file,
+  and `fix` only writes by saving a whole folder, with replacing turned off.
 
 Only tested:
-- Reading and writing PNG, against a separate plain version, and applying that formula to a page.
-- Reading the list of areas, and the command that joins these steps and prints their results.
-- Finding unlisted covers, letter tips, color under transparency and extra data in a file.
-- That the review sheet reveals nothing hidden. It's given no pixels, and only links to the fixed
-  pages.
+- Finding unlisted covers, and that a cover takes in its light corners, notches and windows.
+- Finding letter tips. Generated scans of real type, at 100 to 300 dpi, with skew, noise and a
+  wavering marker, have to lose every trace of the covered words. No real scan has been tried.
+- That the review sheet reveals nothing hidden. Pages are redrawn under their covers, and have to
+  give the same sheet and the same fixed page. Rule 3 in NOTES.md lists what those may depend on.
+- Reading and writing PNG, against a separate plain version, and finding extra data in a file.
+- The shade that a partly transparent pixel gets, and noticing color under transparency.
+- Reading the list of areas, giving each page its own, and the wording of the results.
 - That the folder appears whole or not at all, even if the disk or the power fails.
+
+Not checked: a faint mark on the paper beside a cover, or in a large opening in it. Nor does `check`
+look for a message in how a file is encoded, such as the bits that pad its rows, though `fix`
+encodes each page afresh. A few bytes could also be disguised as an odd resolution or gamma.
 
 Enforced as it runs: it can only read the files that you name and write the `--out` folder, and it
 can't use the network.
@@ -70,6 +85,7 @@ under 800 MB of memory.
 
 ## The code
 
-src/redaction.stet joins the steps for one page: `strokes` finds covers, `inspection` tests them,
-`boxing`, `ink` and `widening` shape the final ones, and `flattening` paints them. src/png/ and
-src/zlib/ are the file format. [NOTES.md](NOTES.md) has the finer rules.
+src/redaction.stet joins the steps for one page: `strokes` and `gaps` find covers, `inspection`
+tests them, `boxing`, `ink` and `widening` shape the final ones, and `flattening` paints them.
+src/png/ and src/zlib/ are the file format, and src/proofs/ has the proofs that compare two pages.
+[NOTES.md](NOTES.md) has the finer rules.
