@@ -83,12 +83,17 @@ test "check doesn't pass one pixel that's less than opaque, far from any cover" 
   })
 }
 
+fn with_chunk(plain: [u8], name: Str, body: [u8]) -> List<u8> {
+  header_end = 33
+  var file = plain[..header_end].list()
+  add_chunk(edit file, name, body)
+  concat([file, plain[header_end..]])
+}
+
 test "text in a cHRM chunk doesn't pass, and isn't passed on" with scenarios {
   with_tool(() => {
-    (plain, header_end) = (page_file(0), 33)
-    var file = copy plain[..header_end]
-    add_chunk(edit file, "cHRM", "The source is Jane Doe, floor 3.")
-    write_file("solid.png", concat([file, plain[header_end..]]))
+    plain = page_file(0)
+    write_file("solid.png", with_chunk(plain, "cHRM", "The source is Jane Doe, floor 3."))
     result = run_command("check solid.png")
     expect result.exit_code == 1 and result.stdout.contains("DOUBTFUL: the file holds extra data")
     expect run_command("fix solid.png -o out").exit_code == 0
@@ -128,6 +133,18 @@ test "a second list of areas is refused, and doesn't replace the first" with sce
     result = run_command("fix solid.png -a solid.txt --areas none.txt -o out")
     expect result.exit_code == 2 and result.stderr.contains("was given twice")
     expect read_file_bytes("out/pages/solid.png") is none
+  })
+}
+
+test "an area is refused on a photo that viewers show upside down" with scenarios {
+  with_tool(() => {
+    upside_down = concat(["MM", [0, 42, 0, 0, 0, 8, 0, 1], [1, 18, 0, 3, 0, 0, 0, 1, 0, 3, 0, 0]])
+    write_file("photo.png", with_chunk(solid_file([rect(85, 45, 3, 9)]), "eXIf", upside_down))
+    write_file("list.txt", "hide 10 5 8 12 photo.png")
+    expect run_command("fix photo.png -a list.txt -o out") == refusal(
+      "line 1 of the areas: only some viewers turn its page as its EXIF data asks, so save the page upright first"
+    )
+    expect read_file_bytes("out/pages/photo.png") is none
   })
 }
 
