@@ -148,6 +148,61 @@ test "an area is refused on a photo that viewers show upside down" with scenario
   })
 }
 
+type Orientation = Int where 1 <= it <= 8
+
+fn exif_number(number: Int, size: Int, is_big_endian: Bool) -> List<u8> {
+  bytes = u32(number).le_bytes().first_items(size).list()
+  if is_big_endian { bytes.reversed() } else { bytes }
+}
+
+// The tags before and after the orientation's hold `other`. Each number is `size` bytes long.
+fn exif(orientation: Orientation, other: Orientation, size: Int, is_big_endian: Bool) -> List<u8> {
+  var fields: List<(Int, Int)> = [(42, 2), (12, 4), (0, 4), (3, 2)]
+  for (tag, number) in [(0x106, other), (0x112, orientation), (0x128, other)] {
+    fields.append([(tag, 2), (if size == 2 { 3 } else { 4 }, 2), (1, 4), (number, size)])
+    fields.push((0, 4 - size))
+  }
+
+  numbers = fields.flat_map(((number, length)) => exif_number(number, length, is_big_endian))
+  concat([if is_big_endian { "MM" } else { "II" }, numbers, [0, 0, 0, 0]])
+}
+
+// Where a viewer that follows EXIF shows a part of a page of 100 by 60 pixels.
+fn as_shown(stored: Rect, orientation: Orientation) -> Rect {
+  x = if orientation is 2 | 3 | 7 | 8 { 100 - stored.right } else { stored.left }
+  y = if orientation is 3 | 4 | 6 | 7 { 60 - stored.bottom } else { stored.top }
+  (width, height) = (stored.width(), stored.height())
+  if orientation >= 5 { rect(y, x, height, width) } else { rect(x, y, width, height) }
+}
+
+test "a name that's listed where any viewer shows it is covered, or nothing is written" (
+  orientation: Orientation,
+  other: Orientation,
+  is_big_endian: Bool,
+  is_long: Bool,
+  has_prefix: Bool,
+) with scenarios {
+  with_tool(() => {
+    name = rect(44, 8, 3, 9)
+    var page = inked_page(100, 60, [])
+    draw(edit page.planes[0], name, 90)
+    tags = exif(orientation, other, if is_long { 4 } else { 2 }, is_big_endian)
+    body = concat([if has_prefix { "Exif\0\0" } else { "" }, tags])
+    write_file("photo.png", with_chunk(write_png(page, Hints()), "eXIf", body))
+    for at, measured in [name, as_shown(name, orientation)] {
+      write_file("list.txt", "hide {report.position(measured)} photo.png")
+      result = run_command("fix photo.png -a list.txt -o out{at}")
+      match read_file_bytes("out{at}/pages/photo.png") {
+        some(file) => expect file == solid_file([name]) and result.exit_code == 0
+        none => expect orientation != 1 and result.exit_code == 2
+      }
+    }
+
+    // With no area to misplace, it can always be fixed.
+    expect run_command("fix photo.png -o unlisted").exit_code == 0
+  })
+}
+
 type Place = Int where 0 <= it < 30
 data Listing { is_on_second: Bool, is_kept: Bool, numbers: [Place; 4] }
 type Listings = List<Listing> where it.size <= 6
