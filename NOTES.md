@@ -76,6 +76,9 @@ Files
 - A PNG that's damaged, or has more rows than its header says, is refused.
 - A mistaken line in the list of areas stops the run. So does an area that doesn't fit on its page,
   or whose page wasn't given, and two pages with the same file name.
+- An area is refused on a page whose EXIF data asks for it to be turned or mirrored, since viewers
+  differ on where that area is. Only the eXIf chunk is read for this. With no areas, such a page is
+  written as it's stored.
 - An option that's given twice is refused.
 - `--out` has to be new or empty, in a folder that exists.
 - The review sheet shows the pages' file names, but never a comment from the list of areas.

@@ -21,6 +21,7 @@ pub table Mistake | message: Str {
   bad_numbers     | "X, Y, WIDTH and HEIGHT must be whole numbers of pixels, and the last two can't be 0"
   unknown_page    | "its page isn't one of those that were given"
   off_page        | "the area doesn't fit on its page"
+  turned_page     | "only some viewers turn its page as its EXIF data asks, so save the page upright first"
 }
 
 pub data BadLine { line: Int, mistake: Mistake }

@@ -148,9 +148,11 @@ pub fn examine(page_name: Str, picture: Picture, areas: [Area], chosen: Thicknes
     }
   }
 
-  // A page is only refused for an area that doesn't fit on it.
+  // A page is refused just when it has an area that doesn't fit, or that depends on the viewer.
   claim fails == any area in areas {
-    area.rect.right > picture.page.width or area.rect.bottom > picture.page.height
+    area.rect.right > picture.page.width
+      or area.rect.bottom > picture.page.height
+      or picture.asks_for_turn
   }
 
   // Every area that's listed to be hidden lies within a final cover.
@@ -163,6 +165,11 @@ pub fn examine(page_name: Str, picture: Picture, areas: [Area], chosen: Thicknes
   }
 
   page = picture.page
+
+  // There's no telling whether the areas were measured on the turned page or the stored one.
+  if picture.asks_for_turn and areas.first() is some(area) {
+    fail BadLine { line: area.line, mistake: :turned_page }
+  }
 
   // This isn't clipped, since it suggests that all of the areas were measured at another scale.
   if areas.first_where(area => not page.bounds().contains(area.rect)) is some(area) {

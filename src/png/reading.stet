@@ -4,11 +4,17 @@ import ../geometry { Coordinate }
 import ../page { Channel, Page, Plane, Rows, opaque }
 import ../zlib/inflate
 import ./chunks { Chunk, Problem }
+import ./exif
 import ./filters
 import ./hints { Hints }
 
 // Extra data is anything else in the file: text, thumbnails, more frames or bytes after the end.
-pub data Picture { page: Page, hints: Hints, has_extra_data: Bool }
+pub data Picture {
+  page: Page,
+  hints: Hints,
+  has_extra_data: Bool,
+  asks_for_turn: Bool = false,  // some viewers will show it turned or mirrored
+}
 
 type Header {
   width: Coordinate,
@@ -252,5 +258,6 @@ pub fn read_png(file: [u8]) -> Picture {
       or has_spare_bytes
       or has_spare_colors
       or has_idle_table,
+    asks_for_turn: parts.any(chunk => chunk.name == "eXIf" and exif.asks_for_turn(chunk.body)),
   }
 }
