@@ -173,3 +173,21 @@ test "the rules hold at every pixel of a messy page" (seed: u32) {
     }
   }
 }
+
+// Paper that's up to `grain` levels lighter or darker than `tone` at each pixel.
+fn grainy_page(tone: Int, grain: Int, edit rng: random.Rng) -> Page {
+  var page = filled_page(200, 100, [(:gray, 0)])
+  for edit row in page.planes[0].rows {
+    for edit sample in row { sample = u8(tone + rng.between(-grain, grain)) }
+  }
+
+  page
+}
+
+test "a gray margin beside grainy paper doesn't stop a stroke from being found" {
+  var rng = random.new(1), page = grainy_page(240, 8, edit rng)
+  draw(edit page.planes[0], rect(180, 0, 20, 100), 150)
+  draw(edit page.planes[0], bar, 96)
+  draw(edit page.planes[0], rect(30, 22, 2, 8), 10)
+  expect examined(page).covers.map(cover => (cover.bounds, cover.is_safe())) == [(bar, false)]
+}
