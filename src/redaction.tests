@@ -191,3 +191,20 @@ test "a gray margin beside grainy paper doesn't stop a stroke from being found" 
   draw(edit page.planes[0], rect(30, 22, 2, 8), 10)
   expect examined(page).covers.map(cover => (cover.bounds, cover.is_safe())) == [(bar, false)]
 }
+
+// The margin is a scanner's lid, a desk or a shaded panel. A darker one can be most of the page.
+test "a stroke is told from the paper, whatever its grain and the margin beside it" (seed: u32) {
+  var rng = random.new(seed)
+  (paper, grain) = (rng.between(140, 245), rng.between(0, 10))
+  var page = grainy_page(paper, grain, edit rng)
+  margin_tone = rng.choice([128, rng.between(128, 255), 255]) else panic("not empty")
+  margin_width = rng.between(1, if margin_tone < paper { 130 } else { 40 })
+  draw(edit page.planes[0], rect(200 - margin_width, 0, margin_width, 100), u8(margin_tone))
+  stroke = rect(10, 20, 30, 12)
+  draw(edit page.planes[0], stroke, u8((paper - grain) * 3 / 5 - rng.between(1, 20)))
+  draw(edit page.planes[0], rect(30, 22, 2, 8), 10)
+  findings = examined(page)
+  fixed = redact(page, findings.covers)
+  expect not findings.is_safe() and inspect(fixed, [stroke]).is_solid()
+  expect pixel(fixed, 20, 80) == pixel(page, 20, 80)
+}
