@@ -11,6 +11,7 @@ part proofs/tones
 pub const covered: u8 = 255
 
 const lightest: u8 = covered - 1
+const mid_gray = 128
 const half_opaque: u8 = 128
 
 fn high_bytes(page: Page, channel: Channel) -> read Plane? {
@@ -116,12 +117,21 @@ pub fn tones_of(page: Page, listed: [Rect] = []) -> Rows {
   seen_through(tones, alphas, page.bounds().area() - runs_of(listed).sum(run => run.area()))
 }
 
-// The commonest tone in the lighter half of the scale, judging by every eighth row.
+// The tone that a quarter of the light pixels reach, judging by every eighth row. The commonest
+// tone won't do, since grain spreads the paper over many, and a small flat margin then outnumbers
+// each.
 pub fn paper_tone(tones: Rows) -> u8 {
   var counts = [0; 256]
   for y in 0..tones.size by 8 {
     for tone in tones[y] { counts[tone] += 1 }
   }
 
-  u8(128 + (counts[128..].find_max_by(count => count) else panic("it isn't empty")))
+  light = counts[mid_gray..].sum()
+  var lighter = 0
+  for tone in reverse mid_gray..256 {
+    lighter += counts[tone]
+    if 4 * lighter > light { return u8(tone) }
+  }
+
+  mid_gray
 }
