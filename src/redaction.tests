@@ -208,3 +208,12 @@ test "a stroke is told from the paper, whatever its grain and the margin beside 
   expect not findings.is_safe() and inspect(fixed, [stroke]).is_solid()
   expect pixel(fixed, 20, 80) == pixel(page, 20, 80)
 }
+
+test "tips stick out of a caption's cover, though there are dark photos above and below it" {
+  (caption, tip) = (rect(40, 44, 120, 10), rect(60, 41, 2, 3))
+  photos = [rect(0, 0, 200, 38), rect(0, 60, 200, 40)]
+  page = page_of_240([(photos[0], 40), (photos[1], 40), (caption, 0), (tip, 50)])
+  findings = examined(page, [(:keep, photos[0]), (:keep, photos[1])])
+  expect not findings.is_safe()
+    and inspect(redact(page, findings.covers), [caption, tip]).is_solid()
+}
