@@ -217,3 +217,29 @@ test "tips stick out of a caption's cover, though there are dark photos above an
   expect not findings.is_safe()
     and inspect(redact(page, findings.covers), [caption, tip]).is_solid()
 }
+
+test "no kept area that's clear of a cover changes how it's widened over a tip" (seed: u32) {
+  var rng = random.new(seed), page = page_of_240([])
+  (caption, tip) = (rect(70, 44, 60, 10), rect(rng.between(70, 128), each(41, 54), 2, 3))
+  draw(edit page.planes[0], caption, 0)
+  draw(edit page.planes[0], tip, u8(rng.between(0, 190)))
+  var marks: List<(Action, Rect)> = if rng.chance(0.5) { [(:hide, caption)] } else { [] }
+  alone = examined(page, marks).covers
+  sides = [rect(0, 0, 200, 37), rect(0, 61, 200, 39), rect(0, 41, 65, 16), rect(135, 41, 65, 16)]
+  for photo in rng.sample(sides, rng.between(1, 4)) {
+    draw(edit page.planes[0], photo, u8(rng.below(256)))
+    marks.push((:keep, photo))
+  }
+
+  expect examined(page, marks).covers == alone
+  expect alone.map(cover => cover.edge) == [:has_tips]
+}
+
+test "tips are seen though all the paper around a listed area is kept" {
+  split = each(10, 60, 100)
+  (caption, tip) = (rect(70, 44, 60, 10), rect(90, 41, 2, 3))
+  kept = [rect(0, 0, split, 100), rect(split, 0, 200 - split, 100)]
+  marks = kept.map(area => (Action.keep, area)) + [(Action.hide, caption)]
+  findings = examined(page_of_240([(caption, 0), (tip, 50)]), marks)
+  expect findings.covers.map(cover => cover.edge) == [:has_tips]
+}
