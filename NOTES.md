@@ -56,9 +56,11 @@ Covers
 - The default thickness is never under 6 pixels or over 255.
 
 Widening
-- Ink is a fifth darker than the paper nearby. A cover that ink touches is doubtful, even if it's
-  solid, so a fixed page can fail `check` where a final cover meets other print. It can also fail
-  where two final covers meet and leave a gap between them.
+- Ink is a fifth darker than the paper nearby. A dark `keep` area only counts as that paper for a
+  cover that's wholly inside it.
+- A cover that ink touches is doubtful, even if it's solid, so a fixed page can fail `check` where a
+  final cover meets other print. It can also fail where two final covers meet and leave a gap
+  between them.
 - Touching ink is followed for up to twice the thickness. It isn't followed along a ruled line, or
   into the body of the next line of print. If any is left, it "runs on".
 - Dots and accents are covered if they're above or below a cover, within half the thickness. One may

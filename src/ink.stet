@@ -1,8 +1,8 @@
 // Finds the ink around each cover, which may be parts of the letters beneath it.
 import ./flattening { fill }
-import ./geometry { Rect, bounds_of }
+import ./geometry { Rect, bounds_of, rect }
 import ./page { Rows }
-import ./runs { add_runs, connected_shapes }
+import ./runs { add_runs, connected_shapes, without }
 import ./strokes { Thickness }
 import ./tones { covered }
 
@@ -25,18 +25,34 @@ pub data Surroundings { has_ink_in_rim: Bool, marks: List<Mark> }
 // Where to look for one cover's ink. Each part of `rim` includes the part of the cover inside it.
 data Zone { window: Rect, rim: List<Rect>, ink_below: u8, has_ink_in_rim: Bool }
 
-// Ink is a fifth darker than the paper nearby, which may be shaded or unevenly lit. The paper's
-// tone is the median of every other row.
-fn ink_threshold(tones: Rows, window: Rect) -> u8 {
+// It leaves out the covers, and is 0 if that leaves nothing.
+fn median_tone(tones: Rows, runs: [Rect]) -> Int {
   var counts = [0; 256]
-  for y in window.top..window.bottom by 2 {
-    for tone in tones[y][window.left..window.right] { counts[tone] += 1 }
+  for run in runs {
+    for tone in tones[run.top][run.left..run.right] { counts[tone] += 1 }
   }
 
-  var remaining = counts[..covered].sum() / 2, paper = 0
-  while remaining > counts[paper] {
-    remaining -= counts[paper]
-    paper += 1
+  var remaining = counts[..covered].sum() / 2, median = 0
+  while remaining > counts[median] {
+    remaining -= counts[median]
+    median += 1
+  }
+
+  median
+}
+
+// Ink is a fifth darker than the paper nearby, which may be shaded or unevenly lit. The paper's
+// tone is the median of every other row, but a kept photo beside the cover can't darken it.
+fn ink_threshold(tones: Rows, cover: Rect, window: Rect, kept: [Rect]) -> u8 {
+  rows = List.filled_by(window.height().ceil_div(2), at => {
+    rect(window.left, window.top + 2 * at, window.width(), 1)
+  })
+
+  var paper = median_tone(tones, rows)
+  photos =
+    kept.filter(area => not area.contains(cover)).filter_map(area => area.intersection(window))
+  if not photos.is_empty() {
+    paper = max(paper, median_tone(tones, without(rows, photos)))
   }
 
   u8(paper * 4 / 5)
@@ -88,14 +104,17 @@ pub fn surroundings_of(
   page: Rect,
   outlines: [Outline],
   thickness: Thickness,
+  kept: [Rect] = [],
 ) -> List<Surroundings> {
   for outline in outlines { fill(edit tones, outline.shape, covered) }
   zones = outlines.map(outline => {
+    bounds = bounds_of(outline.shape)
+
     // The extra pixel shows whether ink goes on beyond the reach.
-    window = bounds_of(outline.shape).grown(reach(thickness) + 1, page)
+    window = bounds.grown(reach(thickness) + 1, page)
     width = if outline.is_solid { 0 } else { rim_width(thickness) }
     rim = outline.shape.map(part => part.grown(width, page))
-    ink_below = ink_threshold(tones, window)
+    ink_below = ink_threshold(tones, bounds, window, kept)
     Zone {
       window,
       rim,

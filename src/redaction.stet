@@ -119,7 +119,8 @@ fn covers_on(page: Page, areas: [Area], thickness: Thickness) -> List<Cover> {
   tones = tones_of(page, rects_to(:hide, areas))
   drafts = draft_covers(areas, tones, thickness)
   inspections = inspect_each(page, drafts)
-  around = surroundings_of(tones, page.bounds(), outlines_of(drafts, inspections), thickness)
+  outlines = outlines_of(drafts, inspections)
+  around = surroundings_of(tones, page.bounds(), outlines, thickness, rects_to(:keep, areas))
   List.filled_by(drafts.size, at => {
     judge(page.bounds(), drafts[at], inspections[at], around[at], thickness)
   })

@@ -31,7 +31,7 @@ pub fn covers_ignore_listed(
 
   (outlines, other_outlines) = (outlines_of(drafts, ones), outlines_of(drafts, others))
   prove outlines == other_outlines
-  around = surroundings_of(tones, a.bounds(), outlines, thickness)
+  around = surroundings_of(tones, a.bounds(), outlines, thickness, rects_to(:keep, areas))
   prove every at in 0..first.size {
     first[at] == judge(a.bounds(), drafts[at], ones[at], around[at], thickness)
   }
