@@ -243,3 +243,14 @@ test "tips are seen though all the paper around a listed area is kept" {
   findings = examined(page_of_240([(caption, 0), (tip, 50)]), marks)
   expect findings.covers.map(cover => cover.edge) == [:has_tips]
 }
+
+test "a marker stroke that's scanned as black with a quarter of white dots is replaced" {
+  var page = page_of_240([(wide_bar, 0)])
+  for y in wide_bar.top..wide_bar.bottom by 2 {
+    for x in wide_bar.left..wide_bar.right by 2 { page.planes[0].rows[y][x] = 240 }
+  }
+
+  draw(edit page.planes[0], rect(60, 26, 3, 18), 0)
+  findings = examined(page, [], 12)
+  expect not findings.is_safe() and inspect(redact(page, findings.covers), [wide_bar]).is_solid()
+}
