@@ -193,3 +193,45 @@ test "on a well-spaced scan no other word is touched, and the fixed page passes"
   fixed = redact(given.page, examined(given.page, given.dpi, listed).covers)
   if resolution == :high { expect examined(fixed, given.dpi, listed).is_safe() }
 }
+
+type Dithering = diffused | ordered
+
+const bayer: [[Int; 4]; 4] = [[0, 8, 2, 10], [12, 4, 14, 6], [3, 11, 1, 9], [15, 7, 13, 5]]
+
+// As a black-and-white scanner does, this whitens the paper and renders the other grays as dots.
+fn dithered(take page: Page, dithering: Dithering) -> Page {
+  var errors = List.filled(page.height + 1, List.filled(page.width + 2, 0))
+  for y, edit row in page.planes[0].rows {
+    for x, edit sample in row {
+      tone = if sample > 170 { 255 } else { Int(sample) }
+      wanted = match dithering {
+        :diffused => tone + errors[y][x + 1] / 16
+        :ordered => tone + 120 - 16 * bayer[y % 4][x % 4]
+      }
+
+      sample = if wanted > 127 { 255 } else { 0 }
+      for (down, across, share) in [(0, 2, 7), (1, 0, 3), (1, 1, 5), (1, 2, 1)] {
+        errors[y + down][x + across] += share * (wanted - sample)
+      }
+    }
+  }
+
+  page
+}
+
+test "a dithered scan loses every dot of a covered word, and no other word is touched" (
+  seed: u32,
+  resolution: Resolution,
+  dithering: Dithering,
+) {
+  set_time_limit(120s)
+  var rng = random.new(seed)
+  given = scan(resolution.dpi, 85, edit rng)
+  page = dithered(given.page, dithering)
+  findings = examined(page, given.dpi, [])
+  dots =
+    inked_pixels(given.ink.secret).filter(pixel => page.planes[0].rows[pixel.top][pixel.left] == 0)
+  expect not findings.is_safe()
+  expect dots.filter(pixel => not is_under(findings, pixel)) == []
+  expect inked_pixels(given.ink.visible).filter(pixel => is_under(findings, pixel)) == []
+}
