@@ -43,6 +43,8 @@ Covers
 - An unlisted cover is darker than three fifths of the paper's tone, or is more than half
   transparent on a page that's mostly opaque. So a scanner's black border counts, and a page of
   light text on dark is one large cover.
+- In the search, a light pixel counts as dark if its four neighbors are. So a finely dithered stroke
+  is found if it's at least three fifths black, and so is shading that's dithered the same way.
 - The paper's tone is the one that a quarter of the pixels lighter than mid-gray reach. So paper
   that's darker than mid-gray can be taken for one large cover, if the page has any light spot.
 - The search takes every listed area to be solid black. So a stroke that overlaps or touches one is

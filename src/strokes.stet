@@ -99,6 +99,27 @@ fn thick_runs(tones: Rows, dark_below: u8, thickness: Thickness) -> List<Rect> {
   runs
 }
 
+// All four neighbors have to be dark, or the gap under a serif would join it to the stroke.
+simd fn fill_pinholes(edit filled: [u8], above: [u8], row: [u8], below: [u8]) {
+  require above.size == row.size, below.size == row.size, filled.size == row.size
+
+  for x in 1..row.size - 1 {
+    lightest_neighbor = max(max(row[x - 1], row[x + 1]), max(above[x], below[x]))
+    filled[x] = min(row[x], lightest_neighbor)
+  }
+}
+
+// A black-and-white scanner renders a dark gray stroke as black with white dots, which are far more
+// than a square has room for. The gaps in print are lines and not dots, so they stay.
+fn without_pinholes(tones: Rows) -> Rows {
+  var filled = copy tones
+  for y in 1..tones.size - 1 {
+    fill_pinholes(edit filled[y], tones[y - 1], tones[y], tones[y + 1])
+  }
+
+  filled
+}
+
 // Returns each stroke as its runs. One that's shorter than twice the thickness is a bullet or a
 // blot. A kept photo is spared even if a listed area, which is dark in `tones`, sticks out of it.
 pub fn find_strokes(
@@ -107,7 +128,7 @@ pub fn find_strokes(
   listed: [Rect] = [],
   kept: [Rect] = [],
 ) -> List<List<Rect>> {
-  thick = thick_runs(tones, u8(Int(paper_tone(tones)) * 3 / 5), thickness)
+  thick = thick_runs(without_pinholes(tones), u8(Int(paper_tone(tones)) * 3 / 5), thickness)
   spared = connected_shapes(without(thick, listed)).filter(piece => {
     bounds = bounds_of(piece)
     kept.any(area => area.contains(bounds))
