@@ -11,7 +11,7 @@ import ./findings { Findings }
 import ./png/chunks { Problem }
 import ./png/reading { Picture, read_png }
 import ./png/writing { write_png }
-import ./redaction
+import ./redaction { hides_listed }
 import ./report
 import ./review { review_sheet }
 import ./strokes { Thickness }
@@ -95,6 +95,8 @@ fn read_page(job: Job) -> Picture {
 }
 
 fn examine(job: Job, picture: Picture) -> Findings {
+  claim if succeeds { hides_listed(result, job.areas) }
+
   redaction.examine(job.name, picture, job.areas, job.thickness) catch bad {
     fail line_failure(bad)
   }
@@ -141,6 +143,9 @@ fn fix_page(job: Job) -> (Findings, List<u8>) {
         and any write_png(page, _) returned file { page == fixed and file == result.1 }
     }
   }
+
+  // Those covers take in every area that the job lists to be hidden.
+  claim if succeeds { hides_listed(result.0, job.areas) }
 
   picture = read_page(job)
   findings = examine(job, picture)

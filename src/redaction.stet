@@ -88,6 +88,11 @@ fn judge(
 ) -> Cover {
   claim if result.is_safe() { inspection.is_solid() and result.boxes == draft.shape }
 
+  // Each of the boxes is within the final cover, for an unlisted cover too.
+  claim result.is_safe() or every at in 0..draft.boxes.size {
+    at < result.boxes.size and result.boxes[at].contains(draft.boxes[at])
+  }
+
   claim every area: Rect {
     if starts_with_area(draft, area) { result.boxes.size > 0 and result.boxes[0].contains(area) }
   }
@@ -126,6 +131,14 @@ fn covers_on(page: Page, areas: [Area], thickness: Thickness) -> List<Cover> {
   })
 }
 
+pub spec fn hides_listed(findings: Findings, areas: [Area]) -> Bool {
+  every area in areas {
+    if area.action == :hide {
+      any cover in findings.covers { cover.boxes.size > 0 and cover.boxes[0].contains(area.rect) }
+    }
+  }
+}
+
 // `areas` are the ones that are listed for this page.
 pub fn examine(page_name: Str, picture: Picture, areas: [Area], chosen: Thickness?) -> Findings {
   // A cover that's passed as safe was already opaque and all of one color.
@@ -157,13 +170,7 @@ pub fn examine(page_name: Str, picture: Picture, areas: [Area], chosen: Thicknes
   }
 
   // Every area that's listed to be hidden lies within a final cover.
-  claim if succeeds {
-    every area in areas {
-      if area.action == :hide {
-        any cover in result.covers { cover.boxes.size > 0 and cover.boxes[0].contains(area.rect) }
-      }
-    }
-  }
+  claim if succeeds { hides_listed(result, areas) }
 
   page = picture.page
 
