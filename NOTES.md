@@ -16,6 +16,19 @@ The spec is a short brief, so these were decided here. The owner may want them o
 - **How far should a cover follow ink that joins a table's rule or the next line of print?** Only
   part of the way, and then the reporter is told to look. Following all of it would black out text
   that was meant to be read.
+- **Should `fix` say to look whenever a widened cover clips other print?** It only does when ink is
+  left running on. So it can take a letter of the next word, or the tails of the line above, and
+  exit with 0. Saying so would flag many covers on a single-spaced page.
+- **Should sideways pages, and light print on a dark ground, be widened like any other?** Accents
+  beside a sideways cover, and light tips, are left showing with no warning. Looking for them would
+  also cover some punctuation, and parts of kept photos.
+- **Should `fix` wipe nearly transparent pixels?** On transparent paper, a word that's 99% erased
+  isn't a cover, and comes out as a trace that more contrast would show. Wiping such pixels would
+  also change the soft edges of visible print.
+- **Should the default thickness follow a very long page's shorter side?** It follows the longer
+  one, so on a receipt or a scrolling screenshot, ordinary strokes are too thin to be found.
+- **Should a huge or animated PNG be refused?** Neither is. A small file can ask for gigabytes of
+  memory. `fix` writes an animation's still image, which may not be one that a browser showed.
 
 ## Rules that must always hold
 1. Every pixel in a final cover has exactly one color, whatever was beneath it.

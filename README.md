@@ -40,8 +40,12 @@ walled in by covers, if it takes in the whole opening.
 **List everything that you mean to hide.** The search for unlisted covers is a safety net. It finds
 dark strokes and erased patches that are at least 1/160 of the page's longer side thick (about
 1.8 mm on a whole sheet), and twice that long. `--thickness PIXELS` sets another size, as a cropped
-page may need. It doesn't find white-out, blurring or scribbles. And a cover's width can still
-suggest how long a name is, so list a wider area where that matters.
+or very long page may need. It doesn't find white-out, blurring or scribbles, and can miss a stroke
+that was scanned as a coarse or pale pattern of dots. And a cover's width can still suggest how long
+a name is, so list a wider area where that matters.
+
+**Save each page upright first.** An area is refused on a photo that only its EXIF data turns
+upright, and on a sideways page, accents beside a cover can be left showing.
 
 ## How sure it is
 
@@ -51,7 +55,7 @@ Proved, for every page once it has been decoded, and for the covers that were li
 - A page is only called safe if all its covers are, no pixel is less than opaque, and the PNG reader
   reported no extra data. `check` exits with 0 just when every page that it reports on is safe.
 - Every area that's listed to be hidden lies within a final cover, and widening never uncovers
-  anything.
+  anything. A page that the PNG reader reports as turned is refused if it has any areas.
 - Every pixel in a final cover is black, whatever was beneath it.
 - Outside the final covers, every opaque pixel is unchanged, and every fully transparent one is
   white. The fixed page has the original's size and color channels, and no alpha or palette.
@@ -63,19 +67,27 @@ Proved, for every page once it has been decoded, and for the covers that were li
   and `fix` only writes by saving a whole folder, with replacing turned off.
 
 Only tested:
-- Finding unlisted covers, and that a cover takes in its light corners, notches and windows.
+- Finding unlisted covers, that a cover takes in its light corners, notches and windows, and that
+  the rectangles which replace a stroke hold all of it.
+- That a final cover takes in little else. The proofs set no limit on its size.
 - Finding letter tips. Generated scans of real type, at 100 to 300 dpi, with skew, noise and a
-  wavering marker, have to lose every trace of the covered words. No real scan has been tried.
+  wavering marker, in gray or dithered, have to lose every trace of the covered words. No real scan
+  has been tried.
 - That the review sheet reveals nothing hidden. Pages are redrawn under their covers, and have to
   give the same sheet and the same fixed page. Rule 3 in NOTES.md lists what those may depend on.
-- Reading and writing PNG, against a separate plain version, and finding extra data in a file.
+- Reading and writing PNG, against a separate plain version, and finding extra data or an EXIF
+  rotation in a file.
 - The shade that a partly transparent pixel gets, and noticing color under transparency.
 - Reading the list of areas, giving each page its own, and the wording of the results.
 - That the folder appears whole or not at all, even if the disk or the power fails.
 
-Not checked: a faint mark on the paper beside a cover, or in a large opening in it. Nor does `check`
-look for a message in how a file is encoded, such as the bits that pad its rows, though `fix`
-encodes each page afresh. A few bytes could also be disguised as an odd resolution or gamma.
+Not checked:
+- A faint mark on the paper beside a cover, or in a large opening in it. That includes the tips of
+  very pale print, and of light print on a dark ground.
+- Words that were not quite erased from a page whose paper is transparent. `check` fails such a
+  page, but `fix` keeps their faint trace.
+- A message in how a file is encoded, such as the bits that pad its rows, though `fix` encodes each
+  page afresh. A few bytes could also be disguised as an odd resolution or gamma.
 
 Enforced as it runs: it can only read the files that you name and write the `--out` folder, and it
 can't use the network.
