@@ -3,7 +3,7 @@ import server/scenarios {
   CommandResult, check_all_or_nothing, check_concurrent, read_file, read_file_bytes, run_command,
   write_file,
 }
-import ./drawing { draw, inked_page }
+import ./drawing { draw, filled_page, inked_page }
 import ./geometry { Rect, bounds_of, rect }
 import ./png/chunks { add_chunk, signature }
 import ./png/hints { Hints }
@@ -325,5 +325,24 @@ test "fix writes the pages but exits with 1 if ink runs on from a cover" with sc
     result = run_command("fix line.png -o out")
     expect result.exit_code == 1 and result.stdout.contains("Ink runs on from 1 cover")
     expect read_file("out/review.html") is some(sheet) and sheet.contains("Look at what")
+  })
+}
+
+// White paper, with a patch of each given tone on it.
+fn white_file(width: Int, height: Int, patches: [(Rect, u8)]) -> List<u8> {
+  var page = filled_page(width, height, [(:gray, 255)])
+  for (area, level) in patches { draw(edit page.planes[0], area, level) }
+  write_png(page, Hints())
+}
+
+test "a marker over an initial is found and replaced" with scenarios {
+  with_tool(() => {
+    (marker, stem) = (rect(500, 500, 40, 40), rect(510, 505, 4, 20))
+    write_file("page.png", white_file(2550, 3300, [(marker, 25), (stem, 0)]))
+    result = run_command("check page.png")
+    expect result.exit_code == 1 and result.stdout.contains("at 500 500 40 40, unlisted: DOUBTFUL")
+    expect run_command("fix page.png -o out").exit_code == 0
+    expect read_file_bytes("out/pages/page.png")
+      == white_file(2550, 3300, [(rect(497, 497, 46, 46), 0)])
   })
 }
