@@ -73,3 +73,19 @@ test "the thickest setting doesn't overflow a column's count" {
   tones = tones_of(inked_page(520, 300, [rect(0, 0, 515, 290)]))
   expect find_strokes(tones, 255).map(bounds_of) == [rect(0, 0, 515, 290)]
 }
+
+test "a bar is a stroke just when it's one and a half times the thickness long" (
+  thickness: Thickness,
+  is_upright: Bool,
+  seed: u32,
+) {
+  var rng = random.new(seed)
+  shortest = (3 * thickness).ceil_div(2)
+  for length in [shortest - 1, shortest, rng.between(thickness, 2 * thickness + 1)] {
+    (x, y, breadth) = (rng.below(9), rng.below(9), rng.between(thickness, length))
+    bar = if is_upright { rect(x, y, breadth, length) } else { rect(x, y, length, breadth) }
+    page = inked_page(bar.right + 20, bar.bottom + 20, [bar])
+    found = find_strokes(tones_of(page), thickness).map(bounds_of)
+    expect if length >= shortest { found == [bar] } else { found.is_empty() }
+  }
+}
