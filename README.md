@@ -33,16 +33,18 @@ top left corner, then the page's file name without its folders.
     hide 192 292 232 28 memo.png
     keep 150 150 450 50 memo.png
 
-`hide` is always covered, whether or not it's already blacked out. `keep` spares a photo, a logo or
-a heavy headline that would otherwise be taken for an unlisted cover. It also spares a word that's
-walled in by covers, if it takes in the whole opening.
+`hide` is always covered, whether or not it's already blacked out. `keep` spares a photo, a logo, a
+square bullet or a heavy headline that would otherwise be taken for an unlisted cover. It also
+spares a word that's walled in by covers, if it takes in the whole opening.
 
 **List everything that you mean to hide.** The search for unlisted covers is a safety net. It finds
 dark strokes and erased patches that are at least 1/160 of the page's longer side thick (about
-1.8 mm on a whole sheet), and twice that long. `--thickness PIXELS` sets another size, as a cropped
-or very long page may need. It doesn't find white-out, blurring or scribbles, and can miss a stroke
-that was scanned as a coarse or pale pattern of dots. And a cover's width can still suggest how long
-a name is, so list a wider area where that matters.
+1.8 mm on a whole sheet), and one and a half times that long. `--thickness PIXELS` sets another
+size, as a cropped or very long page may need.
+
+The search doesn't find white-out, blurring or scribbles, and can miss a stroke that was scanned as
+a coarse or pale pattern of dots. And a cover's width can still suggest how long a name is, so list
+a wider area where that matters.
 
 **Save each page upright first.** An area is refused on a photo that only its EXIF data turns
 upright, and on a sideways page, accents beside a cover can be left showing.

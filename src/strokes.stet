@@ -120,8 +120,13 @@ fn without_pinholes(tones: Rows) -> Rows {
   filled
 }
 
-// Returns each stroke as its runs. One that's shorter than twice the thickness is a bullet or a
-// blot. A kept photo is spared even if a listed area, which is dark in `tones`, sticks out of it.
+// A marker over an initial is barely longer than it's thick. Anything shorter is a blot.
+fn is_long_enough(shape: Rect, thickness: Thickness) -> Bool {
+  2 * max(shape.width(), shape.height()) >= 3 * thickness
+}
+
+// Returns each stroke as its runs. A kept photo is spared even if a listed area, which is dark in
+// `tones`, sticks out of it.
 pub fn find_strokes(
   tones: Rows,
   thickness: Thickness,
@@ -134,8 +139,6 @@ pub fn find_strokes(
     kept.any(area => area.contains(bounds))
   })
 
-  connected_shapes(without(thick, spared.flatten())).filter(shape => {
-    bounds = bounds_of(shape)
-    max(bounds.width(), bounds.height()) >= 2 * thickness
-  })
+  connected_shapes(without(thick, spared.flatten()))
+    .filter(shape => is_long_enough(bounds_of(shape), thickness))
 }

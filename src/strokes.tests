@@ -47,12 +47,18 @@ test "bars are found exactly, upright or at the page's edge" {
   expect stroke_bounds(inked_page(100, 60, bars)) == bars
 }
 
-test "print, ruled lines, bullets and pale shading aren't strokes" {
+test "print, ruled lines, small bullets and pale shading aren't strokes" {
   var page = inked_page(100, 80, List.filled_by(16, at => rect(5 * at, 5, 3, 14)))
   draw(edit page.planes[0], rect(0, 25, 100, 7), 0)
-  draw(edit page.planes[0], rect(5, 40, 12, 12), 0)
+  draw(edit page.planes[0], rect(5, 40, 11, 11), 0)
   draw(edit page.planes[0], rect(30, 40, 60, 12), 180)
   expect stroke_bounds(page) == []
+}
+
+test "a stroke on a Letter page of 300 dpi counts from 32 pixels long" {
+  page = inked_page(100, 60, [rect(5, 5, 31, 31), rect(50, 5, 32, 21)])
+  thickness = default_thickness(rect(0, 0, 2550, 3300))
+  expect find_strokes(tones_of(page), thickness).map(bounds_of) == [rect(50, 5, 32, 21)]
 }
 
 test "a marker that's gray and full of pinholes is still one stroke" {
