@@ -346,3 +346,16 @@ test "a marker over an initial is found and replaced" with scenarios {
       == white_file(2550, 3300, [(rect(497, 497, 46, 46), 0)])
   })
 }
+
+test "a cover on a scrolling screenshot is found and replaced" with scenarios {
+  with_tool(() => {
+    (box, stem) = (rect(100, 500, 300, 40), rect(150, 510, 4, 20))
+    write_file("page.png", white_file(1170, 12_000, [(box, 0), (stem, 8)]))
+    result = run_command("check page.png")
+    expect result.exit_code == 1 and result.stdout.contains("at 100 500 300 40, unlisted: DOUBTFUL")
+    expect run_command("check page.png --thickness 75").stdout.contains("page.png: no covers")
+    expect run_command("fix page.png -o out").exit_code == 0
+    expect read_file_bytes("out/pages/page.png")
+      == white_file(1170, 12_000, [(rect(98, 498, 304, 44), 0)])
+  })
+}
