@@ -11,6 +11,9 @@ pub type Thickness = Int where 4 <= it <= 255
 
 // About 1.8 mm on a whole sheet of A4 or Letter, at any resolution.
 pub fn default_thickness(page: Rect) -> Thickness {
+  // However long a page is, the search never asks for more than an eightieth of its width.
+  claim result <= max(page.width().ceil_div(80), 6)
+
   max(page.width(), page.height()).ceil_div(160).clamp(6, 255)
 }
 

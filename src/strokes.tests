@@ -95,3 +95,18 @@ test "a bar is a stroke just when it's one and a half times the thickness long" 
     expect if length >= shortest { found == [bar] } else { found.is_empty() }
   }
 }
+
+type PageSide = Int where 1 <= it <= 50_000
+
+test "the default thickness follows a page's longer side, until it's twice as high as it's wide" (
+  width: PageSide,
+  other: PageSide,
+) {
+  for height in [other, 2 * width - 1, 2 * width, 2 * width + other] {
+    longer = if height > 2 * width { 2 * width } else { max(width, height) }
+    expect default_thickness(rect(0, 0, width, height)) == longer.ceil_div(160).clamp(6, 255)
+  }
+}
+
+expect default_thickness(rect(0, 0, 1170, 12_000)) == 15
+expect default_thickness(rect(0, 0, 12_000, 1170)) == 75
