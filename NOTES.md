@@ -25,8 +25,6 @@ The spec is a short brief, so these were decided here. The owner may want them o
 - **Should `fix` wipe nearly transparent pixels?** On transparent paper, a word that's 99% erased
   isn't a cover, and comes out as a trace that more contrast would show. Wiping such pixels would
   also change the soft edges of visible print.
-- **Should the default thickness follow a very long page's shorter side?** It follows the longer
-  one, so on a receipt or a scrolling screenshot, ordinary strokes are too thin to be found.
 - **Should a huge or animated PNG be refused?** Neither is. A small file can ask for gigabytes of
   memory. `fix` writes an animation's still image, which may not be one that a browser showed.
 

@@ -39,8 +39,9 @@ spares a word that's walled in by covers, if it takes in the whole opening.
 
 **List everything that you mean to hide.** The search for unlisted covers is a safety net. It finds
 dark strokes and erased patches that are at least 1/160 of the page's longer side thick (about
-1.8 mm on a whole sheet), and one and a half times that long. `--thickness PIXELS` sets another
-size, as a cropped or very long page may need.
+1.8 mm on a whole sheet), and one and a half times that long. A page's height counts as at most
+twice its width for this. `--thickness PIXELS` sets another size, as a cropped or very wide page may
+need.
 
 The search doesn't find white-out, blurring or scribbles, and can miss a stroke that was scanned as
 a coarse or pale pattern of dots. And a cover's width can still suggest how long a name is, so list

@@ -9,12 +9,14 @@ import ./tones { paper_tone }
 // A column's count of dark pixels has to fit in a byte.
 pub type Thickness = Int where 4 <= it <= 255
 
-// About 1.8 mm on a whole sheet of A4 or Letter, at any resolution.
+// About 1.8 mm on a whole sheet of A4 or Letter, at any resolution. A scrolling screenshot or a
+// receipt is longer than a sheet, but its print is no larger.
 pub fn default_thickness(page: Rect) -> Thickness {
   // However long a page is, the search never asks for more than an eightieth of its width.
   claim result <= max(page.width().ceil_div(80), 6)
 
-  max(page.width(), page.height()).ceil_div(160).clamp(6, 255)
+  height = min(page.height(), 2 * page.width())
+  max(page.width(), height).ceil_div(160).clamp(6, 255)
 }
 
 // Slides a band of `thickness` rows down the page. Each list has a byte for each column.
