@@ -359,3 +359,29 @@ test "a cover on a scrolling screenshot is found and replaced" with scenarios {
       == white_file(1170, 12_000, [(rect(98, 498, 304, 44), 0)])
   })
 }
+
+test "fix names the cover that cuts into the line above, and exits with 1" with scenarios {
+  with_tool(() => {
+    (cover, tip, letter) = (rect(50, 50, 60, 12), rect(60, 45, 2, 5), rect(90, 34, 2, 13))
+    other = rect(130, 75, 40, 12)
+    write_file("page.png", white_file(200, 100, [(cover, 0), (tip, 0), (letter, 0), (other, 0)]))
+    expect run_command("fix page.png -o out") == CommandResult {
+      exit_code: 1,
+      stdout: """
+        page.png: 2 covers, 1 doubtful
+          1. at 50 50 60 12, unlisted: DOUBTFUL: ink sticks out of it; ink touches the final cover, so look at it
+          2. at 130 75 40 12, unlisted: safe
+        Wrote 1 page with solid covers to out/pages.
+        Read out/review.html before you publish them.
+        Ink runs on from 1 cover, so look at what's left there.
+
+        """,
+    }
+
+    expect read_file_bytes("out/pages/page.png")
+      == white_file(200, 100, [(rect(49, 44, 62, 19), 0), (letter, 0), (other, 0)])
+    sheet = read_file("out/review.html") else panic("it was written")
+    expect sheet.contains(`<g class="look"><rect x="49" y="44" width="62" height="19"/>`)
+    expect sheet.count("Look at what") == 1
+  })
+}
