@@ -1,10 +1,12 @@
 // These tests run the real main on a simulated machine.
+import random
 import server/scenarios {
   CommandResult, check_all_or_nothing, check_concurrent, read_file, read_file_bytes, run_command,
   write_file,
 }
 import ./drawing { draw, filled_page, inked_page }
 import ./geometry { Rect, bounds_of, rect }
+import ./page { Page }
 import ./png/chunks { add_chunk, signature }
 import ./png/hints { Hints }
 import ./png/writing { write_png }
@@ -383,5 +385,63 @@ test "fix names the cover that cuts into the line above, and exits with 1" with 
     sheet = read_file("out/review.html") else panic("it was written")
     expect sheet.contains(`<g class="look"><rect x="49" y="44" width="62" height="19"/>`)
     expect sheet.count("Look at what") == 1
+  })
+}
+
+// Bars that are solid or not, some of them listed, among thin marks of any tone.
+fn crowded_page(edit rng: random.Rng) -> (Page, Text) {
+  var page = filled_page(120, 80, [(:gray, 255)]), list = ""
+  for _ in 0..rng.between(1, 3) {
+    stroke = rect(rng.below(81), rng.below(69), rng.between(10, 40), rng.between(6, 12))
+    draw(edit page.planes[0], stroke, 0)
+    page.planes[0].rows[stroke.top][stroke.left] = u8(rng.below(2))
+    if rng.chance(0.3) { list.add("hide {report.position(stroke)} page.png\n") }
+  }
+
+  for _ in 0..rng.below(20) {
+    mark = rect(rng.below(119), rng.below(71), rng.between(1, 2), rng.between(1, 10))
+    draw(edit page.planes[0], mark, rng.choice([u8(0), 120, 202, 203]) else panic("not empty"))
+  }
+
+  (page, list)
+}
+
+// Tries each pixel around the cover. On white paper, a tone under 203 is ink.
+fn has_ink_beside(fixed: Page, boxes: [Rect], all_boxes: [Rect]) -> Bool {
+  around = without(runs_of(boxes.map(box => box.grown(1, fixed.bounds()))), all_boxes)
+  around.any(run => fixed.planes[0].rows[run.top][run.left..run.right].any(tone => tone < 203))
+}
+
+fn expect_told_where_to_look(page: Page, list: Str, out: Str) {
+  write_file("page.png", write_png(page, Hints()))
+  write_file("list.txt", list)
+  result = run_command("fix page.png -a list.txt -o {out}")
+  fixed = read_png(read_file_bytes("{out}/pages/page.png") else panic("it was written")).page
+  sheet = read_file("{out}/review.html") else panic("it was written")
+  (notes, outlines) = (sheet.split_text("<li>").list(), sheet.split_text("<g class=").list())
+  picture = Picture { page, hints: Hints(), has_extra_data: false }
+  covers = redaction.examine("page.png", picture, parse_areas(list, ["page.png"]), none).covers
+  var exit_code = 0
+  for at, cover in covers {
+    is_touched = has_ink_beside(fixed, cover.boxes, covers.flat_map(other => other.boxes))
+    needs_a_look = is_touched or cover.edge == :runs_on
+    if needs_a_look { exit_code = 1 }
+    expect result.stdout.lines()[1 + at].contains("look at it") == is_touched
+    expect notes[1 + at].contains("Look at") == needs_a_look
+    expect outlines[2 + at].starts_with(`"look"`) == needs_a_look
+  }
+
+  expect result.exit_code == exit_code
+}
+
+// A scenario gets few seeds, so each one draws many pages.
+test "fix says to look at just the covers that ink touches as written, or runs on from" (seed: u32)
+    with scenarios {
+  with_tool(() => {
+    var rng = random.new(seed)
+    for trial in 0..40 {
+      (page, list) = crowded_page(edit rng)
+      expect_told_where_to_look(page, list, "out{trial}")
+    }
   })
 }
