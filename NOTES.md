@@ -16,9 +16,6 @@ The spec is a short brief, so these were decided here. The owner may want them o
 - **How far should a cover follow ink that joins a table's rule or the next line of print?** Only
   part of the way, and then the reporter is told to look. Following all of it would black out text
   that was meant to be read.
-- **Should `fix` say to look whenever a widened cover clips other print?** It only does when ink is
-  left running on. So it can take a letter of the next word, or the tails of the line above, and
-  exit with 0. Saying so would flag many covers on a single-spaced page.
 - **Should sideways pages, and light print on a dark ground, be widened like any other?** Accents
   beside a sideways cover, and light tips, are left showing with no warning. Looking for them would
   also cover some punctuation, and parts of kept photos.
@@ -43,6 +40,7 @@ The spec is a short brief, so these were decided here. The owner may want them o
 5. Every area that I list is covered in full, or else nothing is written.
 6. A written page holds only what can be seen: no color under transparency, and no extra data.
 7. My originals are never changed, and I never get half of a set of pages.
+8. If `fix` exits with 0, no ink touches a final cover.
 
 ## Other rules
 Covers
@@ -76,6 +74,8 @@ Widening
   between them.
 - Touching ink is followed for up to twice the thickness. It isn't followed along a ruled line, or
   into the body of the next line of print. If any is left, it "runs on".
+- `fix` says to look at a cover that ink runs on from, or that ink touches on the page as written,
+  along a side or at a corner. Another final cover isn't ink. `check` doesn't report the second kind.
 - Dots and accents are covered if they're above or below a cover, within half the thickness. One may
   be as wide as the thickness if it's flat, as a tilde is. Pages are taken to be upright for this.
 - All the rectangles of one cover grow up and down by the same amount for tips, so that their steps

@@ -21,7 +21,7 @@ in `fixed/pages/`. Both commands take any number of pages, as PNG files of any k
 | Exit code | `check` | `fix` |
 |-|-|-|
 | 0 | Nothing doubtful was found. | The pages were written. |
-| 1 | A page isn't safe as it is. | They were written, but ink runs on from a cover, so look at it. |
+| 1 | A page isn't safe as it is. | They were written, but ink touches a final cover or runs on from one, so look at the covers that it names. |
 | 2 | An input is wrong or can't be read. | The same, or the folder can't be written. |
 
 ## Listing areas
@@ -46,6 +46,10 @@ need.
 The search doesn't find white-out, blurring or scribbles, and can miss a stroke that was scanned as
 a coarse or pale pattern of dots. And a cover's width can still suggest how long a name is, so list
 a wider area where that matters.
+
+**Read around each widened cover.** `fix` names any that ink still touches, such as one that cut
+into the line above. But a neighboring letter that's swallowed whole can't be told from a tip, so
+you won't be told of it.
 
 **Save each page upright first.** An area is refused on a photo that only its EXIF data turns
 upright, and on a sideways page, accents beside a cover can be left showing.

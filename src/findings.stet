@@ -2,6 +2,7 @@
 import ./flattening { Transparency }
 import ./geometry { Rect }
 import ./inspection { Inspection }
+import ./strokes { Thickness }
 import ./widening { Edge }
 
 pub data Cover {
@@ -9,7 +10,8 @@ pub data Cover {
   bounds: Rect,
   inspection: Inspection,
   edge: Edge,
-  boxes: List<Rect>,  // the final cover, which is painted
+  boxes: List<Rect>,         // the final cover, which is painted
+  is_touched: Bool = false,  // by ink on the fixed page, so only `fix` finds this out
 }
 
 pub fn Cover.is_safe(self) -> Bool {
@@ -18,12 +20,13 @@ pub fn Cover.is_safe(self) -> Bool {
   @inspection.is_solid() and @edge == :clean
 }
 
-// Whether something may still show beside the final cover.
-pub fn Cover.needs_a_look(self) -> Bool { @edge == :runs_on }
+// Whether something may still show beside the final cover, or it may have cut into other print.
+pub fn Cover.needs_a_look(self) -> Bool { @edge == :runs_on or @is_touched }
 
 pub data Findings {
   page_name: Text,
   bounds: Rect,
+  thickness: Thickness,
   covers: List<Cover>,
   kept: List<Rect>,
   transparency: Transparency,

@@ -42,10 +42,10 @@ fn median_tone(tones: Rows, runs: [Rect]) -> Int {
 }
 
 // Ink is a fifth darker than the paper nearby, which may be shaded or unevenly lit. The paper's
-// tone is the median of every other row, but a kept photo beside the cover can't darken it.
-fn ink_threshold(tones: Rows, cover: Rect, window: Rect, kept: [Rect]) -> u8 {
-  rows = List.filled_by(window.height().ceil_div(2), at => {
-    rect(window.left, window.top + 2 * at, window.width(), 1)
+// tone is the median of one row in `step`, but a kept photo beside the cover can't darken it.
+fn ink_threshold(tones: Rows, cover: Rect, window: Rect, kept: [Rect], step: Int = 2) -> u8 {
+  rows = List.filled_by(window.height().ceil_div(step), at => {
+    rect(window.left, window.top + step * at, window.width(), 1)
   })
 
   var paper = median_tone(tones, rows)
@@ -134,4 +134,22 @@ pub fn surroundings_of(
     has_ink_in_rim: zone.has_ink_in_rim,
     marks: marks_in(tones, zone),
   })
+}
+
+// The paper is judged by every row here, since a final cover may leave only one.
+pub fn final_threshold(
+  tones: Rows,
+  page: Rect,
+  boxes: [Rect],
+  thickness: Thickness,
+  kept: [Rect],
+) -> u8 {
+  bounds = bounds_of(boxes)
+  ink_threshold(tones, bounds, bounds.grown(reach(thickness) + 1, page), kept, step: 1)
+}
+
+// Whether there's ink right against any of the boxes, even at a corner. The covers have to have
+// been taken off the page.
+pub fn is_touched(tones: Rows, page: Rect, boxes: [Rect], ink_below: u8) -> Bool {
+  boxes.any(box => has_ink(tones, box.grown(1, page), ink_below))
 }

@@ -11,7 +11,7 @@ import ./findings { Findings }
 import ./png/chunks { Problem }
 import ./png/reading { Picture, read_png }
 import ./png/writing { write_png }
-import ./redaction { hides_listed }
+import ./redaction { are_same_covers, hides_listed }
 import ./report
 import ./review { review_sheet }
 import ./strokes { Thickness }
@@ -138,9 +138,9 @@ fn check(pages: [cli.File], options: Check) -> u8 {
 fn fix_page(job: Job) -> (Findings, List<u8>) {
   // The file is made from the redacted page, with the very covers that are reported.
   claim if succeeds {
-    any redaction.redact(_, covers) returned fixed {
-      covers == result.0.covers
-        and any write_png(page, _) returned file { page == fixed and file == result.1 }
+    any redaction.redact(_, covers) returned redacted {
+      are_same_covers(covers, result.0.covers)
+        and any write_png(page, _) returned file { page == redacted and file == result.1 }
     }
   }
 
@@ -150,8 +150,8 @@ fn fix_page(job: Job) -> (Findings, List<u8>) {
   picture = read_page(job)
   findings = examine(job, picture)
   Picture { page, hints, .. } = take picture
-  file = write_png(redaction.redact(page, findings.covers), hints)
-  (findings, file)
+  fixed = redaction.redact(page, findings.covers)
+  (redaction.reexamine(findings, fixed), write_png(fixed, hints))
 }
 
 // The folder appears whole or not at all, and can't replace one that has anything in it. So no

@@ -2,10 +2,10 @@
 import ./areas { Area, BadLine, rects_to }
 import ./boxing { boxes_over, stacked }
 import ./findings { Cover, Findings }
-import ./flattening { flatten, paint, transparency_of }
+import ./flattening { fill, flatten, paint, transparency_of }
 import ./gaps { with_bites_filled, with_gaps_filled }
 import ./geometry { Rect, bounds_of, is_covered }
-import ./ink { Outline, Surroundings, surroundings_of }
+import ./ink { Outline, Surroundings, final_threshold, is_touched, surroundings_of }
 import ./inspection { Inspection, inspect, is_flat }
 import ./page {
   Page, Rows, agree_outside, color_planes, has_only_colors_of, is_all_opaque, is_opaque_at,
@@ -14,7 +14,7 @@ import ./page {
 import ./png/reading { Picture }
 import ./runs { without }
 import ./strokes { Thickness, default_thickness, find_strokes }
-import ./tones { tones_ignore_listed, tones_of }
+import ./tones { covered, tones_ignore_listed, tones_of }
 import ./widening { widen }
 
 part proofs/redaction
@@ -184,10 +184,12 @@ pub fn examine(page_name: Str, picture: Picture, areas: [Area], chosen: Thicknes
     fail BadLine { line: area.line, mistake: :off_page }
   }
 
+  thickness = chosen else default_thickness(page.bounds())
   Findings {
     page_name,
     bounds: page.bounds(),
-    covers: covers_on(page, areas, chosen else default_thickness(page.bounds())),
+    thickness,
+    covers: covers_on(page, areas, thickness),
     kept: rects_to(:keep, areas),
     transparency: transparency_of(page),
     has_extra_data: picture.has_extra_data,
@@ -222,4 +224,32 @@ pub fn redact(take page: Page, covers: [Cover]) -> Page {
   var flat = flatten(page)
   paint(edit flat, covers.flat_map(cover => cover.boxes))
   flat
+}
+
+// The final covers are taken off the page, so that one isn't taken for ink that touches the next.
+fn tones_outside(fixed: Page, covers: [Cover]) -> Rows {
+  var tones = tones_of(fixed)
+  fill(edit tones, covers.flat_map(cover => cover.boxes), covered)
+  tones
+}
+
+// Whether they differ in nothing but which ones ink touches.
+pub spec fn are_same_covers(a: [Cover], b: [Cover]) -> Bool {
+  a.size == b.size
+    and every at in 0..a.size { a[at] == Cover { ..b[at], is_touched: a[at].is_touched } }
+}
+
+// Marks the covers that ink touches on the page as it's written. Widening can bring a cover up to
+// print that was clear of it, and flattening changes what looks like ink.
+pub fn reexamine(findings: Findings, fixed: Page) -> Findings {
+  claim are_same_covers(findings.covers, result.covers)
+
+  if findings.covers.is_empty() { return findings }
+  (tones, page) = (tones_outside(fixed, findings.covers), fixed.bounds())
+  covers = findings.covers.map(cover => {
+    ink_below = final_threshold(tones, page, cover.boxes, findings.thickness, findings.kept)
+    Cover { ..cover, is_touched: is_touched(tones, page, cover.boxes, ink_below) }
+  })
+
+  Findings { ..findings, covers }
 }

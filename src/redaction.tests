@@ -254,3 +254,44 @@ test "a marker stroke that's scanned as black with a quarter of white dots is re
   findings = examined(page, [], 12)
   expect not findings.is_safe() and inspect(redact(page, findings.covers), [wide_bar]).is_solid()
 }
+
+// For each cover, whether ink touches it on the fixed page.
+fn touches(page: Page, marks: [(Action, Rect)] = []) -> List<Bool> {
+  findings = examined(page, marks, 6)
+  reexamine(findings, redact(page, findings.covers)).covers.map(cover => cover.is_touched)
+}
+
+// The tip widens the bar to 19 14 62 19.
+const tipped_bar: List<(Rect, u8)> = [(bar, 0), (rect(30, 15, 2, 5), 0)]
+
+test "ink touches a final cover along a side or at a corner, but not from a pixel away" {
+  expect touches(page_of_240(tipped_bar + [(each(rect(60, 2, 2, 12), rect(81, 2, 2, 12)), 0)]))
+    == [true]
+  expect touches(page_of_240(tipped_bar + [(each(rect(60, 1, 2, 12), rect(82, 2, 2, 12)), 0)]))
+    == [false]
+}
+
+test "another final cover isn't ink" {
+  expect touches(page_of_240(tipped_bar + [(rect(50, 2, 30, each(12, 14)), 0)])) == [false, false]
+}
+
+test "an erased line that's written white isn't ink" {
+  var page = filled_page(200, 100, [(:gray, 240), (:alpha, 255)])
+  for (area, level) in tipped_bar { draw(edit page.planes[0], area, level) }
+  draw(edit page.planes[1], rect(60, 2, 2, 13), 0)
+  expect touches(page) == [false]
+}
+
+test "a dark kept photo is ink for a cover that reaches it, and paper for one that's inside it" {
+  photo = rect(0, 0, 200, 14)
+  expect touches(page_of_240(tipped_bar + [(photo, 40)]), [(:keep, photo)]) == [true]
+  whole = rect(0, 0, 200, 100)
+  expect touches(page_of_240([(whole, 40)]), [(:keep, whole), (:hide, bar)]) == [false]
+}
+
+test "ink is seen in the only row that a final cover leaves" {
+  height = each(98, 99)
+  (tip, letter) = (rect(20, height - 5, 2, 3), rect(50, height - 1, 9, 1))
+  page = inked_page(200, height, [tip, letter])
+  expect touches(page, [(:hide, rect(0, 0, 200, height - 5))]) == [true]
+}

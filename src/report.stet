@@ -55,7 +55,8 @@ pub fn terminal_lines(findings: Findings) -> List<Text> {
   for index, cover in findings.covers {
     faults = cover_faults(cover, with_levels: true).join(", ")
     verdict = if cover.is_safe() { "safe" } else { "DOUBTFUL: {faults}" }
-    lines.push("  {index + 1}. at {position(cover.bounds)}, {origin(cover)}: {verdict}")
+    advice = if cover.is_touched { "; ink touches the final cover, so look at it" } else { "" }
+    lines.push("  {index + 1}. at {position(cover.bounds)}, {origin(cover)}: {verdict}{advice}")
   }
 
   for area in findings.kept {

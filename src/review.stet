@@ -14,7 +14,7 @@ fn outline(area: Rect) -> Html {
 }
 
 fn outcome(cover: Cover) -> Str {
-  if cover.is_safe() { "safe" } else if cover.needs_a_look() { "look" } else { "replaced" }
+  if cover.needs_a_look() { "look" } else if cover.is_safe() { "safe" } else { "replaced" }
 }
 
 // The number goes inside the cover, where it can't hide anything that the reader should see.
@@ -30,9 +30,10 @@ fn marker(number: Int, cover: Cover, text_size: Int) -> Html {
 fn note(cover: Cover) -> Html {
   faults = report.cover_faults(cover, with_levels: false).join(", ")
   verdict = if cover.is_safe() { "Already solid." } else { "Replaced: {faults}." }
+  touch = if cover.is_touched { " Ink touches the final cover." } else { "" }
   advice = if cover.needs_a_look() { " Look at what's left beside it." } else { "" }
   """
-    <li><b class="{outcome(cover)}">{verdict}{advice}</b><br>
+    <li><b class="{outcome(cover)}">{verdict}{touch}{advice}</b><br>
     At {report.position(cover.bounds)}, {report.origin(cover)}.</li>
     """
 }

@@ -6,12 +6,13 @@ import ./geometry { rect }
 import ./page { Channel, Page }
 import ./png/hints { Hints }
 import ./png/reading { Picture }
-import ./redaction { examine, redact }
+import ./redaction { examine, redact, reexamine }
 
 fn published(page: Page, listed: [Rect]) -> (Text, Page) {
   areas = listed.map(area => Area { line: 1, action: :hide, rect: area, page_name: "a.png" })
   findings = examine("a.png", Picture { page, hints: Hints(), has_extra_data: false }, areas, none)
-  (review_sheet([findings]), redact(page, findings.covers))
+  fixed = redact(page, findings.covers)
+  (review_sheet([reexamine(findings, fixed)]), fixed)
 }
 
 fn paint_over(edit page: Page, area: Rect, level: u8, alpha: u8 = 255) {

@@ -8,7 +8,7 @@ import ./geometry { Rect, bounds_of, rect }
 import ./page { Page, Rows }
 import ./png/hints { Hints }
 import ./png/reading { Picture, read_png }
-import ./redaction { examine, redact }
+import ./redaction { examine, redact, reexamine }
 import ./strokes { default_thickness }
 
 // samples/make_words.py gives its layout.
@@ -186,7 +186,9 @@ test "on a well-spaced scan no other word is touched, and the fixed page passes"
   given = scan(resolution.dpi, 85, edit rng)
   findings = examined(given.page, given.dpi, [])
   expect inked_pixels(given.ink.visible).filter(pixel => is_under(findings, pixel)) == []
-  expect examined(redact(given.page, findings.covers), given.dpi, []).is_safe()
+  written = redact(given.page, findings.covers)
+  expect examined(written, given.dpi, []).is_safe()
+  expect not reexamine(findings, written).covers.any(cover => cover.is_touched)
 
   // At a lower resolution, the corners of a skewed stroke's bounds come too near the other lines.
   listed = [roughly_listed(given, edit rng)]
