@@ -70,6 +70,9 @@ Proved, for every page once it has been decoded, and for the covers that were li
   covers and the same final outlines, as long as the same covers are solid.
 - The resolution, gamma and color chunks that are passed on have at most 32 bytes each, and never
   three printable ones in a row.
+- On the page that `fix` encodes, a cover is marked as touched if any pixel beside it, outside the
+  final covers, is dark enough to be ink. `fix` exits with 0 just when no cover that it reports on
+  is touched or has ink running on from it.
 - `fix` encodes the page that it painted, with the covers that it reports. `check` changes no file,
   and `fix` only writes by saving a whole folder, with replacing turned off.
 
@@ -80,6 +83,8 @@ Only tested:
 - Finding letter tips. Generated scans of real type, at 100 to 300 dpi, with skew, noise and a
   wavering marker, in gray or dithered, have to lose every trace of the covered words. No real scan
   has been tried.
+- How dark a pixel has to be to count as ink, and that each touched cover reaches the output and the
+  review sheet.
 - That the review sheet reveals nothing hidden. Pages are redrawn under their covers, and have to
   give the same sheet and the same fixed page. Rule 3 in NOTES.md lists what those may depend on.
 - Reading and writing PNG, against a separate plain version, and finding extra data or an EXIF

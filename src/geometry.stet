@@ -21,6 +21,13 @@ pub spec fn is_covered(rects: [Rect], x: Int, y: Int) -> Bool {
   any area in rects { area.left <= x < area.right and area.top <= y < area.bottom }
 }
 
+// Whether a pixel is in one of the rectangles, or meets one along an edge or at a corner.
+pub spec fn is_beside(rects: [Rect], x: Int, y: Int) -> Bool {
+  any area in rects {
+    area.left - 1 <= x <= area.right and area.top - 1 <= y <= area.bottom
+  }
+}
+
 pub fn Rect.contains(self, other: Rect) -> Bool {
   claim if result {
     every x: Int, y: Int {

@@ -1,7 +1,7 @@
 // Finds the ink around each cover, which may be parts of the letters beneath it.
 import ./flattening { fill }
-import ./geometry { Rect, bounds_of, rect }
-import ./page { Rows }
+import ./geometry { Rect, bounds_of, is_beside, is_covered, rect }
+import ./page { Rows, sample_at }
 import ./runs { add_runs, connected_shapes, without }
 import ./strokes { Thickness }
 import ./tones { covered }
@@ -59,6 +59,10 @@ fn ink_threshold(tones: Rows, cover: Rect, window: Rect, kept: [Rect], step: Int
 }
 
 simd fn has_ink(tones: Rows, area: Rect, ink_below: u8) -> Bool {
+  claim result or every y in area.top..area.bottom {
+    every x in area.left..area.right { sample_at(tones, x, y) >= ink_below }
+  }
+
   var darkest = covered
   for row in tones[area.top..area.bottom] {
     for tone in row[area.left..area.right] { darkest = min(darkest, tone) }
@@ -151,5 +155,9 @@ pub fn final_threshold(
 // Whether there's ink right against any of the boxes, even at a corner. The covers have to have
 // been taken off the page.
 pub fn is_touched(tones: Rows, page: Rect, boxes: [Rect], ink_below: u8) -> Bool {
+  claim result or every x: Int, y: Int {
+    if is_covered([page], x, y) and is_beside(boxes, x, y) { sample_at(tones, x, y) >= ink_below }
+  }
+
   boxes.any(box => has_ink(tones, box.grown(1, page), ink_below))
 }

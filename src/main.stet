@@ -144,6 +144,13 @@ fn fix_page(job: Job) -> (Findings, List<u8>) {
     }
   }
 
+  // Ink is looked for beside them on that same page.
+  claim if succeeds {
+    any redaction.reexamine(_, seen) returned reported {
+      reported == result.0 and any write_png(page, _) returned _ { page == seen }
+    }
+  }
+
   // Those covers take in every area that the job lists to be hidden.
   claim if succeeds { hides_listed(result.0, job.areas) }
 
@@ -183,6 +190,15 @@ fn save_fixed(jobs: [Job], out: cli.File) -> List<Findings> {
 }
 
 fn fix(pages: [cli.File], options: Fix) -> u8 {
+  // It exits with 0 just when no ink touches a cover that it reports on, or runs on from one.
+  claim if succeeds {
+    any print_findings(reported) returned _ {
+      (result == 0) == every findings in reported {
+        every cover in findings.covers { not cover.is_touched and cover.edge != :runs_on }
+      }
+    }
+  }
+
   results = save_fixed(plan_jobs(pages, options.areas, options.thickness), options.out)
   print_findings(results)
   written = results.size.with_noun("page", "pages")

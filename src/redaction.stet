@@ -4,7 +4,7 @@ import ./boxing { boxes_over, stacked }
 import ./findings { Cover, Findings }
 import ./flattening { fill, flatten, paint, transparency_of }
 import ./gaps { with_bites_filled, with_gaps_filled }
-import ./geometry { Rect, bounds_of, is_covered }
+import ./geometry { Rect, bounds_of, is_beside, is_covered }
 import ./ink { Outline, Surroundings, final_threshold, is_touched, surroundings_of }
 import ./inspection { Inspection, inspect, is_flat }
 import ./page {
@@ -228,6 +228,11 @@ pub fn redact(take page: Page, covers: [Cover]) -> Page {
 
 // The final covers are taken off the page, so that one isn't taken for ink that touches the next.
 fn tones_outside(fixed: Page, covers: [Cover]) -> Rows {
+  claim every x: Int, y: Int {
+    (any cover in covers { is_covered(cover.boxes, x, y) })
+      or sample_at(result, x, y) == sample_at(tones_of(fixed), x, y)
+  }
+
   var tones = tones_of(fixed)
   fill(edit tones, covers.flat_map(cover => cover.boxes), covered)
   tones
@@ -243,6 +248,18 @@ pub spec fn are_same_covers(a: [Cover], b: [Cover]) -> Bool {
 // print that was clear of it, and flattening changes what looks like ink.
 pub fn reexamine(findings: Findings, fixed: Page) -> Findings {
   claim are_same_covers(findings.covers, result.covers)
+
+  // Unless a cover is marked, each pixel beside it is in a final cover, or too light to be ink.
+  claim every cover in result.covers {
+    around = tones_outside(fixed, findings.covers)
+    ink_below =
+      final_threshold(around, fixed.bounds(), cover.boxes, findings.thickness, findings.kept)
+    cover.is_touched or every x in 0..fixed.width {
+      every y in 0..fixed.height {
+        if is_beside(cover.boxes, x, y) { sample_at(around, x, y) >= ink_below }
+      }
+    }
+  }
 
   if findings.covers.is_empty() { return findings }
   (tones, page) = (tones_outside(fixed, findings.covers), fixed.bounds())
