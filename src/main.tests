@@ -445,3 +445,26 @@ test "fix says to look at just the covers that ink touches as written, or runs o
     }
   })
 }
+
+// Transparent paper of 200 by 100, with a black patch of each given opacity on it.
+fn transparent_file(patches: [(Rect, u8)]) -> List<u8> {
+  var page = filled_page(200, 100, [(:alpha, 0)])
+  for (area, alpha) in patches { draw(edit page.planes[0], area, alpha) }
+  stored = page.planes[0].rows.flat_map(row => concat([[0], row.flat_map(alpha => [0, alpha])]))
+  var file = signature.list()
+  add_chunk(edit file, "IHDR", [0, 0, 0, 200, 0, 0, 0, 100, 8, 4, 0, 0, 0])
+  add_chunk(edit file, "IDAT", deflate(stored))
+  add_chunk(edit file, "IEND", "")
+  file
+}
+
+test "a word that's too transparent to see is written pure white" with scenarios {
+  with_tool(() => {
+    (word, erased) = (rect(20, 20, 3, 12), rect(60, 20, 3, 12))
+    (alpha, level) = each((u8(3), u8(255)), (12, 255), (13, 242))
+    write_file("page.png", transparent_file([(word, 255), (erased, alpha)]))
+    expect run_command("fix page.png -o out").exit_code == 0
+    expect read_file_bytes("out/pages/page.png")
+      == white_file(200, 100, [(word, 0), (erased, level)])
+  })
+}
