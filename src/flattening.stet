@@ -1,8 +1,8 @@
 // Turns a page into just what can be seen of it, and paints its covers.
 import ./geometry { Rect, is_covered }
 import ./page {
-  Page, Plane, Rows, color_planes, has_only_colors_of, is_all_opaque, is_opaque_at, is_unseen_at,
-  opaque, sample_at,
+  Page, Plane, Rows, color_planes, has_only_colors_of, is_all_opaque, is_opaque_at, is_unseen,
+  is_unseen_at, opaque, sample_at,
 }
 
 // Lays a color over white paper. `full` is the highest sample, which is 255 or 65,535.
@@ -19,7 +19,7 @@ inline fn over_white(color: u32, alpha: u32, full: u32) -> u32 {
 // alpha of 8 bits counts as both. A missing sample is -1, and stays missing.
 spec fn is_flattened(after: Int, before: Int, high_alpha: Int, low_alpha: Int) -> Bool {
   (if high_alpha == 255 and low_alpha == 255 { after == before })
-    and (if high_alpha == 0 and low_alpha == 0 and before >= 0 { after == 255 })
+    and (if is_unseen(high_alpha, low_alpha) and before >= 0 { after == 255 })
 }
 
 spec fn are_flattened(after: Rows, before: Rows, high_alphas: Rows, low_alphas: Rows) -> Bool {
@@ -113,7 +113,7 @@ pub fn flatten(take page: Page) -> Page {
 
   claim has_only_colors_of(result, old page)
 
-  // An opaque pixel is unchanged, and a fully transparent one is white whatever color it stored.
+  // An opaque pixel is unchanged, and one that isn't visible is white whatever color it stored.
   claim every i in 0..result.planes.size {
     every x: Int, y: Int {
       before = sample_at(color_planes(old page)[i].rows, x, y)
@@ -141,12 +141,6 @@ pub fn flatten(take page: Page) -> Page {
   prove every x: Int, y: Int {
     if is_opaque_at(old page, x, y) {
       every alpha in alphas { sample_at(alpha.rows, x, y) == 255 }
-    }
-  }
-
-  prove every x: Int, y: Int {
-    if is_unseen_at(old page, x, y) {
-      alphas.size > 0 and every alpha in alphas { sample_at(alpha.rows, x, y) == 0 }
     }
   }
 

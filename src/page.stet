@@ -53,10 +53,15 @@ pub spec fn is_opaque_at(page: Page, x: Int, y: Int) -> Bool {
   }
 }
 
+// A pixel that's at most a twentieth opaque isn't visible. An alpha of 8 bits counts as both bytes.
+pub spec fn is_unseen(high_alpha: Int, low_alpha: Int) -> Bool {
+  high_alpha >= 0 and low_alpha >= 0 and 256 * high_alpha + low_alpha <= 3276
+}
+
 pub spec fn is_unseen_at(page: Page, x: Int, y: Int) -> Bool {
-  (any plane in page.planes { plane.channel == :alpha }) and every plane in page.planes {
-    if plane.channel == :alpha { sample_at(plane.rows, x, y) == 0 }
-  }
+  alphas = page.planes.filter(plane => plane.channel == :alpha)
+  alphas.size > 0
+    and is_unseen(sample_at(alphas[0].rows, x, y), sample_at(alphas[alphas.size - 1].rows, x, y))
 }
 
 pub spec fn is_all_opaque(page: Page) -> Bool {

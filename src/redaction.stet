@@ -209,7 +209,7 @@ pub fn redact(take page: Page, covers: [Cover]) -> Page {
   // No alpha or palette index is kept, and no color is lost.
   claim has_only_colors_of(result, old page)
 
-  // Outside the covers, an opaque pixel is unchanged and a fully transparent one is white.
+  // Outside the covers, an opaque pixel is unchanged and one that isn't visible is white.
   claim every i in 0..result.planes.size {
     every x: Int, y: Int {
       before = sample_at(color_planes(old page)[i].rows, x, y)

@@ -295,3 +295,44 @@ test "ink is seen in the only row that a final cover leaves" {
   page = inked_page(200, height, [tip, letter])
   expect touches(page, [(:hide, rect(0, 0, 200, height - 5))]) == [true]
 }
+
+// Lays a wash over the transparent paper and scribbles on it, all too faintly to be seen. Then it
+// draws a bar with a tip that's only just dark enough to be ink, and a patch that's only just dark
+// enough to be a cover.
+fn unseen_scribbles(is_deep: Bool, edit rng: random.Rng) -> Page {
+  var page = filled_page(70, 50, [(:red, 0), (:green, 0), (:blue, 0), (:alpha, 0)])
+  for area in [page.bounds()] + List.filled_by(rng.below(6), _ => any_rect(edit rng)) {
+    for edit plane in page.planes {
+      draw(edit plane, area, u8(rng.below(if plane.channel == :alpha { 13 } else { 256 })))
+    }
+  }
+
+  visible: [(Rect, u8)] = [
+    (rect(5, 10, 40, 9), 0),
+    (rect(9, 6, 2, 4), 202),
+    (rect(5, 35, 40, 9), 151),
+  ]
+  for (area, level) in visible {
+    for edit plane in page.planes {
+      draw(edit plane, area, if plane.channel == :alpha { 255 } else { level })
+    }
+  }
+
+  if is_deep { deepened(page) } else { page }
+}
+
+test "pixels that can't be seen change neither the covers nor the fixed page" (
+  seed: u32,
+  is_deep: Bool,
+) {
+  var rng = random.new(seed)
+  results = List.filled_by(2, _ => {
+    page = unseen_scribbles(is_deep, edit rng)
+    findings = examined(page)
+    fixed = redact(page, findings.covers)
+    (reexamine(findings, fixed).covers, fixed)
+  })
+
+  expect results[0].0 == results[1].0
+  expect results[0].1 == results[1].1
+}
