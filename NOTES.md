@@ -19,9 +19,6 @@ The spec is a short brief, so these were decided here. The owner may want them o
 - **Should sideways pages, and light print on a dark ground, be widened like any other?** Accents
   beside a sideways cover, and light tips, are left showing with no warning. Looking for them would
   also cover some punctuation, and parts of kept photos.
-- **Should `fix` wipe nearly transparent pixels?** On transparent paper, a word that's 99% erased
-  isn't a cover, and comes out as a trace that more contrast would show. Wiping such pixels would
-  also change the soft edges of visible print.
 - **Should a huge or animated PNG be refused?** Neither is. A small file can ask for gigabytes of
   memory. `fix` writes an animation's still image, which may not be one that a browser showed.
 
@@ -41,6 +38,7 @@ The spec is a short brief, so these were decided here. The owner may want them o
 6. A written page holds only what can be seen: no color under transparency, and no extra data.
 7. My originals are never changed, and I never get half of a set of pages.
 8. If `fix` exits with 0, no ink touches a final cover.
+9. A pixel that's too transparent to be visible, at a twentieth opaque or less, leaves no trace.
 
 ## Other rules
 Covers

@@ -64,8 +64,9 @@ Proved, for every page once it has been decoded, and for the covers that were li
 - Every area that's listed to be hidden lies within a final cover, and widening never uncovers
   anything. A page that the PNG reader reports as turned is refused if it has any areas.
 - Every pixel in a final cover is black, whatever was beneath it.
-- Outside the final covers, every opaque pixel is unchanged, and every fully transparent one is
-  white. The fixed page has the original's size and color channels, and no alpha or palette.
+- Outside the final covers, every opaque pixel is unchanged, and every one that's at most a
+  twentieth opaque is pure white. The fixed page has the original's size and color channels, and no
+  alpha or palette.
 - What's in the listed areas can't move a cover. Two pages that differ only there get the same
   covers and the same final outlines, as long as the same covers are solid.
 - The resolution, gamma and color chunks that are passed on have at most 32 bytes each, and never
@@ -89,15 +90,17 @@ Only tested:
   give the same sheet and the same fixed page. Rule 3 in NOTES.md lists what those may depend on.
 - Reading and writing PNG, against a separate plain version, and finding extra data or an EXIF
   rotation in a file.
-- The shade that a partly transparent pixel gets, and noticing color under transparency.
+- The shade that any other partly transparent pixel gets, that an invisible one's color can't move a
+  cover, and noticing color under transparency.
 - Reading the list of areas, giving each page its own, and the wording of the results.
 - That the folder appears whole or not at all, even if the disk or the power fails.
 
 Not checked:
 - A faint mark on the paper beside a cover, or in a large opening in it. That includes the tips of
   very pale print, and of light print on a dark ground.
-- Words that were not quite erased from a page whose paper is transparent. `check` fails such a
-  page, but `fix` keeps their faint trace.
+- Words that were erased to just over a twentieth opaque. A pixel of up to 12/255, or 3276/65535,
+  isn't visible and is written white, but at 13/255 black is written as tone 242, which more contrast
+  would show. `check` fails any such page.
 - A message in how a file is encoded, such as the bits that pad its rows, though `fix` encodes each
   page afresh. A few bytes could also be disguised as an odd resolution or gamma.
 

@@ -5,13 +5,17 @@ import ./page {
   is_unseen_at, opaque, sample_at,
 }
 
+// A pixel that's at most a twentieth opaque can't be seen, until someone turns up the contrast.
+pub inline fn is_visible(alpha: u32, full: u32) -> Bool { alpha > full / 20 }
+
 // Lays a color over white paper. `full` is the highest sample, which is 255 or 65,535.
 inline fn over_white(color: u32, alpha: u32, full: u32) -> u32 {
   require color <= full, alpha <= full, 0 < full <= 65_535
   claim if alpha == full { result == color }
-  claim if alpha == 0 { result == full }
+  claim if 20 * alpha <= full { result == full }
   claim result <= full
 
+  if not is_visible(alpha, full) { return full }
   full - ((full - color) * alpha + full / 2) / full
 }
 
@@ -151,7 +155,7 @@ pub fn flatten(take page: Page) -> Page {
 pub type Transparency = absent | present | over_stored_color
 
 // Any pixel that's less than opaque counts, since the alphas alone can spell out letters. Color is
-// stored under transparency if pixels that can't be seen at all differ from each other.
+// stored under transparency if fully transparent pixels differ from each other.
 pub fn transparency_of(page: Page) -> Transparency {
   claim (result == :absent) == is_all_opaque(page)
 

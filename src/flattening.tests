@@ -1,24 +1,33 @@
 import ./drawing { deepened, draw, filled_page }
 import ./geometry { rect }
 
-test "a pixel looks as it would on white paper" (color: u8, alpha: u8) {
-  seen = 255.0 - (255.0 - F64(color)) * F64(alpha) / 255.0
+test "a visible pixel looks as it would on white paper, and others are white" (
+  color: u8,
+  alpha: u8,
+) {
+  seen = if alpha <= 12 { 255.0 } else { 255.0 - (255.0 - F64(color)) * F64(alpha) / 255.0 }
   expected = u8(seen.round().to_int() else panic("it's between 0 and 255"))
   expect flatten(filled_page(35, 2, [(:gray, color), (:alpha, alpha)]))
     == filled_page(35, 2, [(:gray, expected)])
 }
 
-test "so does a 16-bit pixel" (color: u16, alpha: u16) {
+fn flattened_deep(color: u16, alpha: u16) -> Int {
   var page = deepened(filled_page(1, 1, [(:red, 9), (:green, 9), (:blue, 9), (:alpha, 9)]))
   for at, byte in concat([color.be_bytes(), alpha.be_bytes()]) {
     page.planes[4 + at].rows = [[byte]]
   }
 
-  seen = 65_535.0 - (65_535.0 - F64(color)) * F64(alpha) / 65_535.0
   planes = flatten(page).planes
   expect planes.size == 6
-  expect Int(planes[4].rows[0][0]) * 256 + planes[5].rows[0][0] == seen.round().to_int()
+  Int(planes[4].rows[0][0]) * 256 + planes[5].rows[0][0]
 }
+
+test "the same goes for a 16-bit pixel" (color: u16, alpha: u16) {
+  seen = 65_535.0 - (65_535.0 - F64(color)) * F64(alpha) / 65_535.0
+  expect flattened_deep(color, alpha) == if alpha <= 3276 { 65_535 } else { seen.round().to_int() }
+}
+
+expect flattened_deep(0, 3276) == 65_535 and flattened_deep(0, 3277) == 65_535 - 3277
 
 test "a palette's indexes are dropped" {
   expect flatten(filled_page(2, 2, [(:gray, 7), (:palette_index, 3)]))

@@ -1,6 +1,6 @@
 // How light each pixel looks. This only guides the search for covers and letter tips. Whether a
 // cover varies is always decided from the page's own samples.
-import ./flattening { fill }
+import ./flattening { fill, is_visible }
 import ./geometry { Rect, is_covered }
 import ./page { Channel, Page, Plane, Rows, agree_outside, opaque, rows_agree_outside, sample_at }
 import ./runs { runs_of }
@@ -34,7 +34,8 @@ simd fn apply_alphas(edit tones: [u8], alphas: [u8], erased_is_dark: Bool) {
   require alphas.size == tones.size
 
   for x in 0..tones.size {
-    darkness = u8(u16(255 - tones[x]) * u16(alphas[x]) / 255)
+    alpha = if is_visible(alphas[x], 255) { alphas[x] } else { 0 }
+    darkness = u8(u16(255 - tones[x]) * u16(alpha) / 255)
     tones[x] = if erased_is_dark and alphas[x] < half_opaque {
       0
     } else {

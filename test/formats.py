@@ -37,6 +37,8 @@ def make_page(width, height, depth, color_type, has_table):
             colors, alpha = pixel[:-1], pixel[-1]
         else:
             colors, alpha = [n * full // top for n in pixel], 0 if pixel == key else full
+        if 20 * alpha <= full:
+            alpha = 0
         return tuple(round((n * alpha + full * (full - alpha)) / full) for n in colors)
 
     return pixels, others, seen
