@@ -7,7 +7,7 @@ import server/scenarios {
 import ./drawing { draw, filled_page, inked_page }
 import ./geometry { Rect, bounds_of, rect }
 import ./page { Page }
-import ./png/chunks { add_chunk, signature }
+import ./png/chunks { add_chunk, signature, split }
 import ./png/hints { Hints }
 import ./png/writing { write_png }
 import ./runs { runs_of, without }
@@ -466,5 +466,26 @@ test "a word that's too transparent to see is written pure white" with scenarios
     expect run_command("fix page.png -o out").exit_code == 0
     expect read_file_bytes("out/pages/page.png")
       == white_file(200, 100, [(word, 0), (erased, level)])
+  })
+}
+
+// Its only frame has a box over a word, and its separate still image has the word bare.
+fn animated_file() -> List<u8> {
+  still = with_chunk(solid_file([rect(30, 22, 2, 8)]), "acTL", [0, 0, 0, 1, 0, 0, 0, 0])
+  frame = split(solid_file([bar])).0[1].body.list()
+  var file = still[..still.size - 12].list()
+  size_and_place = [u32(0), 100, 60, 0, 0].list().flat_map(number => number.be_bytes().list())
+  add_chunk(edit file, "fcTL", concat([size_and_place, [0, 1, 0, 1, 0, 0]]))
+  add_chunk(edit file, "fdAT", concat([[0, 0, 0, 1], frame]))
+  add_chunk(edit file, "IEND", "")
+  file
+}
+
+test "an animation is refused, and nothing is written" with scenarios {
+  with_tool(() => {
+    write_file("movie.png", animated_file())
+    expect run_command(each("check solid.png movie.png", "fix solid.png movie.png -o out"))
+      == refusal("movie.png: the PNG file is animated, so save the frame that you want by itself")
+    expect read_file_bytes("out/pages/solid.png") is none and read_file("out/review.html") is none
   })
 }
