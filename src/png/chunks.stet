@@ -11,6 +11,7 @@ pub table Problem | message: Str {
   bad_palette     | "the PNG file's palette or transparency table isn't valid"
   bad_pixels      | "the PNG file's pixel data is damaged, or isn't the size that its header gives"
   unknown_chunk   | "the PNG file has an essential part that isn't in the standard"
+  animated        | "the PNG file is animated, so save the frame that you want by itself"
 }
 
 pub data Chunk { name: [u8], body: [u8] }

@@ -216,6 +216,13 @@ fn stretch(edit gray: Plane, depth: Int) {
 }
 
 pub fn read_png(file: [u8]) -> Picture {
+  // No animation is read, since its still image needn't be one that a browser ever shows.
+  claim if succeeds {
+    any chunks.split(_) returned found {
+      every chunk in found.0 { chunk.name != "acTL" }
+    }
+  }
+
   (parts, has_tail) = chunks.split(file)
   header = read_header(parts.first() else fail Problem.bad_header)
   has_palette = header.channels.has(:palette_index)

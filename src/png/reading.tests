@@ -121,3 +121,26 @@ test "any contents are read in full or refused" (
     expect plane.rows.size == size.1 and plane.rows.all(row => row.size == size.0)
   }
 }
+
+type Extra = acTL | fcTL | fdAT | tEXt | acTl
+
+test "a file is refused as animated just when it has an acTL chunk, wherever that is" (
+  before: List<Extra>,
+  after: List<Extra>,
+  body: List<u8>,
+) {
+  var file = chunks.signature.list()
+  chunks.add_chunk(edit file, "IHDR", header(1, 1, 8, 0))
+  for extra in before { chunks.add_chunk(edit file, extra.name, body) }
+  chunks.add_chunk(edit file, "IDAT", deflate([0, 7]))
+  for extra in after {
+    chunks.add_chunk(edit file, extra.name, concat([body, "acTL"]))
+  }
+
+  chunks.add_chunk(edit file, "IEND", "")
+  if (before + after).has(:acTL) {
+    expect read_png(file) fails :animated
+  } else {
+    expect planes_of(file) == [(:gray, [[7]])]
+  }
+}
