@@ -19,8 +19,7 @@ The spec is a short brief, so these were decided here. The owner may want them o
 - **Should sideways pages, and light print on a dark ground, be widened like any other?** Accents
   beside a sideways cover, and light tips, are left showing with no warning. Looking for them would
   also cover some punctuation, and parts of kept photos.
-- **Should a huge or animated PNG be refused?** Neither is. A small file can ask for gigabytes of
-  memory. `fix` writes an animation's still image, which may not be one that a browser showed.
+- **Should a huge PNG be refused?** It isn't. A small file can ask for gigabytes of memory.
 
 ## Rules that must always hold
 1. Every pixel in a final cover has exactly one color, whatever was beneath it.
@@ -85,10 +84,12 @@ Files
   transparency table that makes no pixel transparent.
 - Pages are flattened onto white, and written as gray or RGB. A 16-bit page stays 16-bit.
 - Only the hints are passed on, which are the resolution, gamma, primaries and sRGB chunks. Color
-  profiles, EXIF rotation and later frames of an animation aren't.
+  profiles and EXIF rotation aren't.
 - A hint is extra data unless its values are ordinary: up to 400,000 pixels a meter, a gamma from
   0.1 to 3, and the primaries of sRGB, Adobe RGB, Display P3 or Rec. 2020.
 - A PNG that's damaged, or has more rows than its header says, is refused.
+- A PNG is animated, and so is refused, if it has an acTL chunk anywhere, even for a single frame.
+  Frames without that chunk, which no browser plays, are extra data.
 - A mistaken line in the list of areas stops the run. So does an area that doesn't fit on its page,
   or whose page wasn't given, and two pages with the same file name.
 - An area is refused on a page whose EXIF data asks for it to be turned or mirrored, since viewers

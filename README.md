@@ -16,7 +16,8 @@ The demo has five covers, and only one of them is safe. `check` prints
       2. at 226 325 153 28, listed on line 3: DOUBTFUL: red varies by 3/255, green varies by 3/255, blue varies by 3/255
 
 `fix` makes a new folder. Open `fixed/review.html`, read each page there, and then publish what's
-in `fixed/pages/`. Both commands take any number of pages, as PNG files of any kind.
+in `fixed/pages/`. Both commands take any number of pages, as PNG files of any kind that
+isn't animated.
 
 | Exit code | `check` | `fix` |
 |-|-|-|
@@ -63,6 +64,7 @@ Proved, for every page once it has been decoded, and for the covers that were li
   reported no extra data. `check` exits with 0 just when every page that it reports on is safe.
 - Every area that's listed to be hidden lies within a final cover, and widening never uncovers
   anything. A page that the PNG reader reports as turned is refused if it has any areas.
+- No PNG is taken if the reader finds an animation's control chunk in it.
 - Every pixel in a final cover is black, whatever was beneath it.
 - Outside the final covers, every opaque pixel is unchanged, and every one that's at most a
   twentieth opaque is pure white. The fixed page has the original's size and color channels, and no

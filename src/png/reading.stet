@@ -8,7 +8,7 @@ import ./exif
 import ./filters
 import ./hints { Hints }
 
-// Extra data is anything else in the file: text, thumbnails, more frames or bytes after the end.
+// Extra data is anything else in the file: text, thumbnails, stray frames or bytes after the end.
 pub data Picture {
   page: Page,
   hints: Hints,
@@ -225,6 +225,7 @@ pub fn read_png(file: [u8]) -> Picture {
 
   (parts, has_tail) = chunks.split(file)
   header = read_header(parts.first() else fail Problem.bad_header)
+  if parts.any(chunk => chunk.name == "acTL") { fail Problem.animated }
   has_palette = header.channels.has(:palette_index)
   var compressed = List<u8>(), palette: [u8]? = none, transparent: [u8]? = none
   var hints = Hints(), has_other_chunks = false
