@@ -1,5 +1,5 @@
 #!/usr/bin/env python3
-"""Fixes a noisy A4 page of 600 dpi in color, and a batch of pages, with the built program."""
+"""Runs the built program on a noisy A4 page of 600 dpi, a batch, and pages at the size limit."""
 import functools
 import os
 import random
@@ -63,3 +63,20 @@ assert batch.returncode == 0, batch
 assert batch.stdout.splitlines()[:300] == [f"{name}: no covers" for name in names]
 for width, name in enumerate(names, 1):
     assert stored_rows(Path("many/pages", name).read_bytes())[1:] == b"\xee" * width
+
+# A blank page of one bit is a small file, whatever its size. The most pixels that are taken are
+# 150 million. A page with more comes last, after more than a batch of others has been fixed.
+for name, width, height in [("largest.png", 15000, 10000), ("huge.png", 20000, 20000)]:
+    compressed = zlib.compress((b"\0" + b"\xff" * (width // 8)) * height, 1)
+    Path(name).write_bytes(assemble(width, height, 1, 0, compressed))
+
+files = sorted(os.listdir())
+for refused in [run("check", "huge.png"), run("fix", *names, "huge.png", "-o", "none")]:
+    assert refused.returncode == 2 and not refused.stdout, refused
+    assert "huge.png" in refused.stderr and "too large" in refused.stderr, refused
+assert sorted(os.listdir()) == files
+
+assert run("check", "largest.png").returncode == 0
+assert run("fix", "largest.png", "-o", "largest").returncode == 0
+assert stored_rows(Path("largest/pages/largest.png").read_bytes()) \
+    == b"\2" + b"\xff" * 15000 + (b"\2" + bytes(15000)) * 9999
