@@ -12,6 +12,7 @@ pub table Problem | message: Str {
   bad_pixels      | "the PNG file's pixel data is damaged, or isn't the size that its header gives"
   unknown_chunk   | "the PNG file has an essential part that isn't in the standard"
   animated        | "the PNG file is animated, so save the frame that you want by itself"
+  too_large       | "the page is too large: it has over 150,000,000 pixels"
 }
 
 pub data Chunk { name: [u8], body: [u8] }

@@ -23,6 +23,8 @@ type Header {
   channels: List<Channel>,
   is_interlaced: Bool,
 }
+  // The memory for a page is sized by its header, so none is spent on one that's too large.
+  claim @width * @height <= 150_000_000
 
 fn read_header(chunk: Chunk) -> Header {
   if chunk.name != "IHDR" or chunk.body.size != 13 { fail Problem.bad_header }

@@ -144,3 +144,18 @@ test "a file is refused as animated just when it has an acTL chunk, wherever tha
     expect planes_of(file) == [(:gray, [[7]])]
   }
 }
+
+type Side = u32 where 1 <= it <= 150_000_000
+
+// There are no pixels behind the header, so a page that isn't too large is damaged.
+test "a page of any shape is too large from just over 150 million pixels" (side: Side) {
+  (depth, color_type) = each((u8(1), u8(0)), (8, 3), (16, 6))
+  most = 150_000_000 / side
+  for (width, height) in [(side, most), (most, side)] {
+    expect read_png(png(header(width, height, depth, color_type), [0])) fails :bad_pixels
+  }
+
+  for (width, height) in [(side, most + 1), (most + 1, side)] {
+    expect read_png(png(header(width, height, depth, color_type), [0])) fails :too_large
+  }
+}
