@@ -19,7 +19,6 @@ The spec is a short brief, so these were decided here. The owner may want them o
 - **Should sideways pages, and light print on a dark ground, be widened like any other?** Accents
   beside a sideways cover, and light tips, are left showing with no warning. Looking for them would
   also cover some punctuation, and parts of kept photos.
-- **Should a huge PNG be refused?** It isn't. A small file can ask for gigabytes of memory.
 
 ## Rules that must always hold
 1. Every pixel in a final cover has exactly one color, whatever was beneath it.
@@ -38,6 +37,7 @@ The spec is a short brief, so these were decided here. The owner may want them o
 7. My originals are never changed, and I never get half of a set of pages.
 8. If `fix` exits with 0, no ink touches a final cover.
 9. A pixel that's too transparent to be visible, at a twentieth opaque or less, leaves no trace.
+10. If any page is refused, nothing is written.
 
 ## Other rules
 Covers

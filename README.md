@@ -17,7 +17,7 @@ The demo has five covers, and only one of them is safe. `check` prints
 
 `fix` makes a new folder. Open `fixed/review.html`, read each page there, and then publish what's
 in `fixed/pages/`. Both commands take any number of pages, as PNG files of any kind that
-isn't animated.
+isn't animated, with up to 150,000,000 pixels each.
 
 | Exit code | `check` | `fix` |
 |-|-|-|
@@ -64,7 +64,8 @@ Proved, for every page once it has been decoded, and for the covers that were li
   reported no extra data. `check` exits with 0 just when every page that it reports on is safe.
 - Every area that's listed to be hidden lies within a final cover, and widening never uncovers
   anything. A page that the PNG reader reports as turned is refused if it has any areas.
-- No PNG is taken if the reader finds an animation's control chunk in it.
+- No PNG is taken if the reader finds an animation's control chunk in it, and no header of over
+  150,000,000 pixels is accepted for decoding.
 - Every pixel in a final cover is black, whatever was beneath it.
 - Outside the final covers, every opaque pixel is unchanged, and every one that's at most a
   twentieth opaque is pure white. The fixed page has the original's size and color channels, and no

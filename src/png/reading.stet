@@ -16,6 +16,8 @@ pub data Picture {
   asks_for_turn: Bool = false,  // some viewers will show it turned or mirrored
 }
 
+const max_pixels = 150_000_000
+
 type Header {
   width: Coordinate,
   height: Coordinate,
@@ -41,6 +43,7 @@ fn read_header(chunk: Chunk) -> Header {
   }
 
   if width == 0 or height == 0 or interlace > 1 { fail Problem.bad_header }
+  if width * height > max_pixels { fail Problem.too_large }
   Header { width, height, depth, channels, is_interlaced: interlace == 1 }
 }
 
@@ -123,8 +126,7 @@ fn read_pass(header: Header, pass: Pass, edit stored: [u8], edit planes: [Plane]
 // Returns the samples as they're stored, and whether anything follows them in `compressed`.
 fn read_planes(header: Header, compressed: [u8]) -> (List<Plane>, Bool) {
   passes = header.passes()
-  total = passes.sum(pass => i128(pass.height) * (pass.row_size + 1))
-  size = Size.of(total) else fail Problem.bad_pixels
+  size = passes.sum(pass => pass.height * (pass.row_size + 1))
   var inflated = inflate.inflate(compressed, size) catch _ { fail Problem.bad_pixels }
   var planes = List.filled_by(header.pixel_size(), index => Plane {
     channel: header.channels[index / header.sample_size()],

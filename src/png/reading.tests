@@ -88,7 +88,8 @@ test "so are bytes after the pixels' stream, or in the last chunk" {
 
 test "rows that the header leaves out, or only pretends to have, are refused" {
   expect read_png(png(header(1, 1, 8, 0), [0, 1, 0, 2])) fails :bad_pixels
-  expect read_png(png(header(0x7fff_ffff, each(1, 0x7fff_ffff), 16, 6), [0])) fails :bad_pixels
+  expect read_png(png(header(15_000, 10_000, 16, 6), [0])) fails :bad_pixels
+  expect read_png(png(header(0x7fff_ffff, each(1, 0x7fff_ffff), 16, 6), [0])) fails :too_large
 }
 
 test "a header or a chunk that the standard doesn't have is refused" {
