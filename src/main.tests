@@ -118,6 +118,25 @@ test "mistakes in the input are refused" with scenarios {
   })
 }
 
+test "a file that's empty, or only speaks of animation, is refused by name" with scenarios {
+  with_tool(() => {
+    write_file("scan.png", "These words only say that they are animated: acTL\n")
+    write_file("empty.png", "")
+    write_file("areas.txt", "hide 100 500 300 40 other.png\n")
+    expect run_command("check scan.png")
+      == refusal("scan.png: it isn't a PNG file, so convert it to one first")
+    expect run_command("fix empty.png --out fixed")
+      == refusal("empty.png: it isn't a PNG file, so convert it to one first")
+
+    // The options and the list of areas are checked before any page is read.
+    thin = run_command("check empty.png --thickness 3")
+    expect thin.exit_code == 2 and thin.stdout == "" and thin.stderr.contains("thickness")
+    expect run_command("fix empty.png --areas areas.txt --out fixed")
+      == refusal("line 1 of the areas: its page isn't one of those that were given")
+    expect read_file("fixed/review.html") is none
+  })
+}
+
 test "fix writes the same page, whatever was beneath the cover or after the file's end"
     with scenarios {
   with_tool(() => {
