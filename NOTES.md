@@ -1,24 +1,9 @@
 # Notes
 
 ## Open questions
-The spec is a short brief, so these were decided here. The owner may want them otherwise.
-
-- **Which image formats?** Only PNG, of every kind. A JPEG, TIFF or PDF is refused, and has to be
-  converted first.
-- **Is a dark photo, logo or very heavy headline an unlisted cover?** It can't be told from one, so
-  it's covered, unless the reporter marks it `keep`. Hiding too much can be undone before
-  publication, and hiding too little can't be undone after it.
-- **Is a light gap in a dark stroke part of the cover?** A small or enclosed one is, so a word
-  that's walled in by covers on all sides is blacked out unless it's marked `keep`. A larger opening
-  is taken for the page, and faint marks in it aren't noticed, any more than elsewhere on the paper.
-- **May the review sheet say why a cover was doubtful?** It names the kind of fault, such as "red
-  varies", but gives no measurement of what was beneath.
-- **How far should a cover follow ink that joins a table's rule or the next line of print?** Only
-  part of the way, and then the reporter is told to look. Following all of it would black out text
-  that was meant to be read.
-- **Should sideways pages, and light print on a dark ground, be widened like any other?** Accents
-  beside a sideways cover, and light tips, are left showing with no warning. Looking for them would
-  also cover some punctuation, and parts of kept photos.
+- **Should a page's height have a limit of its own?** Only its pixels are limited, but each row also
+  costs memory. A blank page of 1 by 15,000,000 is a 130 KB file that takes 1.7 GB, and one that's
+  ten times as high is still taken.
 
 ## Rules that must always hold
 1. Every pixel in a final cover has exactly one color, whatever was beneath it.
@@ -48,7 +33,8 @@ Covers
   takes in some paper, or one where only a palette's index varies.
 - An unlisted cover is darker than three fifths of the paper's tone, or is more than half
   transparent on a page that's mostly opaque. So a scanner's black border counts, and a page of
-  light text on dark is one large cover.
+  light text on dark is one large cover. A dark photo, a logo or a heavy headline can't be told from
+  a cover, so it's covered unless it's marked `keep`.
 - In the search, a light pixel counts as dark if its four neighbors are. So a finely dithered stroke
   is found if it's at least three fifths black, and so is shading that's dithered the same way.
 - The paper's tone is the one that a quarter of the pixels lighter than mid-gray reach. So paper
@@ -59,6 +45,7 @@ Covers
 - A stroke includes these gaps: one that's at most twice the thickness wide, or less than the
   thickness high; a bite out of a corner, of up to twice the thickness each way; and a window that
   it encloses, unless that's over eight times the thickness each way, as inside a scanner's border.
+  So a word that's walled in by covers is blacked out, and a larger opening is taken for the page.
 - `keep` only spares a stroke or a window that's wholly inside it, apart from any listed areas. It
   doesn't stop another cover from widening into it.
 - The default thickness is never under 6 pixels or over 255.
@@ -70,15 +57,19 @@ Widening
   final cover meets other print. It can also fail where two final covers meet and leave a gap
   between them.
 - Touching ink is followed for up to twice the thickness. It isn't followed along a ruled line, or
-  into the body of the next line of print. If any is left, it "runs on".
+  into the body of the next line of print, which is meant to be read. If any is left, it "runs on".
 - `fix` says to look at a cover that ink runs on from, or that ink touches on the page as written,
-  along a side or at a corner. Another final cover isn't ink. `check` doesn't report the second kind.
+  along a side or at a corner. Another final cover isn't ink, but a dark kept photo can be. `check`
+  only judges the covers as they were given.
 - Dots and accents are covered if they're above or below a cover, within half the thickness. One may
   be as wide as the thickness if it's flat, as a tilde is. Pages are taken to be upright for this.
+- Accents beside a cover on a sideways page, and the tips of light print on a dark ground, aren't
+  looked for, and there's no warning of them.
 - All the rectangles of one cover grow up and down by the same amount for tips, so that their steps
   don't show where the tall letters are.
 
 Files
+- PNG is the only format for now. A JPEG, TIFF or PDF is refused, and has to be converted first.
 - `check` doesn't pass a page that has any transparency or extra data, wherever it is. That includes
   a palette's unused colors other than grays, two entries in use with the same color, and a
   transparency table that makes no pixel transparent.
@@ -97,4 +88,5 @@ Files
   written as it's stored.
 - An option that's given twice is refused.
 - `--out` has to be new or empty, in a folder that exists.
-- The review sheet shows the pages' file names, but never a comment from the list of areas.
+- The review sheet shows the pages' file names, but never a comment from the list of areas. It names
+  each kind of fault, such as "red varies", but gives no measurement of what was beneath.

@@ -16,8 +16,8 @@ The demo has five covers, and only one of them is safe. `check` prints
       2. at 226 325 153 28, listed on line 3: DOUBTFUL: red varies by 3/255, green varies by 3/255, blue varies by 3/255
 
 `fix` makes a new folder. Open `fixed/review.html`, read each page there, and then publish what's
-in `fixed/pages/`. Both commands take any number of pages, as PNG files of any kind that
-isn't animated, with up to 150,000,000 pixels each.
+in `fixed/pages/`. Both commands take any number of pages, as PNG files of up to 150,000,000
+pixels each. They refuse an animated PNG, and any other format has to be converted first.
 
 | Exit code | `check` | `fix` |
 |-|-|-|
@@ -53,7 +53,7 @@ into the line above. But a neighboring letter that's swallowed whole can't be to
 you won't be told of it.
 
 **Save each page upright first.** An area is refused on a photo that only its EXIF data turns
-upright, and on a sideways page, accents beside a cover can be left showing.
+upright, and on a sideways page, accents beside a cover can be left showing with no warning.
 
 ## How sure it is
 
@@ -87,8 +87,9 @@ Only tested:
 - Finding letter tips. Generated scans of real type, at 100 to 300 dpi, with skew, noise and a
   wavering marker, in gray or dithered, have to lose every trace of the covered words. No real scan
   has been tried.
-- How dark a pixel has to be to count as ink, and that each touched cover reaches the output and the
-  review sheet.
+- How dark a pixel has to be to count as ink, that no untouched cover is marked, and that each
+  marked one reaches the output and the review sheet.
+- That a page at the size limit, or one that only looks animated, is still taken.
 - That the review sheet reveals nothing hidden. Pages are redrawn under their covers, and have to
   give the same sheet and the same fixed page. Rule 3 in NOTES.md lists what those may depend on.
 - Reading and writing PNG, against a separate plain version, and finding extra data or an EXIF
@@ -102,8 +103,8 @@ Not checked:
 - A faint mark on the paper beside a cover, or in a large opening in it. That includes the tips of
   very pale print, and of light print on a dark ground.
 - Words that were erased to just over a twentieth opaque. A pixel of up to 12/255, or 3276/65535,
-  isn't visible and is written white, but at 13/255 black is written as tone 242, which more contrast
-  would show. `check` fails any such page.
+  isn't visible and is written white. But at 13/255, black is written as tone 242, which more
+  contrast would show. `check` fails any such page.
 - A message in how a file is encoded, such as the bits that pad its rows, though `fix` encodes each
   page afresh. A few bytes could also be disguised as an odd resolution or gamma.
 
@@ -111,7 +112,8 @@ Enforced as it runs: it can only read the files that you name and write the `--o
 can't use the network.
 
 On four cores, 100 noisy color pages of 300 dpi (1.4 GB) took 5 seconds to check and 9 to fix, in
-under 800 MB of memory.
+under 800 MB of memory. One page of 15,000 by 10,000 takes from 0.5 GB in gray to 2.4 GB in 16-bit
+color with alpha, and each core works on a page of its own.
 
 ## The code
 
