@@ -1,9 +1,7 @@
 # Notes
 
 ## Open questions
-- **Should a page's height have a limit of its own?** Only its pixels are limited, but each row also
-  costs memory. A blank page of 1 by 15,000,000 is a 130 KB file that takes 1.7 GB, and one that's
-  ten times as high is still taken.
+None.
 
 ## Rules that must always hold
 1. Every pixel in a final cover has exactly one color, whatever was beneath it.
@@ -12,7 +10,9 @@
    - the list of areas, the thickness, and the page's name, size, colors (gray or RGB), depth and
      hints
    - the kinds of fault that were found: for each cover, which channels vary and whether it's
-     opaque, and for the page, whether it has transparency, color under that, or extra data
+     opaque, and for the page, whether it has transparency, color under that, or extra data, and
+     whether it's stored as JPEG
+   - whether a PDF is written
    - the pixels outside the listed areas, since an unlisted cover has to be found from them. But
      detail within such a cover changes nothing while it's dark enough to be part of it, and darker
      than mid-gray.
@@ -23,12 +23,18 @@
 8. If `fix` exits with 0, no ink touches a final cover.
 9. A pixel that's too transparent to be visible, at a twentieth opaque or less, leaves no trace.
 10. If any page is refused, nothing is written.
+11. The PDF holds the fixed pages, pixel for pixel, and nothing else.
+12. A JPEG is never passed as safe.
+13. Nothing of a JPEG is published but its visible pixels and its resolution.
+
+For a JPEG, these rules are about the decoded, upright pixels.
 
 ## Other rules
 Covers
 - All final covers are black, including one that was safe in another color.
-- A safe cover keeps its outline. Any other becomes one or a few rectangles, with a margin of an
-  eighth of the thickness plus a pixel, and with any bites between them filled.
+- A safe cover keeps its outline, and so does one whose only fault is that it's stored as JPEG. Any
+  other becomes one or a few rectangles, with a margin of an eighth of the thickness plus a pixel,
+  and with any bites between them filled.
 - There's no tolerance, so nearly every scanned marker stroke is doubtful. So is a listed area that
   takes in some paper, or one where only a palette's index varies.
 - An unlisted cover is darker than three fifths of the paper's tone, or is more than half
@@ -69,13 +75,15 @@ Widening
   don't show where the tall letters are.
 
 Files
-- PNG is the only format for now. A JPEG, TIFF or PDF is refused, and has to be converted first.
+- A page is a PNG or a JPEG, as told by its content. A PDF is refused with the advice to export its
+  pages as images, and any other format has to be converted first.
+- A page of any format is too large if it's over 100,000 pixels wide or high.
 - `check` doesn't pass a page that has any transparency or extra data, wherever it is. That includes
   a palette's unused colors other than grays, two entries in use with the same color, and a
   transparency table that makes no pixel transparent.
 - Pages are flattened onto white, and written as gray or RGB. A 16-bit page stays 16-bit.
 - Only the hints are passed on, which are the resolution, gamma, primaries and sRGB chunks. Color
-  profiles and EXIF rotation aren't.
+  profiles and EXIF data aren't.
 - A hint is extra data unless its values are ordinary: up to 400,000 pixels a meter, a gamma from
   0.1 to 3, and the primaries of sRGB, Adobe RGB, Display P3 or Rec. 2020.
 - A PNG that's damaged, or has more rows than its header says, is refused.
@@ -83,10 +91,33 @@ Files
   Frames without that chunk, which no browser plays, are extra data.
 - A mistaken line in the list of areas stops the run. So does an area that doesn't fit on its page,
   or whose page wasn't given, and two pages with the same file name.
-- An area is refused on a page whose EXIF data asks for it to be turned or mirrored, since viewers
+- An area is refused on a PNG whose EXIF data asks for it to be turned or mirrored, since viewers
   differ on where that area is. Only the eXIf chunk is read for this. With no areas, such a page is
   written as it's stored.
 - An option that's given twice is refused.
 - `--out` has to be new or empty, in a folder that exists.
 - The review sheet shows the pages' file names, but never a comment from the list of areas. It names
   each kind of fault, such as "red varies", but gives no measurement of what was beneath.
+
+JPEG
+- These are read: 8 bits, Huffman coding, baseline, extended or progressive, and gray, YCbCr or RGB
+  with each channel at full or half resolution each way. Any other kind is "unsupported", including
+  4:1:1. A file that's damaged or cut short is refused.
+- A JPEG is turned or mirrored upright as its first EXIF orientation asks. Its areas, its reported
+  positions, its written page and its resolution are all upright.
+- Extra data is any segment that decoding doesn't need, and any bytes after the image's end. One
+  plain JFIF header and one plain Adobe header aren't extra data.
+- `check` never passes a JPEG or a cover on one, and gives "stored as JPEG" as the reason. That
+  alone doesn't make `fix` exit with 1.
+- It's written as a gray or RGB PNG with its JFIF resolution. Its last extension becomes `.png`,
+  which is added if it has none. A dot that begins a name doesn't begin an extension. A PNG keeps
+  its name, whatever that is. `fix` refuses two pages that would be written under one name.
+
+PDF
+- `fix --pdf` also writes `document.pdf`, with each fixed page on a sheet of its own, in the order
+  given, without loss and at its own depth. The exit code and the page files don't change.
+- A sheet's size follows its page's resolution, rounded to whole dots per inch, if that's over 72
+  both ways. Otherwise the pixels are square and the shorter side is 612 points. A sheet with a side
+  over 14,400 points is scaled down to that, keeping its shape.
+- The PDF has no text, file names, dates, producer or review marks, and no gamma or primaries. The
+  same pages and options always give the same bytes.
