@@ -8,8 +8,9 @@ import printf
 import system
 import ./areas { Area, BadLine, parse_areas }
 import ./findings { Findings }
+import ./picture { Picture }
 import ./png/chunks { Problem }
-import ./png/reading { Picture, read_png }
+import ./png/reading { read_png }
 import ./png/writing { write_png }
 import ./redaction { are_same_covers, hides_listed }
 import ./report

@@ -11,7 +11,7 @@ import ./page {
   Page, Rows, agree_outside, color_planes, has_only_colors_of, is_all_opaque, is_opaque_at,
   is_unseen_at, sample_at,
 }
-import ./png/reading { Picture }
+import ./picture { Picture }
 import ./runs { without }
 import ./strokes { Thickness, default_thickness, find_strokes }
 import ./tones { covered, tones_ignore_listed, tones_of }

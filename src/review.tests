@@ -4,8 +4,8 @@ import ./areas { Area }
 import ./drawing { deepened, draw, filled_page }
 import ./geometry { rect }
 import ./page { Channel, Page }
+import ./picture { Picture }
 import ./png/hints { Hints }
-import ./png/reading { Picture }
 import ./redaction { examine, redact, reexamine }
 
 fn published(page: Page, listed: [Rect]) -> (Text, Page) {

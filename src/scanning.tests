@@ -6,8 +6,9 @@ import ./drawing { filled_page }
 import ./findings { Findings }
 import ./geometry { Rect, bounds_of, rect }
 import ./page { Page, Rows }
+import ./picture { Picture }
 import ./png/hints { Hints }
-import ./png/reading { Picture, read_png }
+import ./png/reading { read_png }
 import ./redaction { examine, redact, reexamine }
 import ./strokes { default_thickness }
 

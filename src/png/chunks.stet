@@ -1,5 +1,6 @@
 // A PNG file is a signature and then a list of named chunks.
 import crc
+import ../picture { too_large_message }
 
 pub const signature: [u8; 8] = [0x89, 'P', 'N', 'G', '\r', '\n', 0x1a, '\n']
 
@@ -12,7 +13,7 @@ pub table Problem | message: Str {
   bad_pixels      | "the PNG file's pixel data is damaged, or isn't the size that its header gives"
   unknown_chunk   | "the PNG file has an essential part that isn't in the standard"
   animated        | "the PNG file is animated, so save the frame that you want by itself"
-  too_large       | "the page is too large: it has over 150,000,000 pixels"
+  too_large       | too_large_message
 }
 
 pub data Chunk { name: [u8], body: [u8] }

@@ -2,21 +2,12 @@
 import ../flattening { transparency_of }
 import ../geometry { Coordinate }
 import ../page { Channel, Page, Plane, Rows, opaque }
+import ../picture { Picture, is_too_large }
 import ../zlib/inflate
 import ./chunks { Chunk, Problem }
 import ./exif
 import ./filters
 import ./hints { Hints }
-
-// Extra data is anything else in the file: text, thumbnails, stray frames or bytes after the end.
-pub data Picture {
-  page: Page,
-  hints: Hints,
-  has_extra_data: Bool,
-  asks_for_turn: Bool = false,  // some viewers will show it turned or mirrored
-}
-
-const max_pixels = 150_000_000
 
 type Header {
   width: Coordinate,
@@ -26,7 +17,7 @@ type Header {
   is_interlaced: Bool,
 }
   // The memory for a page is sized by its header, so none is spent on one that's too large.
-  claim @width * @height <= 150_000_000
+  claim @width * @height <= 150_000_000 and @width <= 100_000 and @height <= 100_000
 
 fn read_header(chunk: Chunk) -> Header {
   if chunk.name != "IHDR" or chunk.body.size != 13 { fail Problem.bad_header }
@@ -43,7 +34,7 @@ fn read_header(chunk: Chunk) -> Header {
   }
 
   if width == 0 or height == 0 or interlace > 1 { fail Problem.bad_header }
-  if width * height > max_pixels { fail Problem.too_large }
+  if is_too_large(width, height) { fail Problem.too_large }
   Header { width, height, depth, channels, is_interlaced: interlace == 1 }
 }
 

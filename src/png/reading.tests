@@ -146,12 +146,14 @@ test "a file is refused as animated just when it has an acTL chunk, wherever tha
   }
 }
 
-type Side = u32 where 1 <= it <= 150_000_000
+type Side = u32 where 1 <= it <= 100_000
 
 // There are no pixels behind the header, so a page that isn't too large is damaged.
-test "a page of any shape is too large from just over 150 million pixels" (side: Side) {
+test "a page of any shape is too large from just over 150 million pixels, or 100,000 a side" (
+  side: Side,
+) {
   (depth, color_type) = each((u8(1), u8(0)), (8, 3), (16, 6))
-  most = 150_000_000 / side
+  most = min(150_000_000 / side, 100_000)
   for (width, height) in [(side, most), (most, side)] {
     expect read_png(png(header(width, height, depth, color_type), [0])) fails :bad_pixels
   }
@@ -159,4 +161,10 @@ test "a page of any shape is too large from just over 150 million pixels" (side:
   for (width, height) in [(side, most + 1), (most + 1, side)] {
     expect read_png(png(header(width, height, depth, color_type), [0])) fails :too_large
   }
+}
+
+test "a longer side is too large, however narrow the page is" (beyond: Side) {
+  long = each(u32(100_001), 100_000 + beyond, 15_000_000, 150_000_000)
+  (width, height) = each((u32(1), long), (long, u32(1)))
+  expect read_png(png(header(width, height, 1, 0), [0])) fails :too_large
 }

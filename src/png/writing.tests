@@ -1,6 +1,7 @@
 import random
 import ../drawing { deepened, filled_page }
-import ./reading { Picture, read_png }
+import ../picture { Picture }
+import ./reading { read_png }
 
 type Side = Int where 1 <= it <= 70
 
