@@ -8,9 +8,8 @@ import printf
 import system
 import ./areas { Area, BadLine, parse_areas }
 import ./findings { Findings }
+import ./formats { Refusal, read_picture }
 import ./picture { Picture }
-import ./png/chunks { Problem }
-import ./png/reading { read_png }
 import ./png/writing { write_png }
 import ./redaction { are_same_covers, hides_listed }
 import ./report
@@ -90,8 +89,8 @@ fn plan_jobs(pages: [cli.File], areas_file: cli.File?, thickness: Thickness?) ->
 }
 
 fn read_page(job: Job) -> Picture {
-  read_png(io.read(job.file.path())) catch Problem(problem) {
-    fail Failure { message: "{job.file.text()}: {problem.message}" }
+  read_picture(io.read(job.file.path())) catch Refusal(refused) {
+    fail Failure { message: "{job.file.text()}: {refused.message}" }
   }
 }
 

@@ -9,6 +9,7 @@ import ./geometry { Rect, bounds_of, rect }
 import ./page { Page }
 import ./png/chunks { add_chunk, signature, split }
 import ./png/hints { Hints }
+import ./png/reading { read_png }
 import ./png/writing { write_png }
 import ./runs { runs_of, without }
 import ./zlib/deflate { deflate }
@@ -506,5 +507,26 @@ test "an animation is refused, and nothing is written" with scenarios {
     expect run_command(each("check solid.png movie.png", "fix solid.png movie.png -o out"))
       == refusal("movie.png: the PNG file is animated, so save the frame that you want by itself")
     expect read_file_bytes("out/pages/solid.png") is none and read_file("out/review.html") is none
+  })
+}
+
+const pdf_file =
+  "%PDF-1.4\n1 0 obj\n<< /Type /Catalog >>\nendobj\ntrailer\n<< /Root 1 0 R >>\n%%EOF\n"
+
+test "a PDF is refused whatever its name, with the advice to export its pages" with scenarios {
+  with_tool(() => {
+    name = each("report.pdf", "scan.jpg", "scan.png")
+    write_file(name, concat([each("", "\r\n"), pdf_file]))
+    expect run_command(each("check {name}", "fix {name} --out fixed"))
+      == refusal("{name}: it's a PDF, so export its pages as images first")
+    expect read_file("fixed/review.html") is none
+  })
+}
+
+test "a page that only speaks of a PDF is read" with scenarios {
+  with_tool(() => {
+    write_file("page.pdf", with_chunk(page_file(0), "tEXt", pdf_file))
+    expect run_command("fix page.pdf -o out").exit_code == 0
+    expect read_file_bytes("out/pages/page.pdf") == page_file(0)
   })
 }
