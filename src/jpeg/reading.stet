@@ -1,0 +1,68 @@
+// Reads a JPEG file.
+import ../page { Page, Plane }
+import ../picture { Picture }
+import ../png/hints { Hints }
+import ./frame { Frame, read_frame }
+import ./pixels { visible_samples }
+import ./scans { Layer, read_scan }
+import ./segments { Input, Problem, signature }
+import ./tables { Tables }
+
+// What has been read so far.
+type Contents {
+  frame: Frame? = none,
+  layers: List<Layer> = [],
+  tables: Tables,
+  restart_interval: u16 = 0,
+  has_spare_bytes: Bool = false,
+}
+
+fn Contents.add_frame(edit self, body: [u8], is_progressive: Bool) {
+  if @frame is not none { fail Problem.bad_segment }
+  frame = read_frame(body, is_progressive)
+  @layers = frame.components.map(component => Layer { component })
+  @frame = frame
+}
+
+fn Contents.add_scan(edit self, edit input: Input) {
+  frame = @frame else fail Problem.bad_segment
+  if read_scan(frame, @tables, @restart_interval, edit @layers, edit input) {
+    @has_spare_bytes = true
+  }
+}
+
+fn read_contents(file: [u8]) -> Contents {
+  var input = Input { rest: file.strip_prefix(signature) else fail Problem.bad_segment }
+  var contents = Contents { tables: Tables() }
+  loop {
+    match input.marker() {
+      :sequential_frame => contents.add_frame(input.body(), is_progressive: false)
+      :progressive_frame | :other_coding => fail Problem.other_coding
+      :huffman_tables => contents.tables.add_huffman(input.body())
+      :quantization_tables => contents.tables.add_quantization(input.body())
+      :restart_interval => {
+        [high, low] = input.body() else fail Problem.bad_segment
+        contents.restart_interval = 256 * u16(high) + low
+      }
+      :scan => contents.add_scan(edit input)
+      :restart(_) => {}  // Some cameras write one after a scan's last tile.
+      :note(_) => _ = input.body()
+      :end => break
+    }
+  }
+
+  if not input.rest.is_empty() { contents.has_spare_bytes = true }
+  contents
+}
+
+pub fn read_jpeg(file: [u8]) -> Picture {
+  contents = read_contents(file)
+  frame = contents.frame else fail Problem.cut_short
+  [gray] = contents.layers else fail Problem.other_colors
+  planes = [Plane { channel: :gray, rows: visible_samples(frame, gray) }].list()
+  Picture {
+    page: Page { width: frame.width, height: frame.height, planes },
+    hints: Hints(),
+    has_extra_data: contents.has_spare_bytes,
+  }
+}

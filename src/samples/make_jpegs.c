@@ -1,0 +1,79 @@
+// Writes each sample in jpeg/ with libjpeg, and beside it the pixels that libjpeg reads from it.
+// Run it in this folder: cc make_jpegs.c -ljpeg -o make_jpegs && ./make_jpegs && rm make_jpegs
+#include <stdio.h>
+#include <jpeglib.h>
+
+enum { WIDTH = 35, HEIGHT = 21 };
+
+struct sample {
+  const char *name;
+  J_COLOR_SPACE colors;
+  int across, down, quality, restart_interval;
+};
+
+static const struct sample samples[] = {
+  {"gray", JCS_GRAYSCALE, 1, 1, 90},
+  {"gray-2x2-restarts", JCS_GRAYSCALE, 2, 2, 100, 1},
+  {"gray-extended", JCS_GRAYSCALE, 1, 1, 10},
+};
+
+// Noise, hard stripes and a flat patch, so that there are busy blocks and empty ones.
+static int sample_at(int x, int y, int channel) {
+  if (y < 8) return (x * 2654435761u + y * 40503u) * (channel + x + y + 7) >> 13 & 255;
+  return x < 9 ? (x + y + 2 * channel) / 3 % 2 * 255 : 200 - 50 * channel;
+}
+
+static FILE *open_file(const char *name, const char *extension, const char *mode) {
+  char path[99];
+  snprintf(path, sizeof path, "jpeg/%s.%s", name, extension);
+  return fopen(path, mode);
+}
+
+static void write_jpeg(struct sample sample) {
+  struct jpeg_error_mgr errors;
+  struct jpeg_compress_struct out = {.err = jpeg_std_error(&errors)};
+  FILE *file = open_file(sample.name, "jpg", "wb");
+  jpeg_create_compress(&out);
+  jpeg_stdio_dest(&out, file);
+  out.image_width = WIDTH;
+  out.image_height = HEIGHT;
+  out.input_components = 3;
+  out.in_color_space = JCS_RGB;
+  jpeg_set_defaults(&out);
+  jpeg_set_colorspace(&out, sample.colors);
+  jpeg_set_quality(&out, sample.quality, FALSE);
+  out.comp_info[0].h_samp_factor = sample.across;
+  out.comp_info[0].v_samp_factor = sample.down;
+  out.restart_interval = sample.restart_interval;
+  jpeg_start_compress(&out, TRUE);
+  JSAMPLE row[3 * WIDTH], *rows = row;
+  for (int y = 0; y < HEIGHT; y++) {
+    for (int at = 0; at < 3 * WIDTH; at++) row[at] = sample_at(at / 3, y, at % 3);
+    jpeg_write_scanlines(&out, &rows, 1);
+  }
+  jpeg_finish_compress(&out);
+  fclose(file);
+}
+
+static void write_pixels(const char *name) {
+  struct jpeg_error_mgr errors;
+  struct jpeg_decompress_struct in = {.err = jpeg_std_error(&errors)};
+  FILE *file = open_file(name, "pixels", "wb");
+  jpeg_create_decompress(&in);
+  jpeg_stdio_src(&in, open_file(name, "jpg", "rb"));
+  jpeg_read_header(&in, TRUE);
+  jpeg_start_decompress(&in);
+  JSAMPLE row[3 * WIDTH], *rows = row;
+  for (int y = 0; y < HEIGHT; y++) {
+    jpeg_read_scanlines(&in, &rows, 1);
+    fwrite(row, in.output_components, WIDTH, file);
+  }
+  fclose(file);
+}
+
+int main(void) {
+  for (size_t at = 0; at < sizeof samples / sizeof *samples; at++) {
+    write_jpeg(samples[at]);
+    write_pixels(samples[at].name);
+  }
+}
