@@ -1,9 +1,9 @@
 // Reads a JPEG file.
-import ../page { Page, Plane }
+import ../page { Page }
 import ../picture { Picture }
 import ../png/hints { Hints }
 import ./frame { Frame, read_frame }
-import ./pixels { visible_samples }
+import ./pixels { planes_of }
 import ./scans { Layer, read_scan }
 import ./segments { Input, Problem, signature }
 import ./tables { Tables }
@@ -58,8 +58,7 @@ fn read_contents(file: [u8]) -> Contents {
 pub fn read_jpeg(file: [u8]) -> Picture {
   contents = read_contents(file)
   frame = contents.frame else fail Problem.cut_short
-  [gray] = contents.layers else fail Problem.other_colors
-  planes = [Plane { channel: :gray, rows: visible_samples(frame, gray) }].list()
+  planes = planes_of(frame, contents.layers)
   Picture {
     page: Page { width: frame.width, height: frame.height, planes },
     hints: Hints(),

@@ -15,6 +15,10 @@ static const struct sample samples[] = {
   {"gray", JCS_GRAYSCALE, 1, 1, 90},
   {"gray-2x2-restarts", JCS_GRAYSCALE, 2, 2, 100, 1},
   {"gray-extended", JCS_GRAYSCALE, 1, 1, 10},
+  {"444", JCS_YCbCr, 1, 1, 75},
+  {"422", JCS_YCbCr, 2, 1, 75},
+  {"440", JCS_YCbCr, 1, 2, 75},
+  {"420-restarts", JCS_YCbCr, 2, 2, 75, 4},
 };
 
 // Noise, hard stripes and a flat patch, so that there are busy blocks and empty ones.
