@@ -37,7 +37,8 @@ fn read_contents(file: [u8]) -> Contents {
   loop {
     match input.marker() {
       :sequential_frame => contents.add_frame(input.body(), is_progressive: false)
-      :progressive_frame | :other_coding => fail Problem.other_coding
+      :progressive_frame => contents.add_frame(input.body(), is_progressive: true)
+      :other_coding => fail Problem.other_coding
       :huffman_tables => contents.tables.add_huffman(input.body())
       :quantization_tables => contents.tables.add_quantization(input.body())
       :restart_interval => {

@@ -8,7 +8,7 @@ enum { WIDTH = 35, HEIGHT = 21 };
 struct sample {
   const char *name;
   J_COLOR_SPACE colors;
-  int across, down, quality, restart_interval;
+  int across, down, quality, restart_interval, is_progressive;
 };
 
 static const struct sample samples[] = {
@@ -19,6 +19,9 @@ static const struct sample samples[] = {
   {"422", JCS_YCbCr, 2, 1, 75},
   {"440", JCS_YCbCr, 1, 2, 75},
   {"420-restarts", JCS_YCbCr, 2, 2, 75, 4},
+  {"gray-progressive", JCS_GRAYSCALE, 1, 1, 100, 0, TRUE},
+  {"420-progressive", JCS_YCbCr, 2, 2, 30, 0, TRUE},
+  {"422-progressive-restarts", JCS_YCbCr, 2, 1, 90, 2, TRUE},
 };
 
 // Noise, hard stripes and a flat patch, so that there are busy blocks and empty ones.
@@ -49,6 +52,7 @@ static void write_jpeg(struct sample sample) {
   out.comp_info[0].h_samp_factor = sample.across;
   out.comp_info[0].v_samp_factor = sample.down;
   out.restart_interval = sample.restart_interval;
+  if (sample.is_progressive) jpeg_simple_progression(&out);
   jpeg_start_compress(&out, TRUE);
   JSAMPLE row[3 * WIDTH], *rows = row;
   for (int y = 0; y < HEIGHT; y++) {
