@@ -8,7 +8,7 @@ enum { WIDTH = 35, HEIGHT = 21 };
 struct sample {
   const char *name;
   J_COLOR_SPACE colors;
-  int across, down, quality, restart_interval, is_progressive;
+  int across, down, quality, restart_interval, is_progressive, is_cropped;
 };
 
 static const struct sample samples[] = {
@@ -22,6 +22,7 @@ static const struct sample samples[] = {
   {"gray-progressive", JCS_GRAYSCALE, 1, 1, 100, 0, TRUE},
   {"420-progressive", JCS_YCbCr, 2, 2, 30, 0, TRUE},
   {"422-progressive-restarts", JCS_YCbCr, 2, 1, 90, 2, TRUE},
+  {"420-cropped", JCS_YCbCr, 2, 2, 90, 0, FALSE, TRUE},
 };
 
 // Noise, hard stripes and a flat patch, so that there are busy blocks and empty ones.
@@ -63,6 +64,15 @@ static void write_jpeg(struct sample sample) {
   fclose(file);
 }
 
+// Takes a pixel off the header's height and width, which leaves it stored past the page's edges.
+static void crop(const char *name) {
+  FILE *file = open_file(name, "jpg", "r+b");
+  while (getc(file) != 0xff || getc(file) != 0xc0) {}
+  fseek(file, 3, SEEK_CUR);
+  fwrite((char[]){0, HEIGHT - 1, 0, WIDTH - 1}, 1, 4, file);
+  fclose(file);
+}
+
 static void write_pixels(const char *name) {
   struct jpeg_error_mgr errors;
   struct jpeg_decompress_struct in = {.err = jpeg_std_error(&errors)};
@@ -72,9 +82,9 @@ static void write_pixels(const char *name) {
   jpeg_read_header(&in, TRUE);
   jpeg_start_decompress(&in);
   JSAMPLE row[3 * WIDTH], *rows = row;
-  for (int y = 0; y < HEIGHT; y++) {
+  while (in.output_scanline < in.output_height) {
     jpeg_read_scanlines(&in, &rows, 1);
-    fwrite(row, in.output_components, WIDTH, file);
+    fwrite(row, in.output_components, in.output_width, file);
   }
   fclose(file);
 }
@@ -82,6 +92,7 @@ static void write_pixels(const char *name) {
 int main(void) {
   for (size_t at = 0; at < sizeof samples / sizeof *samples; at++) {
     write_jpeg(samples[at]);
+    if (samples[at].is_cropped) crop(samples[at].name);
     write_pixels(samples[at].name);
   }
 }
