@@ -70,7 +70,7 @@ simd fn convert_row(edit first: [u8], edit second: [u8], edit third: [u8]) {
   }
 }
 
-pub fn planes_of(frame: Frame, layers: [Layer]) -> List<Plane> {
+pub fn planes_of(frame: Frame, layers: [Layer], is_rgb: Bool) -> List<Plane> {
   if layers is [gray] {
     return [Plane { channel: :gray, rows: full_size_rows(frame, gray) }]
   }
@@ -78,7 +78,10 @@ pub fn planes_of(frame: Frame, layers: [Layer]) -> List<Plane> {
   var red = full_size_rows(frame, layers[0])
   var green = full_size_rows(frame, layers[1])
   var blue = full_size_rows(frame, layers[2])
-  for y in 0..frame.height { convert_row(edit red[y], edit green[y], edit blue[y]) }
+  if not is_rgb {
+    for y in 0..frame.height { convert_row(edit red[y], edit green[y], edit blue[y]) }
+  }
+
   [
     Plane { channel: :red, rows: red },
     Plane { channel: :green, rows: green },

@@ -3,6 +3,7 @@ import ../page { Page }
 import ../picture { Picture }
 import ../png/hints { Hints }
 import ./frame { Frame, read_frame }
+import ./notes { Notes }
 import ./pixels { planes_of }
 import ./scans { Layer, read_scan }
 import ./segments { Input, Problem, signature }
@@ -13,8 +14,9 @@ type Contents {
   frame: Frame? = none,
   layers: List<Layer> = [],
   tables: Tables,
+  notes: Notes,
   restart_interval: u16 = 0,
-  has_spare_bytes: Bool = false,
+  has_extra_data: Bool = false,
 }
 
 fn Contents.add_frame(edit self, body: [u8], is_progressive: Bool) {
@@ -27,13 +29,19 @@ fn Contents.add_frame(edit self, body: [u8], is_progressive: Bool) {
 fn Contents.add_scan(edit self, edit input: Input) {
   frame = @frame else fail Problem.bad_segment
   if read_scan(frame, @tables, @restart_interval, edit @layers, edit input) {
-    @has_spare_bytes = true
+    @has_extra_data = true
   }
+}
+
+// Viewers take no notice of a header that comes after the first scan.
+fn Contents.add_note(edit self, code: u8, body: [u8]) {
+  is_late = @layers.any(layer => layer.steps is not none)
+  if is_late or not @notes.add(code, body) { @has_extra_data = true }
 }
 
 fn read_contents(file: [u8]) -> Contents {
   var input = Input { rest: file.strip_prefix(signature) else fail Problem.bad_segment }
-  var contents = Contents { tables: Tables() }
+  var contents = Contents { tables: Tables(), notes: Notes() }
   loop {
     match input.marker() {
       :sequential_frame => contents.add_frame(input.body(), is_progressive: false)
@@ -47,22 +55,30 @@ fn read_contents(file: [u8]) -> Contents {
       }
       :scan => contents.add_scan(edit input)
       :restart(_) => {}  // Some cameras write one after a scan's last tile.
-      :note(_) => _ = input.body()
+      :note(code) => contents.add_note(code, input.body())
       :end => break
     }
   }
 
-  if not input.rest.is_empty() { contents.has_spare_bytes = true }
+  if not input.rest.is_empty() { contents.has_extra_data = true }
   contents
 }
 
 pub fn read_jpeg(file: [u8]) -> Picture {
+  // No hint is passed on but the resolution.
+  claim if succeeds {
+    every hint, _ in result.hints.bodies { hint == :resolution }
+  }
+
   contents = read_contents(file)
   frame = contents.frame else fail Problem.cut_short
-  planes = planes_of(frame, contents.layers)
+  is_rgb = contents.notes.says_rgb(frame.components.map(component => component.id))
+  planes = planes_of(frame, contents.layers, is_rgb)
+  var hints = Hints()
+  has_odd_resolution = not contents.notes.add_resolution(edit hints)
   Picture {
     page: Page { width: frame.width, height: frame.height, planes },
-    hints: Hints(),
-    has_extra_data: contents.has_spare_bytes,
+    hints,
+    has_extra_data: contents.has_extra_data or has_odd_resolution,
   }
 }

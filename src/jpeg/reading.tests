@@ -1,5 +1,5 @@
 import ../geometry { rect }
-import ./making { gray_jpeg }
+import ./making { gray_jpeg, jfif, segment }
 
 // samples/make_jpegs.c made these, with libjpeg.
 const samples: [(Str, [u8])] = embed "../samples/jpeg/"
@@ -87,4 +87,61 @@ test "a file with any bytes changed is read in full or refused" (changes: List<(
   for plane in page.planes {
     expect plane.rows.size == page.height and plane.rows.all(row => row.size == page.width)
   }
+}
+
+fn adobe(more: [u8] = []) -> List<u8> {
+  segment(0xee, concat(["Adobe", [0, 100, 0, 0, 0, 0, 0], more]))
+}
+
+fn inserted(file: [u8], at: Int, bytes: [u8]) -> List<u8> {
+  concat([file[..at], bytes, file[at..]])
+}
+
+test "one plain header of each kind isn't extra data" {
+  notes = each(List<u8>(), jfif(), jfif(1, 300, 300), adobe(), jfif() + adobe())
+  expect not read_jpeg(gray_jpeg(8, 8, [], notes)).has_extra_data
+}
+
+test "a header with more in it is, and so is a second one" {
+  with_thumbnail = segment(0xe0, concat([jfif()[4..16], [1, 1, 9, 9, 9]]))
+  with_words = segment(0xe0, concat([jfif()[4..], "Jane"]))
+  notes = each(with_thumbnail, with_words, adobe("Jane"), jfif() + jfif(), adobe() + adobe())
+  expect read_jpeg(gray_jpeg(8, 8, [], notes)).has_extra_data
+}
+
+test "any other note is extra data, wherever it is, and changes nothing else" (body: List<u8>) {
+  file = sample("420-progressive.jpg")
+  note = segment(each(0xe0, 0xe1, 0xe2, 0xed, 0xee, 0xfe), concat(["?", body]))
+  at = each(2, marker_at(file, 0xda), file.size - 2, file.size)
+  expect read_jpeg(inserted(file, at, note)) == Picture { ..read_jpeg(file), has_extra_data: true }
+}
+
+test "so is a thumbnail, though it has markers of its own, and bytes after a scan or the end" {
+  (file, thumbnail) = (sample("444.jpg"), sample("gray.jpg"))
+  changed = each(
+    inserted(file, 2, segment(0xe0, concat(["JFXX\0", [0x10], thumbnail]))),
+    inserted(file, file.size - 2, "Jane Doe"),
+    inserted(file, file.size - 2, jfif(1, 300, 300)),
+    file + thumbnail,
+    file + [0],
+  )
+  expect read_jpeg(changed) == Picture { ..read_jpeg(file), has_extra_data: true }
+}
+
+fn resolution_of(notes: [u8]) -> (u32, u32, u8)? {
+  picture = read_jpeg(gray_jpeg(8, 8, [], notes))
+  body = try picture.hints.bodies.get(:resolution)
+  (body.load_be32(0), body.load_be32(4), body[8])
+}
+
+test "the resolution is passed on in PNG's units" {
+  expect resolution_of(jfif(1, 300, 72)) == (11_811, 2835, 1)
+  expect resolution_of(jfif(2, 118, 59)) == (11_800, 5900, 1)
+  expect resolution_of(jfif(0, 2, 1)) == (2, 1, 0)
+  expect resolution_of(each(List<u8>(), jfif(), jfif(0, 72, 72), jfif(1, 0, 300))) is none
+}
+
+test "one that no page has is extra data, and is left out" {
+  notes = each(jfif(1, 0x4a61, 0x6e65), jfif(2, 4001, 100), jfif(3, 300, 300))
+  expect resolution_of(notes) is none and read_jpeg(gray_jpeg(8, 8, [], notes)).has_extra_data
 }

@@ -15,6 +15,7 @@ static const struct sample samples[] = {
   {"gray", JCS_GRAYSCALE, 1, 1, 90},
   {"gray-2x2-restarts", JCS_GRAYSCALE, 2, 2, 100, 1},
   {"gray-extended", JCS_GRAYSCALE, 1, 1, 10},
+  {"rgb", JCS_RGB, 1, 1, 50},
   {"444", JCS_YCbCr, 1, 1, 75},
   {"422", JCS_YCbCr, 2, 1, 75},
   {"440", JCS_YCbCr, 1, 2, 75},
