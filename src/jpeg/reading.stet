@@ -28,7 +28,7 @@ fn Contents.add_frame(edit self, body: [u8], is_progressive: Bool) {
 
 fn Contents.add_scan(edit self, edit input: Input) {
   frame = @frame else fail Problem.bad_segment
-  if read_scan(frame, @tables, @restart_interval, edit @layers, edit input) {
+  if read_scan(frame, edit @tables, @restart_interval, edit @layers, edit input) {
     @has_extra_data = true
   }
 }
@@ -79,6 +79,8 @@ pub fn read_jpeg(file: [u8]) -> Picture {
   Picture {
     page: Page { width: frame.width, height: frame.height, planes },
     hints,
-    has_extra_data: contents.has_extra_data or has_odd_resolution,
+    has_extra_data: contents.has_extra_data
+      or contents.tables.has_extra_data()
+      or has_odd_resolution,
   }
 }

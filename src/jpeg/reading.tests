@@ -145,3 +145,33 @@ test "one that no page has is extra data, and is left out" {
   notes = each(jfif(1, 0x4a61, 0x6e65), jfif(2, 4001, 100), jfif(3, 300, 300))
   expect resolution_of(notes) is none and read_jpeg(gray_jpeg(8, 8, [], notes)).has_extra_data
 }
+
+test "a table that no scan uses is extra data, even if it's replaced by one that is" {
+  words = "The source is Jane Doe, floor 3.".repeat(2)
+  number = each(u8(0), 1, 3)
+  unused = each(
+    segment(0xdb, concat([[number], words])),
+    segment(0xc4, concat([[0x10 + number], [u8(0); 15], [64], words])),
+  )
+  expect read_jpeg(gray_jpeg(8, 8, [], unused)).has_extra_data
+}
+
+// Each of a sample's segments that has the given marker, and defines a table for color.
+fn color_tables(file: [u8], code: u8) -> List<u8> {
+  var input = Input { rest: file[2..] }, found = List<u8>()
+  while input.rest[1] != 0xda {
+    is_wanted = input.rest[1] == code
+    _ = input.marker()
+    body = input.body()
+    if is_wanted and body[0] % 16 == 1 { found.extend(segment(code, body)) }
+  }
+
+  found
+}
+
+test "the usual tables for color aren't extra data in a gray file, and nor is a flat one" {
+  file = sample(each("444.jpg", "420-cropped.jpg"))
+  flat = segment(0xdb, concat([[1], [u8(1); 64]]))
+  unused = each(color_tables(file, 0xdb), color_tables(file, 0xc4), flat)
+  expect unused.size > 0 and not read_jpeg(gray_jpeg(8, 8, [], unused)).has_extra_data
+}

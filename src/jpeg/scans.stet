@@ -23,7 +23,7 @@ type Share { layer: Int, across: Int, down: Int, dc: Code?, ac: Code? }
 // A scan of one component has a tile for each block that's on the page.
 type Scan { band: Band, shares: List<Share>, tiles_across: Int, tiles: Int }
 
-fn Layer.begin(edit self, frame: Frame, tables: Tables, bytes_left: Size) {
+fn Layer.begin(edit self, frame: Frame, edit tables: Tables, bytes_left: Size) {
   @steps = tables.steps(@component.quantization_table)
 
   // A block takes at least a bit, so a file that only pretends to be large gets no memory.
@@ -57,7 +57,7 @@ fn read_band(fields: [u8], components: Int) -> Band {
   Band { first, last, shift, is_refinement: old_shift != 0 }
 }
 
-fn begin_scan(frame: Frame, tables: Tables, edit layers: [Layer], edit input: Input) -> Scan {
+fn begin_scan(frame: Frame, edit tables: Tables, edit layers: [Layer], edit input: Input) -> Scan {
   header = input.body()
   count = header.first() else fail Problem.bad_segment
   if count == 0 or header.size != 4 + 2 * Int(count) { fail Problem.bad_segment }
@@ -69,7 +69,7 @@ fn begin_scan(frame: Frame, tables: Tables, edit layers: [Layer], edit input: In
   for entry in header[1..header.size - 3].chunks(2) {
     at = layers.find_where(layer => layer.component.id == entry[0]) else fail Problem.bad_segment
     layers[at].count_sent(band)
-    if has_dc_code { layers[at].begin(frame, tables, input.rest.size) }
+    if has_dc_code { layers[at].begin(frame, edit tables, input.rest.size) }
     component = layers[at].component
     shares.push(Share {
       layer: at,
@@ -132,12 +132,12 @@ fn Scan.read_tiles(self, coded: [u8], first: Int, end: Int, edit layers: [Layer]
 // bytes follow the last tile.
 pub fn read_scan(
   frame: Frame,
-  tables: Tables,
+  edit tables: Tables,
   interval: u16,
   edit layers: [Layer],
   edit input: Input,
 ) -> Bool {
-  scan = begin_scan(frame, tables, edit layers, edit input)
+  scan = begin_scan(frame, edit tables, edit layers, edit input)
   step = if interval == 0 { scan.tiles } else { Int(interval) }
   var has_spare_bytes = false
   for run in 0..scan.tiles.ceil_div(step) {
