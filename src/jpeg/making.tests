@@ -11,6 +11,11 @@ pub fn jfif(unit: u8 = 0, across: u16 = 1, down: u16 = 1) -> List<u8> {
   segment(0xe0, concat(["JFIF\0", [1, 1, unit], across.be_bytes(), down.be_bytes(), [0, 0]]))
 }
 
+pub fn orientation_note(orientation: u8) -> List<u8> {
+  entry = [u8(1), 18, 0, 3, 0, 0, 0, 1, 0, orientation, 0, 0]
+  segment(0xe1, concat(["Exif\0\0MM\0*", [0, 0, 0, 8, 0, 1], entry, [0, 0, 0, 0]]))
+}
+
 // White paper with patches on it, after the given segments. Each block of 8 by 8 is all of the
 // tone at its top left corner, so it's decoded exactly.
 pub fn gray_jpeg(width: Int, height: Int, patches: [(Rect, u8)], notes: [u8] = []) -> List<u8> {

@@ -1,7 +1,8 @@
-// Reads a JPEG file.
+// Reads a JPEG file, as the upright page that a viewer shows.
 import ../page { Page }
 import ../picture { Picture }
 import ../png/hints { Hints }
+import ../turning { upright }
 import ./frame { Frame, read_frame }
 import ./notes { Notes }
 import ./pixels { planes_of }
@@ -74,10 +75,11 @@ pub fn read_jpeg(file: [u8]) -> Picture {
   frame = contents.frame else fail Problem.cut_short
   is_rgb = contents.notes.says_rgb(frame.components.map(component => component.id))
   planes = planes_of(frame, contents.layers, is_rgb)
+  stored = Page { width: frame.width, height: frame.height, planes }
   var hints = Hints()
   has_odd_resolution = not contents.notes.add_resolution(edit hints)
   Picture {
-    page: Page { width: frame.width, height: frame.height, planes },
+    page: upright(stored, contents.notes.orientation()),
     hints,
     has_extra_data: contents.has_extra_data
       or contents.tables.has_extra_data()

@@ -1,5 +1,5 @@
 import ../geometry { rect }
-import ./making { gray_jpeg, jfif, segment }
+import ./making { gray_jpeg, jfif, orientation_note, segment }
 
 // samples/make_jpegs.c made these, with libjpeg.
 const samples: [(Str, [u8])] = embed "../samples/jpeg/"
@@ -174,4 +174,19 @@ test "the usual tables for color aren't extra data in a gray file, and nor is a 
   flat = segment(0xdb, concat([[1], [u8(1); 64]]))
   unused = each(color_tables(file, 0xdb), color_tables(file, 0xc4), flat)
   expect unused.size > 0 and not read_jpeg(gray_jpeg(8, 8, [], unused)).has_extra_data
+}
+
+test "a page is turned by its first orientation, and so is its resolution" {
+  (file, orientation) = (sample("420-restarts.jpg"), each(1..9))
+  notes = orientation_note(u8(orientation)) + orientation_note(3)
+  picture = read_jpeg(inserted(file, 2, notes))
+  expect picture.page == upright(read_jpeg(file).page, orientation)
+  expect picture.has_extra_data and not picture.asks_for_turn
+  expect resolution_of(jfif(2, 100, 50) + notes)
+    == if picture.page.width == 35 { (10_000, 5000, 1) } else { (5000, 10_000, 1) }
+}
+
+test "an orientation that EXIF doesn't have is ignored" {
+  file = sample("gray.jpg")
+  expect read_jpeg(inserted(file, 2, orientation_note(each(0, 9)))).page == read_jpeg(file).page
 }

@@ -1,11 +1,11 @@
 // Reads a PNG file of any color type and depth, interlaced or not, and loses no bit of any pixel.
+import ../exif
 import ../flattening { transparency_of }
 import ../geometry { Coordinate }
 import ../page { Channel, Page, Plane, Rows, opaque }
 import ../picture { Picture, is_too_large }
 import ../zlib/inflate
 import ./chunks { Chunk, Problem }
-import ./exif
 import ./filters
 import ./hints { Hints }
 

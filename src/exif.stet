@@ -4,6 +4,8 @@ const orientation_tag = 0x112
 const long_type = 4
 const entry_size = 12
 
+pub type Orientation = Int where 1 <= it <= 8
+
 type Tiff { bytes: [u8], is_big_endian: Bool }
 
 fn Tiff.short(self, at: Int) -> u16? {
@@ -32,4 +34,13 @@ pub fn asks_for_turn(body: [u8]) -> Bool {
   // Some converters leave in the prefix that a JPEG has.
   bytes = body.strip_prefix("Exif\0\0") else body
   Tiff { bytes, is_big_endian: bytes.starts_with("MM") }.orientation() is some(2..=8)
+}
+
+// Returns none unless a JPEG's segment is EXIF data with an orientation that viewers can read.
+pub fn jpeg_orientation(body: [u8]) -> Orientation? {
+  if not body.starts_with("Exif\0") { return none }
+  bytes = try body.slice(6, body.size)
+  is_big_endian = bytes.starts_with("MM\0*")
+  if not is_big_endian and not bytes.starts_with("II*\0") { return none }
+  Orientation.of(try Tiff { bytes, is_big_endian }.orientation())
 }
