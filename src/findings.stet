@@ -12,12 +12,13 @@ pub data Cover {
   edge: Edge,
   boxes: List<Rect>,         // the final cover, which is painted
   is_touched: Bool = false,  // by ink on the fixed page, so only `fix` finds this out
+  is_on_jpeg: Bool = false,
 }
 
 pub fn Cover.is_safe(self) -> Bool {
-  claim if result { @inspection.is_solid() }
+  claim if result { @inspection.is_solid() and not @is_on_jpeg }
 
-  @inspection.is_solid() and @edge == :clean
+  @inspection.is_solid() and @edge == :clean and not @is_on_jpeg
 }
 
 // Whether something may still show beside the final cover, or it may have cut into other print.
@@ -31,6 +32,7 @@ pub data Findings {
   kept: List<Rect>,
   transparency: Transparency,
   has_extra_data: Bool,
+  is_jpeg: Bool,
 }
 
 // Whether the page could be published as it was given.
@@ -38,7 +40,13 @@ pub fn Findings.is_safe(self) -> Bool {
   claim result
     == (@transparency == :absent
       and not @has_extra_data
-      and every cover in @covers { cover.inspection.is_solid() and cover.edge == :clean })
+      and not @is_jpeg
+      and every cover in @covers {
+        cover.inspection.is_solid() and cover.edge == :clean and not cover.is_on_jpeg
+      })
 
-  @covers.all(cover => cover.is_safe()) and @transparency == :absent and not @has_extra_data
+  @covers.all(cover => cover.is_safe())
+    and @transparency == :absent
+    and not @has_extra_data
+    and not @is_jpeg
 }

@@ -9,6 +9,7 @@ pub data Picture {
   hints: Hints,
   has_extra_data: Bool,
   asks_for_turn: Bool = false,  // some viewers will show it turned or mirrored
+  is_jpeg: Bool = false,        // so the file can hold detail that these pixels don't show
 }
 
 pub const too_large_message =

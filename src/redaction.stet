@@ -162,6 +162,11 @@ pub fn examine(page_name: Str, picture: Picture, areas: [Area], chosen: Thicknes
     }
   }
 
+  // A JPEG is never passed as safe, and nor is any cover on it.
+  claim if succeeds and picture.is_jpeg {
+    not result.is_safe() and every cover in result.covers { not cover.is_safe() }
+  }
+
   // A page is refused just when it has an area that doesn't fit, or that depends on the viewer.
   claim fails == any area in areas {
     area.rect.right > picture.page.width
@@ -184,15 +189,18 @@ pub fn examine(page_name: Str, picture: Picture, areas: [Area], chosen: Thicknes
     fail BadLine { line: area.line, mistake: :off_page }
   }
 
+  // The covers are shaped by the pixels alone, so a JPEG's are no wider than a PNG's would be.
   thickness = chosen else default_thickness(page.bounds())
+  covers = covers_on(page, areas, thickness)
   Findings {
     page_name,
     bounds: page.bounds(),
     thickness,
-    covers: covers_on(page, areas, thickness),
+    covers: covers.map(cover => Cover { ..cover, is_on_jpeg: picture.is_jpeg }),
     kept: rects_to(:keep, areas),
     transparency: transparency_of(page),
     has_extra_data: picture.has_extra_data,
+    is_jpeg: picture.is_jpeg,
   }
 }
 

@@ -336,3 +336,12 @@ test "pixels that can't be seen change neither the covers nor the fixed page" (
   expect results[0].0 == results[1].0
   expect results[0].1 == results[1].1
 }
+
+test "nothing on a JPEG is safe, though it's fixed just as a PNG of its pixels is" {
+  page = inked_page(100, 60, each(List<Rect>(), [bar], [bar, rect(30, 16, 2, 4)]))
+  picture = Picture { page, hints: Hints(), has_extra_data: false, is_jpeg: true }
+  findings = examine("a.jpg", picture, [], 8)
+  expect not findings.is_safe() and not findings.covers.any(cover => cover.is_safe())
+  expect not findings.covers.any(cover => cover.needs_a_look())
+  expect redact(page, findings.covers) == redact(page, examined(page).covers)
+}

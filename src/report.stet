@@ -27,6 +27,7 @@ pub fn cover_faults(cover: Cover, with_levels: Bool) -> List<Text> {
     :runs_on => faults.push("ink runs on from it into other print")
   }
 
+  if cover.is_on_jpeg { faults.push("it's stored as JPEG") }
   faults
 }
 
@@ -39,6 +40,10 @@ pub fn page_faults(findings: Findings) -> List<Text> {
 
   if findings.has_extra_data {
     faults.push("the file holds extra data, such as text or a thumbnail")
+  }
+
+  if findings.is_jpeg {
+    faults.push("the page is stored as JPEG, which can hold detail that decoding doesn't show")
   }
 
   faults

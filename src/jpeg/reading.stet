@@ -66,6 +66,8 @@ fn read_contents(file: [u8]) -> Contents {
 }
 
 pub fn read_jpeg(file: [u8]) -> Picture {
+  claim if succeeds { result.is_jpeg }
+
   // No hint is passed on but the resolution.
   claim if succeeds {
     every hint, _ in result.hints.bodies { hint == :resolution }
@@ -84,5 +86,6 @@ pub fn read_jpeg(file: [u8]) -> Picture {
     has_extra_data: contents.has_extra_data
       or contents.tables.has_extra_data()
       or has_odd_resolution,
+    is_jpeg: true,
   }
 }
