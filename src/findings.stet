@@ -50,3 +50,10 @@ pub fn Findings.is_safe(self) -> Bool {
     and not @has_extra_data
     and not @is_jpeg
 }
+
+// The fixed page's file name. A dot that begins a name doesn't begin an extension.
+pub fn Findings.written_name(self) -> Text {
+  if not @is_jpeg { return @page_name }
+  (stem, extension) = @page_name.cut_last('.')
+  if extension is none or stem.is_empty() { "{@page_name}.png" } else { "{stem}.png" }
+}

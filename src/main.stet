@@ -16,7 +16,7 @@ import ./report
 import ./review { review_sheet }
 import ./strokes { Thickness }
 
-// Checks blacked-out PNG pages for detail that survives under the covers.
+// Checks blacked-out PNG or JPEG pages for detail that survives under the covers.
 type Command =
   | check(pages: Pages, Check)  // say whether the pages are safe to publish as they are
   | fix(pages: Pages, Fix)      // write flattened pages with solid covers, and a review sheet
@@ -161,12 +161,24 @@ fn fix_page(job: Job) -> (Findings, List<u8>) {
   (redaction.reexamine(findings, fixed), write_png(fixed, hints))
 }
 
+// `writers` has the page that each name has gone to. A name isn't known until its page is read,
+// since only the content tells a JPEG.
+fn reserve_name(findings: Findings, edit writers: Map<Text, Text>) -> Text {
+  name = findings.written_name()
+  if writers.get(name) is some(other) {
+    fail Failure { message: "{other} and {findings.page_name} would both be written as {name}" }
+  }
+
+  writers[name] = findings.page_name
+  name
+}
+
 // The folder appears whole or not at all, and can't replace one that has anything in it. So no
 // original is overwritten, and no page from an earlier run is left among the new ones.
 fn save_fixed(jobs: [Job], out: cli.File) -> List<Findings> {
   claim before file_trees.save_tree_with(_, given, _) { not given.replace_target }
 
-  var results = List<Findings>()
+  var results = List<Findings>(), writers = Map<Text, Text>()
   options = system.TreeOptions {
     max_total_bytes: Size.largest(),
     mode: 0o666,
@@ -176,7 +188,7 @@ fn save_fixed(jobs: [Job], out: cli.File) -> List<Findings> {
   file_trees.save_tree_with(out.path(), options, (edit tree) => {
     for batch in jobs.chunks(pages_per_core * cores.count()) {
       for (findings, file) in take cores.map(batch, fix_page) {
-        tree.add_file("pages/{findings.page_name}", fill: add => add(file))
+        tree.add_file("pages/{reserve_name(findings, edit writers)}", fill: add => add(file))
         results.push(findings)
       }
     }

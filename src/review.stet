@@ -53,7 +53,7 @@ fn section(findings: Findings) -> Html {
     <h2>{findings.page_name} <small>{report.headline(findings)}</small></h2>
     <div class="columns">
     <div class="page">
-    <img src="pages/{findings.page_name}" width="{width}" height="{height}" loading="lazy" alt="The fixed page">
+    <img src="pages/{findings.written_name()}" width="{width}" height="{height}" loading="lazy" alt="The fixed page">
     <svg viewBox="0 0 {width} {height}" aria-hidden="true">
     <g class="kept">{findings.kept.map(outline)}</g>{markers}</svg>
     </div>
