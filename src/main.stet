@@ -9,6 +9,7 @@ import system
 import ./areas { Area, BadLine, parse_areas }
 import ./findings { Findings }
 import ./formats { Refusal, read_picture }
+import ./pdf/writing as pdf { pdf_name, write_pdf }
 import ./picture { Picture }
 import ./png/writing { write_png }
 import ./redaction { are_same_covers, hides_listed }
@@ -31,6 +32,7 @@ data Check {
 data Fix {
   areas: cli.File?,       // a file of lines such as `hide X Y WIDTH HEIGHT page-1.png`
   out: cli.File,          // a new folder for the results
+  pdf: Bool,              // also write the pages as one document.pdf
   thickness: Thickness?,  // the thinnest unlisted cover to look for
 }
 
@@ -175,10 +177,13 @@ fn reserve_name(findings: Findings, edit writers: Map<Text, Text>) -> Text {
 
 // The folder appears whole or not at all, and can't replace one that has anything in it. So no
 // original is overwritten, and no page from an earlier run is left among the new ones.
-fn save_fixed(jobs: [Job], out: cli.File) -> List<Findings> {
+fn save_fixed(jobs: [Job], out: cli.File, with_pdf: Bool) -> List<Findings> {
   claim before file_trees.save_tree_with(_, given, _) { not given.replace_target }
 
   var results = List<Findings>(), writers = Map<Text, Text>()
+
+  // The folder takes one file at a time, so the PDF waits until all of the pages are saved.
+  var for_pdf = List<List<u8>>()
   options = system.TreeOptions {
     max_total_bytes: Size.largest(),
     mode: 0o666,
@@ -190,10 +195,15 @@ fn save_fixed(jobs: [Job], out: cli.File) -> List<Findings> {
       for (findings, file) in take cores.map(batch, fix_page) {
         tree.add_file("pages/{reserve_name(findings, edit writers)}", fill: add => add(file))
         results.push(findings)
+        if with_pdf { for_pdf.push(file) }
       }
     }
 
-    tree.add_file("review.html", fill: add => add(review_sheet(results)))
+    if with_pdf {
+      tree.add_file(pdf_name, fill: add => write_pdf(for_pdf, add))
+    }
+
+    tree.add_file("review.html", fill: add => add(review_sheet(results, with_pdf)))
   }) catch error.Error(e) {
     fail Failure { message: "can't write {out.text()}: {e}" }
   }
@@ -211,10 +221,15 @@ fn fix(pages: [cli.File], options: Fix) -> u8 {
     }
   }
 
-  results = save_fixed(plan_jobs(pages, options.areas, options.thickness), options.out)
+  jobs = plan_jobs(pages, options.areas, options.thickness)
+  results = save_fixed(jobs, options.out, options.pdf)
   print_findings(results)
   written = results.size.with_noun("page", "pages")
   print_line("Wrote {written} with solid covers to {options.out.text()}/pages.")
+  if options.pdf {
+    print_line("Wrote them as one PDF too: {options.out.text()}/{pdf_name}")
+  }
+
   print_line("Read {options.out.text()}/review.html before you publish them.")
   unsure = results.sum(findings => findings.covers.count(cover => cover.needs_a_look()))
   if unsure == 0 { return 0 }

@@ -3,6 +3,7 @@
 import markup
 import ./findings { Cover, Findings }
 import ./geometry { Rect }
+import ./pdf/writing { pdf_name }
 import ./report
 
 const style: Html = embed "review_style.html"
@@ -63,7 +64,13 @@ fn section(findings: Findings) -> Html {
     """
 }
 
-pub fn review_sheet(pages: [Findings]) -> Text {
+pub fn review_sheet(pages: [Findings], with_pdf: Bool = false) -> Text {
+  pdf_link: Html = if with_pdf {
+    "<p>The same pages are in <a href='{pdf_name}'>{pdf_name}</a>, in this order.</p>"
+  } else {
+    ""
+  }
+
   sheet: Html = """
     <!doctype html>
     <html lang="en">
@@ -74,7 +81,7 @@ pub fn review_sheet(pages: [Findings]) -> Text {
     <h1>Redaction review</h1>
     <p>These are the fixed pages, with their final covers outlined. Whatever you can read here will be
     published, so read each page before you let it go. The outlines and numbers aren't in the pages.</p>
-    {pages.map(section)}
+    {pdf_link}{pages.map(section)}
     </html>
 
     """
