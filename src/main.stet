@@ -112,6 +112,19 @@ fn print_findings(pages: [Findings]) {
   }
 }
 
+fn check_page(job: Job) -> Findings {
+  // If the file that's read begins as a JPEG does, neither it nor any cover on it is called safe.
+  claim if succeeds {
+    any io.read(_, _) returned file {
+      if file.size >= 2 and file[0] == 0xff and file[1] == 0xd8 {
+        not result.is_safe() and every cover in result.covers { not cover.is_safe() }
+      }
+    }
+  }
+
+  examine(job, read_page(job))
+}
+
 fn check(pages: [cli.File], options: Check) -> u8 {
   claim never uses files except [io.read, io.read_text]
 
@@ -124,7 +137,7 @@ fn check(pages: [cli.File], options: Check) -> u8 {
   }
 
   jobs = plan_jobs(pages, options.areas, options.thickness)
-  results = cores.map(jobs, job => examine(job, read_page(job)))
+  results = cores.map(jobs, check_page)
   print_findings(results)
   unsafe = results.count(findings => not findings.is_safe())
   if unsafe == 0 {
@@ -175,15 +188,51 @@ fn reserve_name(findings: Findings, edit writers: Map<Text, Text>) -> Text {
   name
 }
 
-// The folder appears whole or not at all, and can't replace one that has anything in it. So no
-// original is overwritten, and no page from an earlier run is left among the new ones.
-fn save_fixed(jobs: [Job], out: cli.File, with_pdf: Bool) -> List<Findings> {
-  claim before file_trees.save_tree_with(_, given, _) { not given.replace_target }
+fn add_fixed(jobs: [Job], with_pdf: Bool, edit tree: file_trees.TreeWriter) -> List<Findings> {
+  // The PDF is made from as many files as there are pages, each of which `fix_page` made.
+  claim before write_pdf(files, _) { with_pdf and files.size == jobs.size }
+  claim before write_pdf(files, _) {
+    every file in files {
+      any fix_page(_) returned made { made.1 == file }
+    }
+  }
 
   var results = List<Findings>(), writers = Map<Text, Text>()
 
   // The folder takes one file at a time, so the PDF waits until all of the pages are saved.
   var for_pdf = List<List<u8>>()
+  for batch in jobs.chunks(pages_per_core * cores.count()) {
+    invariant if with_pdf {
+      for_pdf.size + _rest.remaining().sum(later => later.size) == jobs.size
+    }
+
+    invariant every file in for_pdf {
+      any fix_page(_) returned made { made.1 == file }
+    }
+
+    fixed = cores.map(batch, fix_page)
+    for (findings, file) in fixed {
+      tree.add_file("pages/{reserve_name(findings, edit writers)}", fill: add => add(file))
+      results.push(findings)
+    }
+
+    if with_pdf { for_pdf.append(fixed.map(page => page.1)) }
+  }
+
+  if with_pdf {
+    tree.add_file(pdf_name, fill: add => write_pdf(for_pdf, add))
+  }
+
+  tree.add_file("review.html", fill: add => add(review_sheet(results, with_pdf)))
+  results
+}
+
+// The folder appears whole or not at all, and can't replace one that has anything in it. So no
+// original is overwritten, and no page from an earlier run is left among the new ones.
+fn save_fixed(jobs: [Job], out: cli.File, with_pdf: Bool) -> List<Findings> {
+  claim before file_trees.save_tree_with(_, given, _) { not given.replace_target }
+
+  var results = List<Findings>()
   options = system.TreeOptions {
     max_total_bytes: Size.largest(),
     mode: 0o666,
@@ -191,19 +240,7 @@ fn save_fixed(jobs: [Job], out: cli.File, with_pdf: Bool) -> List<Findings> {
   }
 
   file_trees.save_tree_with(out.path(), options, (edit tree) => {
-    for batch in jobs.chunks(pages_per_core * cores.count()) {
-      for (findings, file) in take cores.map(batch, fix_page) {
-        tree.add_file("pages/{reserve_name(findings, edit writers)}", fill: add => add(file))
-        results.push(findings)
-        if with_pdf { for_pdf.push(file) }
-      }
-    }
-
-    if with_pdf {
-      tree.add_file(pdf_name, fill: add => write_pdf(for_pdf, add))
-    }
-
-    tree.add_file("review.html", fill: add => add(review_sheet(results, with_pdf)))
+    results = add_fixed(jobs, with_pdf, edit tree)
   }) catch error.Error(e) {
     fail Failure { message: "can't write {out.text()}: {e}" }
   }
