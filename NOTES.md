@@ -1,7 +1,9 @@
 # Notes
 
 ## Open questions
-None.
+- **Is a progressive JPEG "cut short" if it ends properly, but leaves out its later scans?** The
+  standard allows that and viewers show it, only less sharply, so it's read as long as each
+  component has a scan. A file that stops within a scan, or has no end marker, is refused.
 
 ## Rules that must always hold
 1. Every pixel in a final cover has exactly one color, whatever was beneath it.
@@ -106,7 +108,13 @@ JPEG
 - A JPEG is turned or mirrored upright as its first EXIF orientation asks. Its areas, its reported
   positions, its written page and its resolution are all upright.
 - Extra data is any segment that decoding doesn't need, and any bytes after the image's end. One
-  plain JFIF header and one plain Adobe header aren't extra data.
+  plain JFIF header and one plain Adobe header aren't extra data. Headers and EXIF data that come
+  after the first scan are extra data, and aren't followed.
+- A table that no scan uses is extra data, unless it's flat, a copy of one that's used, or one of the
+  standard's tables for color. So are bytes after a scan's last block, if its last byte is padded
+  with ones. Any other stray bytes are damage.
+- A resolution that isn't ordinary is extra data, as in a PNG. EXIF's resolution isn't read. A JFIF
+  header with no unit only passes on the shape of its pixels, if they aren't square.
 - `check` never passes a JPEG or a cover on one, and gives "stored as JPEG" as the reason. That
   alone doesn't make `fix` exit with 1.
 - It's written as a gray or RGB PNG with its JFIF resolution. Its last extension becomes `.png`,

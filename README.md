@@ -2,13 +2,13 @@
 
 A marker stroke that looks black may still hold the letters beneath it. `blackout` tests every pixel
 of the covers on your scanned pages, finds covers that you didn't list, widens them over letter
-tips, and writes flattened pages with solid black covers and a review sheet.
+tips, and writes flattened pages with solid black covers, a review sheet and, if you like, a PDF.
 
 ## Try it
 
     stet build -o tmp/blackout
     tmp/blackout check demo/memo.png --areas demo/areas.txt
-    tmp/blackout fix demo/memo.png --areas demo/areas.txt --out fixed
+    tmp/blackout fix demo/memo.png --areas demo/areas.txt --pdf --out fixed
 
 The demo has five covers, and only one of them is safe. `check` prints
 [demo/check.txt](demo/check.txt), which has lines such as this:
@@ -16,8 +16,9 @@ The demo has five covers, and only one of them is safe. `check` prints
       2. at 226 325 153 28, listed on line 3: DOUBTFUL: red varies by 3/255, green varies by 3/255, blue varies by 3/255
 
 `fix` makes a new folder. Open `fixed/review.html`, read each page there, and then publish what's
-in `fixed/pages/`. Both commands take any number of pages, as PNG files of up to 150,000,000
-pixels each. They refuse an animated PNG, and any other format has to be converted first.
+in `fixed/pages/`, or `fixed/document.pdf` if you gave `--pdf`. Both commands take any number of
+pages, as PNG or JPEG files of up to 150,000,000 pixels each, and up to 100,000 wide or high. They
+refuse an animated PNG. Export a PDF's pages as images first, and convert any other format.
 
 | Exit code | `check` | `fix` |
 |-|-|-|
@@ -52,8 +53,28 @@ a wider area where that matters.
 into the line above. But a neighboring letter that's swallowed whole can't be told from a tip, so
 you won't be told of it.
 
-**Save each page upright first.** An area is refused on a photo that only its EXIF data turns
-upright, and on a sideways page, accents beside a cover can be left showing with no warning.
+**Save each PNG upright first.** An area is refused on a PNG that only its EXIF data turns upright,
+and on a sideways page, accents beside a cover can be left showing with no warning.
+
+## From JPEGs to one PDF
+
+    tmp/blackout fix scan-1.jpg scan-2.jpg photo.png --areas areas.txt --pdf --out fixed
+
+A JPEG can be baseline or progressive, in 8-bit gray or color, with the usual subsampling. It's
+turned upright as its EXIF data asks, so measure its areas as your viewer shows it, and list them
+under its own name. `fix` writes `scan-1.jpg` as `scan-1.png`.
+
+`check` never passes a JPEG or a cover on one, since the file can hold detail that decoding doesn't
+show. Publish what `fix` writes instead.
+
+**On a JPEG, list a wider area.** Compression leaves faint ripples of a word up to a block away from
+it, which is 8 pixels, or 16 in a color JPEG. Covers aren't widened for that, and you won't be
+warned. So list an area that reaches at least 16 pixels past the word on every side. That goes for a
+PNG that was once a JPEG too.
+
+The PDF has a sheet for each page, in the order that you gave them. It holds the fixed pixels
+without loss, and no text, file names, dates or producer. A page of over 72 dpi keeps its real size.
+Any other has a shorter side of 612 points, as US Letter does. No side is over 14,400 points.
 
 ## How sure it is
 
@@ -62,10 +83,11 @@ Proved, for every page once it has been decoded, and for the covers that were li
   over it.
 - A page is only called safe if all its covers are, no pixel is less than opaque, and the PNG reader
   reported no extra data. `check` exits with 0 just when every page that it reports on is safe.
+- If `check` reads a file that begins as a JPEG does, neither it nor any cover on it is found safe.
 - Every area that's listed to be hidden lies within a final cover, and widening never uncovers
   anything. A page that the PNG reader reports as turned is refused if it has any areas.
 - No PNG is taken if the reader finds an animation's control chunk in it, and no header of over
-  150,000,000 pixels is accepted for decoding.
+  150,000,000 pixels, or over 100,000 a side, is accepted for decoding in either format.
 - Every pixel in a final cover is black, whatever was beneath it.
 - Outside the final covers, every opaque pixel is unchanged, and every one that's at most a
   twentieth opaque is pure white. The fixed page has the original's size and color channels, and no
@@ -73,12 +95,14 @@ Proved, for every page once it has been decoded, and for the covers that were li
 - What's in the listed areas can't move a cover. Two pages that differ only there get the same
   covers and the same final outlines, as long as the same covers are solid.
 - The resolution, gamma and color chunks that are passed on have at most 32 bytes each, and never
-  three printable ones in a row.
+  three printable ones in a row. Of those, the JPEG reader only gives the resolution.
 - On the page that `fix` encodes, a cover is marked as touched if any pixel beside it, outside the
   final covers, is dark enough to be ink. `fix` exits with 0 just when no cover that it reports on
   is touched or has ink running on from it.
 - `fix` encodes the page that it painted, with the covers that it reports. `check` changes no file,
   and `fix` only writes by saving a whole folder, with replacing turned off.
+- The PDF's writer is given as many files as there are pages, and each is the PNG of a fixed page.
+  Each side that's worked out for a sheet is over 0 and at most 14,400 points.
 
 Only tested:
 - Finding unlisted covers, that a cover takes in its light corners, notches and windows, and that
@@ -94,12 +118,18 @@ Only tested:
   give the same sheet and the same fixed page. Rule 3 in NOTES.md lists what those may depend on.
 - Reading and writing PNG, against a separate plain version, and finding extra data or an EXIF
   rotation in a file.
+- Reading JPEG. Samples of each kind have to give exactly libjpeg's pixels, with none from past the
+  page's edges. Turning it upright, finding its extra data and refusing damage are tested too.
+- That the PDF has each page in its place, pixel for pixel, on a sheet of the right size, and nothing
+  else. A separate strict reader accounts for every byte. No PDF viewer has been tried.
 - The shade that any other partly transparent pixel gets, that an invisible one's color can't move a
   cover, and noticing color under transparency.
 - Reading the list of areas, giving each page its own, and the wording of the results.
 - That the folder appears whole or not at all, even if the disk or the power fails.
 
 Not checked:
+- A JPEG's ripples outside the covers, as above.
+- Damage to a JPEG that still decodes, since the format has no checksum. Read the fixed page.
 - A faint mark on the paper beside a cover, or in a large opening in it. That includes the tips of
   very pale print, and of light print on a dark ground.
 - Words that were erased to just over a twentieth opaque. A pixel of up to 12/255, or 3276/65535,
@@ -113,11 +143,12 @@ can't use the network.
 
 On four cores, 100 noisy color pages of 300 dpi (1.4 GB) took 5 seconds to check and 9 to fix, in
 under 800 MB of memory. One page of 15,000 by 10,000 takes from 0.5 GB in gray to 2.4 GB in 16-bit
-color with alpha, and each core works on a page of its own.
+color with alpha, and each core works on a page of its own. 100 noisy color JPEGs of 300 dpi took 14
+seconds to fix. `--pdf` also holds as much memory as the PDF's size, which was 1 GB for those.
 
 ## The code
 
 src/redaction.stet joins the steps for one page: `strokes` and `gaps` find covers, `inspection`
 tests them, `boxing`, `ink` and `widening` shape the final ones, and `flattening` paints them.
-src/png/ and src/zlib/ are the file format, and src/proofs/ has the proofs that compare two pages.
-[NOTES.md](NOTES.md) has the finer rules.
+src/png/, src/zlib/, src/jpeg/ and src/pdf/ are the file formats, and src/proofs/ has the proofs that
+compare two pages. [NOTES.md](NOTES.md) has the finer rules.
