@@ -110,9 +110,9 @@ JPEG
 - Extra data is any segment that decoding doesn't need, and any bytes after the image's end. One
   plain JFIF header and one plain Adobe header aren't extra data. Headers and EXIF data that come
   after the first scan are extra data, and aren't followed.
-- A table that no scan uses is extra data, unless it's flat, a copy of one that's used, or one of the
-  standard's tables for color. So are bytes after a scan's last block, if its last byte is padded
-  with ones. Any other stray bytes are damage.
+- A table that no scan uses is extra data, unless it's flat, a copy of one that's used, or one of
+  the standard's tables for color. So are bytes after a scan's last block, if its last byte is
+  padded with ones. Any other stray bytes are damage.
 - A resolution that isn't ordinary is extra data, as in a PNG. EXIF's resolution isn't read. A JFIF
   header with no unit only passes on the shape of its pixels, if they aren't square.
 - `check` never passes a JPEG or a cover on one, and gives "stored as JPEG" as the reason. That

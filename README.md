@@ -120,8 +120,8 @@ Only tested:
   rotation in a file.
 - Reading JPEG. Samples of each kind have to give exactly libjpeg's pixels, with none from past the
   page's edges. Turning it upright, finding its extra data and refusing damage are tested too.
-- That the PDF has each page in its place, pixel for pixel, on a sheet of the right size, and nothing
-  else. A separate strict reader accounts for every byte. No PDF viewer has been tried.
+- That the PDF has each page in its place, pixel for pixel, on a sheet of the right size, and
+  nothing else. A separate strict reader accounts for every byte. No PDF viewer has been tried.
 - The shade that any other partly transparent pixel gets, that an invisible one's color can't move a
   cover, and noticing color under transparency.
 - Reading the list of areas, giving each page its own, and the wording of the results.
@@ -150,5 +150,5 @@ seconds to fix. `--pdf` also holds as much memory as the PDF's size, which was 1
 
 src/redaction.stet joins the steps for one page: `strokes` and `gaps` find covers, `inspection`
 tests them, `boxing`, `ink` and `widening` shape the final ones, and `flattening` paints them.
-src/png/, src/zlib/, src/jpeg/ and src/pdf/ are the file formats, and src/proofs/ has the proofs that
-compare two pages. [NOTES.md](NOTES.md) has the finer rules.
+src/png/, src/zlib/, src/jpeg/ and src/pdf/ are the file formats, and src/proofs/ has the proofs
+that compare two pages. [NOTES.md](NOTES.md) has the finer rules.
