@@ -1,9 +1,13 @@
 # Notes
 
 ## Open questions
-- **Is a progressive JPEG "cut short" if it ends properly, but leaves out its later scans?** The
-  standard allows that and viewers show it, only less sharply, so it's read as long as each
-  component has a scan. A file that stops within a scan, or has no end marker, is refused.
+- **What color is a gray cover that overlaps a black one?** It can't be gray while the other is
+  black, since one of them would have two colors, against rule 1. So it's painted black, as it was
+  before there was `gray`, and `fix` says so. Painting both gray would pass off the agency's cut as
+  mine.
+- **Should an unlisted stroke that touches a `gray` area stay black?** It's part of that area's
+  final cover, as it is for `hide`, so it's painted gray too, even if it was the agency's. Listing
+  the stroke as `hide` makes both black.
 
 ## Rules that must always hold
 1. Every pixel in a final cover has exactly one color, whatever was beneath it.
@@ -28,12 +32,21 @@
 11. The PDF holds the fixed pages, pixel for pixel, and nothing else.
 12. A JPEG is never passed as safe.
 13. Nothing of a JPEG is published but its visible pixels and its resolution.
+14. Nothing beneath a `gray` area survives, any more than beneath a `hide` area.
+15. A list with no `gray` line gives only black covers, and the pages that it gave before `gray`.
 
 For a JPEG, these rules are about the decoded, upright pixels.
 
 ## Other rules
 Covers
-- All final covers are black, including one that was safe in another color.
+- A `gray` area is tested, widened and judged as a `hide` area is. Its final cover has the same
+  outline, the exit codes are the same, and so is all that `check` prints.
+- The final cover of a `gray` area is tone 96 of 255 in every channel, or 24,672 in 16 bits. Every
+  other is black. That goes for a cover that was safe in another color too.
+- A `gray` area's final cover is black if it shares a pixel with a black one, including another that
+  was made black by this rule. One that only meets a black one stays gray.
+- The output of `fix` and the review sheet say "painted gray" for each cover that was, and "painted
+  black, since it overlaps a black cover" for any other `gray` area's.
 - A safe cover keeps its outline, and so does one whose only fault is that it's stored as JPEG. Any
   other becomes one or a few rectangles, with a margin of an eighth of the thickness plus a pixel,
   and with any bites between them filled.
@@ -63,7 +76,7 @@ Widening
   cover that's wholly inside it.
 - A cover that ink touches is doubtful, even if it's solid, so a fixed page can fail `check` where a
   final cover meets other print. It can also fail where two final covers meet and leave a gap
-  between them.
+  between them, or where a gray one meets a black one or nearly does.
 - Touching ink is followed for up to twice the thickness. It isn't followed along a ruled line, or
   into the body of the next line of print, which is meant to be read. If any is left, it "runs on".
 - `fix` says to look at a cover that ink runs on from, or that ink touches on the page as written,
@@ -91,8 +104,9 @@ Files
 - A PNG that's damaged, or has more rows than its header says, is refused.
 - A PNG is animated, and so is refused, if it has an acTL chunk anywhere, even for a single frame.
   Frames without that chunk, which no browser plays, are extra data.
-- A mistaken line in the list of areas stops the run. So does an area that doesn't fit on its page,
-  or whose page wasn't given, and two pages with the same file name.
+- A mistaken line in the list of areas stops the run, including any that doesn't begin with exactly
+  `hide`, `gray` or `keep`. So does an area that doesn't fit on its page, or whose page wasn't
+  given, and two pages with the same file name.
 - An area is refused on a PNG whose EXIF data asks for it to be turned or mirrored, since viewers
   differ on where that area is. Only the eXIf chunk is read for this. With no areas, such a page is
   written as it's stored.
@@ -105,6 +119,8 @@ JPEG
 - These are read: 8 bits, Huffman coding, baseline, extended or progressive, and gray, YCbCr or RGB
   with each channel at full or half resolution each way. Any other kind is "unsupported", including
   4:1:1. A file that's damaged or cut short is refused.
+- A progressive JPEG that ends properly but leaves out its later scans is read, as long as each
+  component has a scan. A file that stops within a scan, or has no end marker, is cut short.
 - A JPEG is turned or mirrored upright as its first EXIF orientation asks. Its areas, its reported
   positions, its written page and its resolution are all upright.
 - Extra data is any segment that decoding doesn't need, and any bytes after the image's end. One
