@@ -44,6 +44,19 @@ test "so is one that was cut within a scan, and then given an end" {
   expect read_jpeg(concat([file[..marker_at(file, 0xda)], [0xff, 0xd9]])) fails :cut_short
 }
 
+test "a progressive file that ends properly without its later scans is read" {
+  file = sample(each("gray-progressive.jpg", "420-progressive.jpg"))
+  var rest = file[marker_at(file, 0xda) + 2..], cuts = 0
+  while rest.find_bytes([0xff, 0xc4]) is some(at) {
+    page = read_jpeg(concat([file[..file.size - rest.size + at], [0xff, 0xd9]])).page
+    expect (page.width, page.height) == (35, 21) and page != read_jpeg(file).page
+    rest = rest[at + 2..]
+    cuts += 1
+  }
+
+  expect cuts >= 4
+}
+
 test "a restart that's missing, out of turn or late is damage" {
   file = sample("420-restarts.jpg")
   at = marker_at(file, 0xd0)
