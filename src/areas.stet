@@ -1,23 +1,35 @@
 // Reads the reporter's list of areas, which has lines such as `hide 120 340 500 48 page-1.png`.
 import ./geometry { Coordinate, Rect }
 
-// A dark area that's marked `keep`, such as a photo, isn't taken for an unlisted cover.
-pub type Action = hide | keep
+// `gray` hides an area just as `hide` does, but marks it as the reporter's own cut. A dark area
+// that's marked `keep`, such as a photo, isn't taken for an unlisted cover.
+pub type Action = hide | gray | keep
 
 pub data Area { line: Int, action: Action, rect: Rect, page_name: Text }
 
-pub fn rects_to(action: Action, areas: [Area]) -> List<Rect> {
-  claim every area in areas { area.action != action or result.has(area.rect) }
+pub fn Area.is_hidden(self) -> Bool { @action is :hide | :gray }
+
+pub fn hidden_rects(areas: [Area]) -> List<Rect> {
+  claim every area in areas { area.action == :keep or result.has(area.rect) }
   claim every found in result {
-    any area in areas { area.action == action and area.rect == found }
+    any area in areas { area.action != :keep and area.rect == found }
   }
 
-  areas.filter(area => area.action == action).map(area => area.rect)
+  areas.filter(area => area.is_hidden()).map(area => area.rect)
+}
+
+pub fn kept_rects(areas: [Area]) -> List<Rect> {
+  claim every area in areas { area.action != :keep or result.has(area.rect) }
+  claim every found in result {
+    any area in areas { area.action == :keep and area.rect == found }
+  }
+
+  areas.filter(area => area.action == :keep).map(area => area.rect)
 }
 
 // No message quotes the line, which might name what's being hidden.
 pub table Mistake | message: Str {
-  bad_form        | "expected `hide` or `keep`, then X Y WIDTH HEIGHT and the page's file name"
+  bad_form        | "expected `hide`, `gray` or `keep`, then X Y WIDTH HEIGHT and the page's file name"
   bad_numbers     | "X, Y, WIDTH and HEIGHT must be whole numbers of pixels, and the last two can't be 0"
   unknown_page    | "its page isn't one of those that were given"
   off_page        | "the area doesn't fit on its page"

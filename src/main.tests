@@ -705,3 +705,56 @@ test "whatever fails, there's a whole PDF with its pages, or nothing" with scena
     check_all_or_nothing("fix solid.png scan.jpg --pdf -o out")
   })
 }
+
+test "a gray line is refused as a hide line is, and a mistaken one is told all three words"
+    with scenarios {
+  with_tool(() => {
+    write_file("memo.png", "")
+    (line, message) = each(
+      ("gray 10 10 40 20 memo.png", "memo.png: it isn't a PNG or JPEG file"),
+      ("gray 10 10 40 20 other.png", "its page isn't one of those that were given"),
+      ("gray 10 10 0 20 memo.png", "must be whole numbers of pixels"),
+      ("gray 20 20 81 12 solid.png", "the area doesn't fit on its page"),
+      ("grey 10 10 40 20 memo.png", "expected `hide`, `gray` or `keep`"),
+    )
+    write_file("list.txt", "{line}\n")
+    result = run_command("{each("check", "fix --out fixed")} solid.png memo.png --areas list.txt")
+    expect result.exit_code == 2 and result.stdout == "" and result.stderr.contains(message)
+    expect read_file("fixed/review.html") is none
+  })
+}
+
+// The list, with about half of its `hide` lines made `gray`.
+fn partly_gray(list: Str, edit rng: random.Rng) -> Text {
+  var mixed = ""
+  for line in list.lines() {
+    mixed.add(if rng.chance(0.5) { line.replace("hide", "gray") } else { line })
+    mixed.add("\n")
+  }
+
+  mixed
+}
+
+// Each cover's outline and outcome.
+fn drawing_on(sheet: [u8]) -> Text {
+  (sheet.cut_bytes("<svg").1 else panic("it has a page")).cut_bytes("</svg>").0.utf8_lossy()
+}
+
+test "gray changes nothing that check prints, and no outline or exit code" (seed: u32)
+    with scenarios {
+  with_tool(() => {
+    var rng = random.new(seed)
+    for trial in 0..15 {
+      (page, strokes) = crowded_page(edit rng)
+      list = "{strokes}hide {rng.below(90)} {rng.below(70)} 30 {rng.between(1, 10)} page.png\n"
+      write_file("page.png", write_png(page, Hints()))
+      write_file("hide.txt", list)
+      write_file("gray.txt", partly_gray(list, edit rng))
+      expect run_command("check page.png -a gray.txt") == run_command("check page.png -a hide.txt")
+      expect run_command("fix page.png -a gray.txt -o gray{trial}").exit_code
+        == run_command("fix page.png -a hide.txt -o hide{trial}").exit_code
+      expect drawing_on(saved("gray{trial}/review.html"))
+        == drawing_on(saved("hide{trial}/review.html"))
+    }
+  })
+}

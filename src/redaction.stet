@@ -1,5 +1,5 @@
 // Examines a page's covers, and makes the page that can be published.
-import ./areas { Area, BadLine, rects_to }
+import ./areas { Area, BadLine, hidden_rects, kept_rects }
 import ./boxing { boxes_over, stacked }
 import ./findings { Cover, Findings }
 import ./flattening { fill, flatten, paint, transparency_of }
@@ -58,14 +58,14 @@ fn Draft.absorb(edit self, stroke: Draft) {
 // A stroke that overlaps a listed area becomes part of that cover, since people list areas roughly.
 fn draft_covers(areas: [Area], tones: Rows, thickness: Thickness) -> List<Draft> {
   claim every area in areas {
-    if area.action == :hide {
+    if area.action != :keep {
       any draft in result { starts_with_area(draft, area.rect) }
     }
   }
 
-  (listed, kept) = (rects_to(:hide, areas), rects_to(:keep, areas))
+  (listed, kept) = (hidden_rects(areas), kept_rects(areas))
   var drafts = areas
-    .filter(area => area.action == :hide)
+    .filter(area => area.is_hidden())
     .map(area => Draft { line: area.line, shape: [area.rect], boxes: [area.rect] })
   for runs in find_strokes(tones, thickness, listed, kept) {
     stroke = draft_stroke(runs, listed, kept, thickness)
@@ -121,11 +121,11 @@ fn inspect_each(page: Page, drafts: [Draft]) -> List<Inspection> {
 
 // Only the inspections see what's in the listed areas.
 fn covers_on(page: Page, areas: [Area], thickness: Thickness) -> List<Cover> {
-  tones = tones_of(page, rects_to(:hide, areas))
+  tones = tones_of(page, hidden_rects(areas))
   drafts = draft_covers(areas, tones, thickness)
   inspections = inspect_each(page, drafts)
   outlines = outlines_of(drafts, inspections)
-  around = surroundings_of(tones, page.bounds(), outlines, thickness, rects_to(:keep, areas))
+  around = surroundings_of(tones, page.bounds(), outlines, thickness, kept_rects(areas))
   List.filled_by(drafts.size, at => {
     judge(page.bounds(), drafts[at], inspections[at], around[at], thickness)
   })
@@ -133,7 +133,7 @@ fn covers_on(page: Page, areas: [Area], thickness: Thickness) -> List<Cover> {
 
 pub spec fn hides_listed(findings: Findings, areas: [Area]) -> Bool {
   every area in areas {
-    if area.action == :hide {
+    if area.action != :keep {
       any cover in findings.covers { cover.boxes.size > 0 and cover.boxes[0].contains(area.rect) }
     }
   }
@@ -197,7 +197,7 @@ pub fn examine(page_name: Str, picture: Picture, areas: [Area], chosen: Thicknes
     bounds: page.bounds(),
     thickness,
     covers: covers.map(cover => Cover { ..cover, is_on_jpeg: picture.is_jpeg }),
-    kept: rects_to(:keep, areas),
+    kept: kept_rects(areas),
     transparency: transparency_of(page),
     has_extra_data: picture.has_extra_data,
     is_jpeg: picture.is_jpeg,

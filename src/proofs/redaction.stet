@@ -8,11 +8,11 @@ pub fn covers_ignore_listed(
   areas: [Area],
   thickness: Thickness,
 ) -> ProofOnly<Bool> {
-  proved require agree_outside(a, b, rects_to(:hide, areas))
+  proved require agree_outside(a, b, hidden_rects(areas))
   claim result
 
   (first, second) = (covers_on(a, areas, thickness), covers_on(b, areas, thickness))
-  listed = rects_to(:hide, areas)
+  listed = hidden_rects(areas)
   (tones, other_tones) = (tones_of(a, listed), tones_of(b, listed))
   proof tones_ignore_listed(a, b, listed, tones, other_tones)
   prove a.bounds() == b.bounds()
@@ -31,7 +31,7 @@ pub fn covers_ignore_listed(
 
   (outlines, other_outlines) = (outlines_of(drafts, ones), outlines_of(drafts, others))
   prove outlines == other_outlines
-  around = surroundings_of(tones, a.bounds(), outlines, thickness, rects_to(:keep, areas))
+  around = surroundings_of(tones, a.bounds(), outlines, thickness, kept_rects(areas))
   prove every at in 0..first.size {
     first[at] == judge(a.bounds(), drafts[at], ones[at], around[at], thickness)
   }
