@@ -2,6 +2,7 @@
 import ./flattening { Transparency }
 import ./geometry { Rect }
 import ./inspection { Inspection }
+import ./shades { Shade }
 import ./strokes { Thickness }
 import ./widening { Edge }
 
@@ -10,7 +11,8 @@ pub data Cover {
   bounds: Rect,
   inspection: Inspection,
   edge: Edge,
-  boxes: List<Rect>,         // the final cover, which is painted
+  boxes: List<Rect>,  // the final cover, which is painted
+  shade: Shade,
   is_touched: Bool = false,  // by ink on the fixed page, so only `fix` finds this out
   is_on_jpeg: Bool = false,
 }

@@ -211,15 +211,14 @@ fn fill_one(edit rows: Rows, area: Rect, value: u8) {
   for row in area.top..area.bottom { rows[row][area.left..area.right].fill(value) }
 }
 
-// Paints the rectangles black. All covers get the same color, so that they can overlap.
-pub fn paint(edit page: Page, rects: [Rect]) {
-  // Each pixel in a cover is 0 in every plane, and each other pixel is as it was.
+pub fn paint(edit page: Page, rects: [Rect], tone: u8) {
+  // Each pixel in a cover is `tone` in every plane, and each other pixel is as it was.
   claim page.width == (old page).width and page.height == (old page).height
   claim page.planes.size == (old page).planes.size
   claim every i in 0..page.planes.size {
     page.planes[i] == Plane { ..(old page).planes[i], rows: page.planes[i].rows }
-      and is_filled(page.planes[i].rows, (old page).planes[i].rows, rects, 0)
+      and is_filled(page.planes[i].rows, (old page).planes[i].rows, rects, tone)
   }
 
-  for edit plane in page.planes { fill(edit plane.rows, rects, 0) }
+  for edit plane in page.planes { fill(edit plane.rows, rects, tone) }
 }

@@ -54,8 +54,9 @@ test "the low byte of a 16-bit alpha counts as transparency" {
   expect transparency_of(page) == :present
 }
 
-test "overlapping covers are all black, and the rest is unchanged" {
+test "overlapping covers are all one tone, and the rest is unchanged" {
   var page = filled_page(4, 3, [(:gray, 9)])
-  paint(edit page, [rect(0, 0, 2, 2), rect(1, 1, 2, 2)])
-  expect page.planes[0].rows == [[0, 0, 9, 9], [0, 0, 0, 9], [9, 0, 0, 9]]
+  t = each(u8(0), 96)
+  paint(edit page, [rect(0, 0, 2, 2), rect(1, 1, 2, 2)], t)
+  expect page.planes[0].rows == [[t, t, 9, 9], [t, t, t, 9], [9, t, t, 9]]
 }

@@ -13,6 +13,7 @@ import ./page {
 }
 import ./picture { Picture }
 import ./runs { without }
+import ./shades { Patch, Shade, settle_shades }
 import ./strokes { Thickness, default_thickness, find_strokes }
 import ./tones { covered, tones_ignore_listed, tones_of }
 import ./widening { widen }
@@ -20,10 +21,15 @@ import ./widening { widen }
 part proofs/redaction
 
 // A cover as it was given. `shape` is exactly its pixels, and `boxes` fit over them.
-data Draft { line: Int?, shape: List<Rect>, boxes: List<Rect> }
+data Draft { line: Int?, shape: List<Rect>, boxes: List<Rect>, shade: Shade = :black }
 
 spec fn starts_with_area(draft: Draft, area: Rect) -> Bool {
   draft.shape.first() == area and draft.boxes.size > 0 and draft.boxes[0].contains(area)
+}
+
+fn draft_listed(area: Area) -> Draft {
+  shade: Shade = if area.action == :gray { :gray } else { :black }
+  Draft { line: area.line, shape: [area.rect], boxes: [area.rect], shade }
 }
 
 // Listed areas that only touch each other are taken exactly as they were listed.
@@ -64,9 +70,7 @@ fn draft_covers(areas: [Area], tones: Rows, thickness: Thickness) -> List<Draft>
   }
 
   (listed, kept) = (hidden_rects(areas), kept_rects(areas))
-  var drafts = areas
-    .filter(area => area.is_hidden())
-    .map(area => Draft { line: area.line, shape: [area.rect], boxes: [area.rect] })
+  var drafts = areas.filter(area => area.is_hidden()).map(draft_listed)
   for runs in find_strokes(tones, thickness, listed, kept) {
     stroke = draft_stroke(runs, listed, kept, thickness)
     match listed.find_where(area => stroke.shape.any(part => part.overlaps(area))) {
@@ -104,6 +108,7 @@ fn judge(
     inspection,
     edge: widened.edge,
     boxes: with_bites_filled(widened.boxes, thickness),
+    shade: draft.shade,
   }
 
   if cover.is_safe() { Cover { ..cover, boxes: draft.shape } } else { cover }
@@ -129,6 +134,10 @@ fn covers_on(page: Page, areas: [Area], thickness: Thickness) -> List<Cover> {
   List.filled_by(drafts.size, at => {
     judge(page.bounds(), drafts[at], inspections[at], around[at], thickness)
   })
+}
+
+fn shades_of(covers: [Cover]) -> List<Shade> {
+  settle_shades(covers.map(cover => Patch { boxes: cover.boxes, shade: cover.shade }))
 }
 
 pub spec fn hides_listed(findings: Findings, areas: [Area]) -> Bool {
@@ -192,11 +201,14 @@ pub fn examine(page_name: Str, picture: Picture, areas: [Area], chosen: Thicknes
   // The covers are shaped by the pixels alone, so a JPEG's are no wider than a PNG's would be.
   thickness = chosen else default_thickness(page.bounds())
   covers = covers_on(page, areas, thickness)
+  shades = shades_of(covers)
   Findings {
     page_name,
     bounds: page.bounds(),
     thickness,
-    covers: covers.map(cover => Cover { ..cover, is_on_jpeg: picture.is_jpeg }),
+    covers: List.filled_by(covers.size, at => {
+      Cover { ..covers[at], shade: shades[at], is_on_jpeg: picture.is_jpeg }
+    }),
     kept: kept_rects(areas),
     transparency: transparency_of(page),
     has_extra_data: picture.has_extra_data,
@@ -205,11 +217,13 @@ pub fn examine(page_name: Str, picture: Picture, areas: [Area], chosen: Thicknes
 }
 
 pub fn redact(take page: Page, covers: [Cover]) -> Page {
-  // Every pixel in a final cover is black, whatever was beneath it.
+  // Every pixel in a final cover has that cover's color, whatever was beneath it.
   claim every plane in result.planes {
     every cover in covers {
       every x: Int, y: Int {
-        if is_covered(cover.boxes, x, y) { sample_at(plane.rows, x, y) == 0 }
+        if is_covered(cover.boxes, x, y) {
+          sample_at(plane.rows, x, y) == if cover.shade == :gray { 96 } else { 0 }
+        }
       }
     }
   }
@@ -230,7 +244,7 @@ pub fn redact(take page: Page, covers: [Cover]) -> Page {
   }
 
   var flat = flatten(page)
-  paint(edit flat, covers.flat_map(cover => cover.boxes))
+  for cover in covers { paint(edit flat, cover.boxes, cover.shade.tone) }
   flat
 }
 

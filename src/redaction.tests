@@ -345,3 +345,81 @@ test "nothing on a JPEG is safe, though it's fixed just as a PNG of its pixels i
   expect not findings.covers.any(cover => cover.needs_a_look())
   expect redact(page, findings.covers) == redact(page, examined(page).covers)
 }
+
+// The tone that each final cover is painted, which has to be the same all over it.
+fn painted_tones(page: Page, marks: [(Action, Rect)]) -> List<u8> {
+  covers = examined(page, marks).covers
+  fixed = redact(page, covers)
+  covers.map(cover => {
+    expect inspect(fixed, cover.boxes).is_solid()
+    pixel(fixed, cover.boxes[0].left, cover.boxes[0].top)[0]
+  })
+}
+
+test "a gray area's cover takes in the tips and the stroke that touch it, and they're gray too" {
+  page = page_of_240(tipped_bar)
+  marks = [(Action.gray, each(bar, rect(22, 22, 30, 8), rect(80, 20, 30, 12)))]
+  expect painted_tones(page, marks) == [96]
+  expect pixel(redact(page, examined(page, marks).covers), 30, 15) == [96]
+}
+
+test "a gray area that overlaps a hide area is black, whichever is listed first" {
+  other = each(bar, rect(70, 24, 40, 12), rect(30, 22, 9, 4), wide_bar)
+  marks: List<(Action, Rect)> = [(:gray, bar), (:hide, other)]
+  expect painted_tones(page_of_240([]), each(marks, marks.reversed())) == [0, 0]
+}
+
+test "a gray cover is black if its margin overlaps an unlisted one's, and not if they only meet" {
+  (top, tone) = each((35, u8(0)), (36, 96))
+  page = page_of_240([(rect(20, top, 60, 12), 0), (rect(30, 40, 1, 1), 1), (rect(30, 22, 2, 8), 0)])
+  expect painted_tones(page, [(:gray, bar)]) == [tone, 0]
+}
+
+// A pixel at a time, black floods each cover that it reaches. The listed covers come first.
+fn model_tones(covers: [Cover], marks: [(Action, Rect)]) -> List<u8> {
+  var tones = List.filled(covers.size, u8(0)), meetings = Set<List<Int>>()
+  for at, (action, _) in marks {
+    if action == :gray { tones[at] = 96 }
+  }
+
+  for y in 0..50 {
+    for x in 0..70 {
+      over = List
+        .filled_by(covers.size, at => at)
+        .filter(at => covers[at].boxes.any(box => box.contains(rect(x, y, 1, 1))))
+      if over.size > 1 { meetings.add(over) }
+    }
+  }
+
+  for _ in covers {
+    for over in meetings {
+      if over.any(at => tones[at] == 0) {
+        for at in over { tones[at] = 0 }
+      }
+    }
+  }
+
+  tones
+}
+
+test "on a messy page, gray lines change nothing but the tone of whole covers" (seed: u32) {
+  var rng = random.new(seed)
+  page = messy_page(edit rng)
+  marks = List.filled_by(rng.below(5), _ => {
+    (if rng.chance(0.7) { Action.gray } else { Action.hide }, any_rect(edit rng))
+  })
+
+  plain = examined(page, marks.map(((_, area)) => (Action.hide, area))).covers
+  covers = examined(page, marks).covers
+  expect covers.map(cover => Cover { ..cover, shade: :black }) == plain
+
+  var expected = redact(page, plain)
+  tones = model_tones(plain, marks)
+  for at, cover in plain {
+    for edit plane in expected.planes {
+      for box in cover.boxes { draw(edit plane, box, tones[at]) }
+    }
+  }
+
+  expect redact(page, covers) == expected and painted_tones(page, marks) == tones
+}

@@ -1,6 +1,6 @@
 // Each test changes what's hidden on a page, and expects the same sheet and the same fixed page.
 import random
-import ./areas { Area }
+import ./areas { Action, Area }
 import ./drawing { deepened, draw, filled_page }
 import ./geometry { rect }
 import ./page { Channel, Page }
@@ -8,8 +8,13 @@ import ./picture { Picture }
 import ./png/hints { Hints }
 import ./redaction { examine, redact, reexamine }
 
-fn published(page: Page, listed: [Rect]) -> (Text, Page) {
-  areas = listed.map(area => Area { line: 1, action: :hide, rect: area, page_name: "a.png" })
+// The first `grays` of the areas are listed as gray.
+fn published(page: Page, listed: [Rect], grays: Int = 0) -> (Text, Page) {
+  areas = List.filled_by(listed.size, at => {
+    action: Action = if at < grays { :gray } else { :hide }
+    Area { line: 1, action, rect: listed[at], page_name: "a.png" }
+  })
+
   findings = examine("a.png", Picture { page, hints: Hints(), has_extra_data: false }, areas, none)
   fixed = redact(page, findings.covers)
   (review_sheet([reexamine(findings, fixed)]), fixed)
@@ -104,8 +109,10 @@ test "nothing in a listed area changes the sheet or the page, but for its kinds 
   listed = List
     .filled_by(rng.between(1, 3), _ => any_rect(edit rng, page.bounds()))
     .map(area => area.grown(2, page.bounds()))
-  expect published(with_new_secrets(page, listed, edit rng), listed)
-    == published(with_new_secrets(page, listed, edit rng), listed)
+  for grays in [0, rng.between(1, listed.size)] {
+    expect published(with_new_secrets(page, listed, edit rng), listed, grays)
+      == published(with_new_secrets(page, listed, edit rng), listed, grays)
+  }
 }
 
 test "no dark detail in an unlisted cover changes the sheet or the page" (
