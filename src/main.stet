@@ -106,9 +106,9 @@ fn examine(job: Job, picture: Picture) -> Findings {
 
 fn print_line(line: Str) { Console.print(printf.replace_control_chars(line)) }
 
-fn print_findings(pages: [Findings]) {
+fn print_findings(pages: [Findings], is_painted: Bool) {
   for findings in pages {
-    for line in report.terminal_lines(findings) { print_line(line) }
+    for line in report.terminal_lines(findings, is_painted) { print_line(line) }
   }
 }
 
@@ -130,7 +130,7 @@ fn check(pages: [cli.File], options: Check) -> u8 {
 
   // It reports on as many pages as it was given, and exits with 0 just when they are all safe.
   claim if succeeds {
-    any print_findings(reported) returned _ {
+    any print_findings(reported, _) returned _ {
       reported.size == pages.size
         and (result == 0) == every findings in reported { findings.is_safe() }
     }
@@ -138,7 +138,7 @@ fn check(pages: [cli.File], options: Check) -> u8 {
 
   jobs = plan_jobs(pages, options.areas, options.thickness)
   results = cores.map(jobs, check_page)
-  print_findings(results)
+  print_findings(results, is_painted: false)
   unsafe = results.count(findings => not findings.is_safe())
   if unsafe == 0 {
     Console.print("Nothing doubtful was found.")
@@ -251,7 +251,7 @@ fn save_fixed(jobs: [Job], out: cli.File, with_pdf: Bool) -> List<Findings> {
 fn fix(pages: [cli.File], options: Fix) -> u8 {
   // It exits with 0 just when no ink touches a cover that it reports on, or runs on from one.
   claim if succeeds {
-    any print_findings(reported) returned _ {
+    any print_findings(reported, _) returned _ {
       (result == 0) == every findings in reported {
         every cover in findings.covers { not cover.is_touched and cover.edge != :runs_on }
       }
@@ -260,7 +260,7 @@ fn fix(pages: [cli.File], options: Fix) -> u8 {
 
   jobs = plan_jobs(pages, options.areas, options.thickness)
   results = save_fixed(jobs, options.out, options.pdf)
-  print_findings(results)
+  print_findings(results, is_painted: true)
   written = results.size.with_noun("page", "pages")
   print_line("Wrote {written} with solid covers to {options.out.text()}/pages.")
   if options.pdf {

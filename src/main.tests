@@ -758,3 +758,84 @@ test "gray changes nothing that check prints, and no outline or exit code" (seed
     }
   })
 }
+
+test "a solid black bar that's listed as gray is safe, and is painted gray" with scenarios {
+  with_tool(() => {
+    (mine, theirs) = (rect(40, 40, 120, 20), rect(40, 120, 120, 20))
+    write_file("memo.png", white_file(400, 200, [(mine, 0), (theirs, 0)]))
+    write_file("list.txt", "gray 40 40 120 20 memo.png\n")
+    passed = CommandResult {
+      stdout: """
+        memo.png: 2 covers, 0 doubtful
+          1. at 40 40 120 20, listed on line 1: safe
+          2. at 40 120 120 20, unlisted: safe
+        Nothing doubtful was found.
+
+        """,
+    }
+
+    expect run_command("check memo.png -a list.txt") == passed
+    expect run_command("fix memo.png -a list.txt -o out") == CommandResult {
+      stdout: """
+        memo.png: 2 covers, 0 doubtful
+          1. at 40 40 120 20, listed on line 1: safe; painted gray
+          2. at 40 120 120 20, unlisted: safe
+        Wrote 1 page with solid covers to out/pages.
+        Read out/review.html before you publish them.
+
+        """,
+    }
+
+    expect saved("out/pages/memo.png") == white_file(400, 200, [(mine, 96), (theirs, 0)])
+    expect painted_gray_on(saved("out/review.html")) == [true, false]
+    expect run_command("check out/pages/memo.png -a list.txt") == passed
+    expect run_command("check out/pages/memo.png").exit_code == 0
+  })
+}
+
+// For each cover, whether the sheet says that it's gray.
+fn painted_gray_on(sheet: [u8]) -> List<Bool> {
+  sheet.utf8_lossy().split_text("<li>").list()[1..].map(note => note.contains("painted gray"))
+}
+
+test "fix says which gray cover it had to paint black, and doesn't call it gray" with scenarios {
+  with_tool(() => {
+    (mine, theirs, apart) = (rect(20, 20, 50, 12), rect(60, 20, 50, 12), rect(20, 60, 50, 12))
+    write_file("memo.png", white_file(200, 100, []))
+    write_file(
+      "list.txt",
+      """
+        gray {report.position(mine)} memo.png
+        hide {report.position(theirs)} memo.png
+        gray {report.position(apart)} memo.png
+        """,
+    )
+    expect run_command("fix memo.png -a list.txt -o out") == CommandResult {
+      stdout: """
+        memo.png: 3 covers, 0 doubtful
+          1. at 20 20 90 12, listed on line 1: safe; painted black, since it overlaps a black cover
+          2. at 60 20 50 12, listed on line 2: safe
+          3. at 20 60 50 12, listed on line 3: safe; painted gray
+        Wrote 1 page with solid covers to out/pages.
+        Read out/review.html before you publish them.
+
+        """,
+    }
+
+    expect saved("out/pages/memo.png")
+      == white_file(200, 100, [(mine, 0), (theirs, 0), (apart, 96)])
+    expect painted_gray_on(saved("out/review.html")) == [false, false, true]
+    expect saved("out/review.html").contains("painted black, since it overlaps a black cover")
+    expect run_command("check out/pages/memo.png").exit_code == 0
+  })
+}
+
+test "a gray area on a JPEG is painted gray" with scenarios {
+  with_tool(() => {
+    write_file("scan.jpg", gray_jpeg(100, 60, [(rect(16, 16, 48, 16), 0)]))
+    write_file("list.txt", "gray 16 16 48 16 scan.jpg")
+    result = run_command("fix scan.jpg -a list.txt -o out")
+    expect result.exit_code == 0 and result.stdout.contains("stored as JPEG; painted gray\n")
+    expect saved("out/pages/scan.png") == white_file(100, 60, [(rect(16, 16, 48, 16), 96)])
+  })
+}

@@ -31,6 +31,15 @@ pub fn cover_faults(cover: Cover, with_levels: Bool) -> List<Text> {
   faults
 }
 
+// Nothing is said of a cover that's black as usual.
+pub fn painting(cover: Cover) -> Str? {
+  match cover.shade {
+    :black => none
+    :gray => "painted gray"
+    :darkened => "painted black, since it overlaps a black cover"
+  }
+}
+
 pub fn page_faults(findings: Findings) -> List<Text> {
   var faults: List<Text> = match findings.transparency {
     :absent => []
@@ -55,13 +64,16 @@ pub fn headline(findings: Findings) -> Text {
   "{findings.covers.size.with_noun("cover", "covers")}, {doubtful} doubtful"
 }
 
-pub fn terminal_lines(findings: Findings) -> List<Text> {
+pub fn terminal_lines(findings: Findings, is_painted: Bool) -> List<Text> {
   var lines: List<Text> = ["{findings.page_name}: {headline(findings)}"]
   for index, cover in findings.covers {
     faults = cover_faults(cover, with_levels: true).join(", ")
     verdict = if cover.is_safe() { "safe" } else { "DOUBTFUL: {faults}" }
+    paint = if is_painted and painting(cover) is some(how) { "; {how}" } else { "" }
     advice = if cover.is_touched { "; ink touches the final cover, so look at it" } else { "" }
-    lines.push("  {index + 1}. at {position(cover.bounds)}, {origin(cover)}: {verdict}{advice}")
+    lines.push(
+      "  {index + 1}. at {position(cover.bounds)}, {origin(cover)}: {verdict}{paint}{advice}"
+    )
   }
 
   for area in findings.kept {
