@@ -11,7 +11,7 @@ from pathlib import Path
 sys.dont_write_bytecode = True
 from jpeg_files import flat_jpeg
 from pdf_files import sheets_of
-from png_files import CHANNELS, assemble, chunks_of
+from png_files import CHANNELS, assemble, chunks_of, decode
 
 rng = random.Random(1)
 
@@ -57,6 +57,19 @@ Path("areas").write_text("".join(f"keep 0 0 700 700 {name}\n" for name in kinds)
 sheets = fixed_sheets(list(kinds), "kinds", "--areas", "areas")
 assert [(sheet.depth, sheet.colors) for sheet in sheets] \
     == [(8, 1), (8, 3)] * 2 + [(16, 1), (16, 3)] * 2
+
+# A gray cover on a 16-bit page, over one black pixel.
+rows = [bytearray(b"\0" + b"\xff" * 6 * 400) for _ in range(200)]
+rows[50][1 + 6 * 60:1 + 6 * 61] = bytes(6)
+Path("memo.png").write_bytes(assemble(400, 200, 16, 2, zlib.compress(b"".join(rows))))
+Path("list.txt").write_text("gray 40 40 120 20 memo.png\n")
+command = [os.environ["PROGRAM"], "check", "memo.png", "--areas", "list.txt"]
+assert subprocess.run(command, capture_output=True).returncode == 1
+[sheet] = fixed_sheets(["memo.png"], "gray", "--areas", "list.txt")
+assert sheet[1:5] == (400, 200, 3, 16)
+assert decode(assemble(400, 200, 16, 2, sheet.compressed)) == [
+    [(24672 if 39 <= x < 39 + 122 and 39 <= y < 39 + 22 else 65535,) * 3 for x in range(400)]
+    for y in range(200)]
 
 # A hundred color pages of 300 dpi. Each has its own tone, so that a mix-up would show.
 levels = range(255, 155, -1)

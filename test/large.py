@@ -80,3 +80,18 @@ assert run("check", "largest.png").returncode == 0
 assert run("fix", "largest.png", "-o", "largest").returncode == 0
 assert stored_rows(Path("largest/pages/largest.png").read_bytes()) \
     == b"\2" + b"\xff" * 15000 + (b"\2" + bytes(15000)) * 9999
+
+# 5,000 gray areas on that page, in 50 rows where each overlaps the next. Every other row ends in a
+# hide area, whose black has to spread all the way back.
+lines = [f"gray {100 * x} {200 * y} 110 20 largest.png\n" for y in range(50) for x in range(100)]
+lines += [f"hide 10000 {200 * y} 110 20 largest.png\n" for y in range(0, 50, 2)]
+Path("areas").write_text("".join(lines))
+chained = run("fix", "largest.png", "-a", "areas", "-o", "chained")
+assert chained.returncode == 0, chained
+assert ["painted gray" in line for line in chained.stdout.splitlines()[1:5001]] \
+    == ([False] * 100 + [True] * 100) * 25
+WHITE = b"\xff" * 15000
+BARS = [bytes(10110) + WHITE[10110:], b"\x60" * 10010 + WHITE[10010:]]
+fixed = [BARS[y // 200 % 2] if y % 200 < 20 else WHITE for y in range(10000)]
+assert stored_rows(Path("chained/pages/largest.png").read_bytes()) \
+    == b"".join(map(difference, fixed, [bytes(15000)] + fixed))
