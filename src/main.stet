@@ -12,7 +12,7 @@ import ./formats { Refusal, read_picture }
 import ./pdf/writing as pdf { pdf_name, write_pdf }
 import ./picture { Picture }
 import ./png/writing { write_png }
-import ./redaction { are_same_covers, hides_listed }
+import ./redaction { are_same_covers, has_listed_shades, hides_listed, keeps_gray_from_black }
 import ./report
 import ./review { review_sheet }
 import ./strokes { Thickness }
@@ -98,6 +98,9 @@ fn read_page(job: Job) -> Picture {
 
 fn examine(job: Job, picture: Picture) -> Findings {
   claim if succeeds { hides_listed(result, job.areas) }
+  claim if succeeds {
+    has_listed_shades(result.covers, job.areas) and keeps_gray_from_black(result.covers)
+  }
 
   redaction.examine(job.name, picture, job.areas, job.thickness) catch bad {
     fail line_failure(bad)
@@ -168,6 +171,9 @@ fn fix_page(job: Job) -> (Findings, List<u8>) {
 
   // Those covers take in every area that the job lists to be hidden.
   claim if succeeds { hides_listed(result.0, job.areas) }
+
+  // None of them is gray unless the job asks for that.
+  claim if succeeds { has_listed_shades(result.0.covers, job.areas) }
 
   picture = read_page(job)
   findings = examine(job, picture)

@@ -13,7 +13,7 @@ import ./page {
 }
 import ./picture { Picture }
 import ./runs { without }
-import ./shades { Patch, Shade, settle_shades }
+import ./shades { Patch, Shade, gray_tone, overlap, settle_shades, spares_islands }
 import ./strokes { Thickness, default_thickness, find_strokes }
 import ./tones { covered, tones_ignore_listed, tones_of }
 import ./widening { widen }
@@ -30,6 +30,17 @@ spec fn starts_with_area(draft: Draft, area: Rect) -> Bool {
 fn draft_listed(area: Area) -> Draft {
   shade: Shade = if area.action == :gray { :gray } else { :black }
   Draft { line: area.line, shape: [area.rect], boxes: [area.rect], shade }
+}
+
+spec fn follows_list(drafts: [Draft], listed: [Area]) -> Bool {
+  drafts.size >= listed.size and every at in 0..drafts.size {
+    if at < listed.size {
+      starts_with_area(drafts[at], listed[at].rect)
+        and drafts[at].shade == if listed[at].action == :gray { Shade.gray } else { Shade.black }
+    } else {
+      drafts[at].shade == :black
+    }
+  }
 }
 
 // Listed areas that only touch each other are taken exactly as they were listed.
@@ -50,6 +61,8 @@ fn Draft.absorb(edit self, stroke: Draft) {
     if starts_with_area(old self, area) { starts_with_area(self, area) }
   }
 
+  claim @shade == old @shade
+
   area = @shape[0]
   @shape.append(stroke.shape.filter(part => not area.contains(part)))
   for box in stroke.boxes {
@@ -69,9 +82,14 @@ fn draft_covers(areas: [Area], tones: Rows, thickness: Thickness) -> List<Draft>
     }
   }
 
+  // The listed ones come first, in order, and only a `gray` area's is gray.
+  claim follows_list(result, areas.filter(area => area.action != :keep))
+
   (listed, kept) = (hidden_rects(areas), kept_rects(areas))
   var drafts = areas.filter(area => area.is_hidden()).map(draft_listed)
   for runs in find_strokes(tones, thickness, listed, kept) {
+    invariant follows_list(drafts, areas.filter(area => area.action != :keep))
+
     stroke = draft_stroke(runs, listed, kept, thickness)
     match listed.find_where(area => stroke.shape.any(part => part.overlaps(area))) {
       some(at) => drafts[at].absorb(stroke)
@@ -91,6 +109,7 @@ fn judge(
   thickness: Thickness,
 ) -> Cover {
   claim if result.is_safe() { inspection.is_solid() and result.boxes == draft.shape }
+  claim result.shade == draft.shade
 
   // Each of the boxes is within the final cover, for an unlisted cover too.
   claim result.is_safe() or every at in 0..draft.boxes.size {
@@ -136,14 +155,36 @@ fn covers_on(page: Page, areas: [Area], thickness: Thickness) -> List<Cover> {
   })
 }
 
-fn shades_of(covers: [Cover]) -> List<Shade> {
-  settle_shades(covers.map(cover => Patch { boxes: cover.boxes, shade: cover.shade }))
+fn patches_of(covers: [Cover]) -> List<Patch> {
+  covers.map(cover => Patch { boxes: cover.boxes, shade: cover.shade })
 }
 
 pub spec fn hides_listed(findings: Findings, areas: [Area]) -> Bool {
   every area in areas {
     if area.action != :keep {
       any cover in findings.covers { cover.boxes.size > 0 and cover.boxes[0].contains(area.rect) }
+    }
+  }
+}
+
+// Each `gray` area has a cover of its own that's gray or darkened, and every other cover is black.
+pub spec fn has_listed_shades(covers: [Cover], areas: [Area]) -> Bool {
+  listed = areas.filter(area => area.action != :keep)
+  covers.size >= listed.size and every at in 0..covers.size {
+    cover = covers[at]
+    if at < listed.size and listed[at].action == :gray {
+      cover.shade != :black and cover.boxes.size > 0 and cover.boxes[0].contains(listed[at].rect)
+    } else {
+      cover.shade == :black
+    }
+  }
+}
+
+// No gray cover overlaps one that's painted black.
+pub spec fn keeps_gray_from_black(covers: [Cover]) -> Bool {
+  every cover in covers {
+    every other in covers {
+      if cover.shade == :gray and overlap(cover.boxes, other.boxes) { other.shade == :gray }
     }
   }
 }
@@ -186,6 +227,19 @@ pub fn examine(page_name: Str, picture: Picture, areas: [Area], chosen: Thicknes
   // Every area that's listed to be hidden lies within a final cover.
   claim if succeeds { hides_listed(result, areas) }
 
+  claim if succeeds { keeps_gray_from_black(result.covers) }
+  claim if succeeds { has_listed_shades(result.covers, areas) }
+
+  // Gray covers that overlap none but each other aren't darkened.
+  claim if succeeds {
+    asked = result.covers.map(cover => Patch {
+      boxes: cover.boxes,
+      shade: if cover.shade == :black { :black } else { :gray },
+    })
+
+    spares_islands(asked, result.covers.map(cover => cover.shade))
+  }
+
   page = picture.page
 
   // There's no telling whether the areas were measured on the turned page or the stored one.
@@ -201,7 +255,7 @@ pub fn examine(page_name: Str, picture: Picture, areas: [Area], chosen: Thicknes
   // The covers are shaped by the pixels alone, so a JPEG's are no wider than a PNG's would be.
   thickness = chosen else default_thickness(page.bounds())
   covers = covers_on(page, areas, thickness)
-  shades = shades_of(covers)
+  shades = settle_shades(patches_of(covers))
   Findings {
     page_name,
     bounds: page.bounds(),
@@ -216,7 +270,19 @@ pub fn examine(page_name: Str, picture: Picture, areas: [Area], chosen: Thicknes
   }
 }
 
+fn boxes_of(covers: [Cover], are_gray: Bool) -> List<Rect> {
+  claim every x: Int, y: Int {
+    is_covered(result, x, y) == any cover in covers {
+      (cover.shade == :gray) == are_gray and is_covered(cover.boxes, x, y)
+    }
+  }
+
+  covers.filter(cover => (cover.shade == :gray) == are_gray).flat_map(cover => cover.boxes)
+}
+
 pub fn redact(take page: Page, covers: [Cover]) -> Page {
+  proved require keeps_gray_from_black(covers)
+
   // Every pixel in a final cover has that cover's color, whatever was beneath it.
   claim every plane in result.planes {
     every cover in covers {
@@ -244,7 +310,10 @@ pub fn redact(take page: Page, covers: [Cover]) -> Page {
   }
 
   var flat = flatten(page)
-  for cover in covers { paint(edit flat, cover.boxes, cover.shade.tone) }
+  (blacks, grays) = (boxes_of(covers, are_gray: false), boxes_of(covers, are_gray: true))
+  prove every x: Int, y: Int { not (is_covered(blacks, x, y) and is_covered(grays, x, y)) }
+  paint(edit flat, blacks, 0)
+  paint(edit flat, grays, gray_tone)
   flat
 }
 

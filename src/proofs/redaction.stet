@@ -1,7 +1,8 @@
 part of redaction
 
 // What's in the listed areas can't move a cover. Two pages that differ only there get the same
-// covers, in the same places, as long as the same ones are solid. Nothing has to call this.
+// covers, in the same places and shades, as long as the same ones are solid. Nothing has to call
+// this.
 pub fn covers_ignore_listed(
   a: Page,
   b: Page,
@@ -40,8 +41,15 @@ pub fn covers_ignore_listed(
     second[at] == judge(a.bounds(), drafts[at], others[at], around[at], thickness)
   }
 
+  prove every at in 0..first.size {
+    first[at] == Cover { ..second[at], inspection: first[at].inspection }
+  }
+
+  (patches, other_patches) = (patches_of(first), patches_of(second))
+  prove patches == other_patches
+  (shades, other_shades) = (settle_shades(patches), settle_shades(other_patches))
   proof_only(
-    first.size == second.size and every at in 0..first.size {
+    first.size == second.size and shades == other_shades and every at in 0..first.size {
       first[at] == Cover { ..second[at], inspection: first[at].inspection }
     }
   )
