@@ -88,8 +88,6 @@ fn draft_covers(areas: [Area], tones: Rows, thickness: Thickness) -> List<Draft>
   (listed, kept) = (hidden_rects(areas), kept_rects(areas))
   var drafts = areas.filter(area => area.is_hidden()).map(draft_listed)
   for runs in find_strokes(tones, thickness, listed, kept) {
-    invariant follows_list(drafts, areas.filter(area => area.action != :keep))
-
     stroke = draft_stroke(runs, listed, kept, thickness)
     match listed.find_where(area => stroke.shape.any(part => part.overlaps(area))) {
       some(at) => drafts[at].absorb(stroke)

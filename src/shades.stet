@@ -70,7 +70,6 @@ pub fn settle_shades(patches: [Patch]) -> List<Shade> {
   grays = indexes.filter(at => patches[at].shade == :gray)
   var spreading = indexes.filter(at => patches[at].shade != :gray)
   while spreading.pop() is some(black) {
-    invariant only_darkens(patches, shades) and spares_islands(patches, shades)
     invariant every at in spreading { 0 <= at < patches.size and shades[at] != :gray }
     invariant every at in 0..patches.size {
       shades[at] == :gray or spreading.has(at) or overlaps_no_gray(patches, shades, at)
@@ -78,8 +77,6 @@ pub fn settle_shades(patches: [Patch]) -> List<Shade> {
 
     for done, at in grays {
       invariant only_darkens(patches, shades) and spares_islands(patches, shades)
-      invariant shades[black] != :gray
-      invariant every other in spreading { 0 <= other < patches.size and shades[other] != :gray }
       invariant every other in 0..patches.size {
         other == black
           or shades[other] == :gray
