@@ -2,7 +2,7 @@
 
 A marker stroke that looks black may still hold the letters beneath it. `blackout` tests every pixel
 of the covers on your scanned pages, finds covers that you didn't list, widens them over letter
-tips, and writes flattened pages with solid black covers, a review sheet and, if you like, a PDF.
+tips, and writes flattened pages with solid covers, a review sheet and, if you like, a PDF.
 
 ## Try it
 
@@ -28,16 +28,27 @@ refuse an animated PNG. Export a PDF's pages as images first, and convert any ot
 
 ## Listing areas
 
-Each line of the `--areas` file is `hide` or `keep`, then X, Y, width and height in pixels from the
-top left corner, then the page's file name without its folders.
+Each line of the `--areas` file is `hide`, `gray` or `keep`, then X, Y, width and height in pixels
+from the top left corner, then the page's file name without its folders.
 
     # A comment has a line of its own.
     hide 192 292 232 28 memo.png
+    gray 226 325 153 28 memo.png
     keep 150 150 450 50 memo.png
 
 `hide` is always covered, whether or not it's already blacked out. `keep` spares a photo, a logo, a
 square bullet or a heavy headline that would otherwise be taken for an unlisted cover. It also
 spares a word that's walled in by covers, if it takes in the whole opening.
+
+`gray` is for your own cuts, so that readers can tell them from the agency's. It's checked and
+widened just as `hide` is, but `fix` paints its cover in tone 96 of 255, even if it was already
+black, and says "painted gray". All other covers are black, so keep the line if you fix a page
+again.
+
+**Leave some paper between a gray area and a black cover.** A cover has just one color. So a gray
+one that overlaps a `hide` area's cover or an unlisted one is painted black, and `fix` says so. An
+unlisted stroke that touches the area itself is part of its cover, and turns gray with it. And where
+a gray cover meets a black one, or nearly does, `check` can take them for one doubtful cover.
 
 **List everything that you mean to hide.** The search for unlisted covers is a safety net. It finds
 dark strokes and erased patches that are at least 1/160 of the page's longer side thick (about
@@ -84,16 +95,19 @@ Proved, for every page once it has been decoded, and for the covers that were li
 - A page is only called safe if all its covers are, no pixel is less than opaque, and the PNG reader
   reported no extra data. `check` exits with 0 just when every page that it reports on is safe.
 - If `check` reads a file that begins as a JPEG does, neither it nor any cover on it is found safe.
-- Every area that's listed to be hidden lies within a final cover, and widening never uncovers
-  anything. A page that the PNG reader reports as turned is refused if it has any areas.
+- Every area that's listed as `hide` or `gray` lies within a final cover, and widening never
+  uncovers anything. A page that the PNG reader reports as turned is refused if it has any areas.
 - No PNG is taken if the reader finds an animation's control chunk in it, and no header of over
   150,000,000 pixels, or over 100,000 a side, is accepted for decoding in either format.
-- Every pixel in a final cover is black, whatever was beneath it.
+- Each final cover is black all over or tone 96 all over, whatever was beneath it, even where covers
+  overlap.
+- Only a `gray` area's cover can be gray. It is, unless it overlaps a `hide` area's cover or an
+  unlisted one, directly or through other `gray` areas' covers.
 - Outside the final covers, every opaque pixel is unchanged, and every one that's at most a
   twentieth opaque is pure white. The fixed page has the original's size and color channels, and no
   alpha or palette.
 - What's in the listed areas can't move a cover. Two pages that differ only there get the same
-  covers and the same final outlines, as long as the same covers are solid.
+  covers, with the same final outlines and colors, as long as the same covers are solid.
 - The resolution, gamma and color chunks that are passed on have at most 32 bytes each, and never
   three printable ones in a row. Of those, the JPEG reader only gives the resolution.
 - On the page that `fix` encodes, a cover is marked as touched if any pixel beside it, outside the
@@ -107,6 +121,7 @@ Proved, for every page once it has been decoded, and for the covers that were li
 Only tested:
 - Finding unlisted covers, that a cover takes in its light corners, notches and windows, and that
   the rectangles which replace a stroke hold all of it.
+- That a `gray` area gets the same outline, exit codes and output from `check` as a `hide` area.
 - That a final cover takes in little else. The proofs set no limit on its size.
 - Finding letter tips. Generated scans of real type, at 100 to 300 dpi, with skew, noise and a
   wavering marker, in gray or dithered, have to lose every trace of the covered words. No real scan
@@ -149,6 +164,6 @@ seconds to fix. `--pdf` also holds as much memory as the PDF's size, which was 1
 ## The code
 
 src/redaction.stet joins the steps for one page: `strokes` and `gaps` find covers, `inspection`
-tests them, `boxing`, `ink` and `widening` shape the final ones, and `flattening` paints them.
-src/png/, src/zlib/, src/jpeg/ and src/pdf/ are the file formats, and src/proofs/ has the proofs
-that compare two pages. [NOTES.md](NOTES.md) has the finer rules.
+tests them, `boxing`, `ink` and `widening` shape the final ones, `shades` picks their colors, and
+`flattening` paints them. src/png/, src/zlib/, src/jpeg/ and src/pdf/ are the file formats, and
+src/proofs/ has the proofs that compare two pages. [NOTES.md](NOTES.md) has the finer rules.
