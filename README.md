@@ -94,31 +94,35 @@ Proved, for every page once it has been decoded, and for the covers that were li
   over it.
 - A page is only called safe if all its covers are, no pixel is less than opaque, and the PNG reader
   reported no extra data. `check` exits with 0 just when every page that it reports on is safe.
-- If `check` reads a file that begins as a JPEG does, neither it nor any cover on it is found safe.
-- Every area that's listed as `hide` or `gray` lies within a final cover, and widening never
-  uncovers anything. A page that the PNG reader reports as turned is refused if it has any areas.
-- No PNG is taken if the reader finds an animation's control chunk in it, and no header of over
-  150,000,000 pixels, or over 100,000 a side, is accepted for decoding in either format.
+- `check` never calls a JPEG safe, or any cover on one.
+- Every `hide` or `gray` area lies within a final cover, and widening never uncovers anything.
 - Each final cover is black all over or tone 96 all over, whatever was beneath it, even where covers
   overlap.
-- Only a `gray` area's cover can be gray. It is, unless it overlaps a `hide` area's cover or an
-  unlisted one, directly or through other `gray` areas' covers.
+- Only a `gray` area's cover can be gray. It is gray unless it overlaps a `hide` area's cover or an
+  unlisted one, directly or through other `gray` areas' covers. This doesn't prove that the agency's
+  bars stay black: one that touches the area, or is a few pixels from it, can become part of its
+  cover and turn gray.
 - Outside the final covers, every opaque pixel is unchanged, and every one that's at most a
   twentieth opaque is pure white. The fixed page has the original's size and color channels, and no
   alpha or palette.
-- What's in the listed areas can't move a cover. Two pages that differ only there get the same
-  covers, with the same final outlines and colors, as long as the same covers are solid.
-- The resolution, gamma and color chunks that are passed on have at most 32 bytes each, and never
-  three printable ones in a row. Of those, the JPEG reader only gives the resolution.
-- On the page that `fix` encodes, a cover is marked as touched if any pixel beside it, outside the
-  final covers, is dark enough to be ink. `fix` exits with 0 just when no cover that it reports on
-  is touched or has ink running on from it.
-- `fix` encodes the page that it painted, with the covers that it reports. `check` changes no file,
-  and `fix` only writes by saving a whole folder, with replacing turned off.
-- The PDF's writer is given as many files as there are pages, and each is the PNG of a fixed page.
-  Each side that's worked out for a sheet is over 0 and at most 14,400 points.
+- Two pages that differ only inside their `hide` and `gray` areas get final covers of the same
+  outlines and colors, as long as the same covers were already solid.
+- A cover is marked as touched if any pixel beside it on the fixed page, outside the final covers,
+  is dark enough to be ink. `fix` exits with 0 just when no cover that it reports on is touched or
+  has ink running on from it. That says nothing of ink that's clear of the cover.
+- The covers that `fix` reports are the ones that it painted, and it makes each PNG from the painted
+  page.
+- The PDF is made from as many fixed pages as you gave. Each side that's worked out for a sheet is
+  over 0 and at most 14,400 points.
+- The resolution, gamma and color settings that are passed on have at most 32 bytes each, and never
+  three printable ones in a row. Of those, a JPEG only passes on its resolution.
+- A page is refused if its header gives over 150,000,000 pixels, or over 100,000 a side. So is a PNG
+  that the reader finds to be animated, or finds to be turned by its EXIF data if it has any areas.
+- `check` changes no file. `fix` only writes by saving a whole folder, with replacing turned off.
 
 Only tested:
+- That each page that you give is the one that's examined, painted, reported and saved under its
+  name. The proofs are about the steps, and don't follow a page from your file to the folder.
 - Finding unlisted covers, that a cover takes in its light corners, notches and windows, and that
   the rectangles which replace a stroke hold all of it.
 - That a `gray` area gets the same outline, exit codes and output from `check` as a `hide` area.
@@ -147,6 +151,8 @@ Not checked:
 - Damage to a JPEG that still decodes, since the format has no checksum. Read the fixed page.
 - A faint mark on the paper beside a cover, or in a large opening in it. That includes the tips of
   very pale print, and of light print on a dark ground.
+- A mark that's clear of a cover and wider than an accent, such as an underscore in an email
+  address. It's left showing, and the cover can still be called safe.
 - Words that were erased to just over a twentieth opaque. A pixel of up to 12/255, or 3276/65535,
   isn't visible and is written white. But at 13/255, black is written as tone 242, which more
   contrast would show. `check` fails any such page.
