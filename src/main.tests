@@ -839,3 +839,19 @@ test "a gray area on a JPEG is painted gray" with scenarios {
     expect saved("out/pages/scan.png") == white_file(100, 60, [(rect(16, 16, 48, 16), 96)])
   })
 }
+
+test "a line that follows a pasted line break is read" with scenarios {
+  with_tool(() => {
+    write_file("memo.png", "")
+    (list, message) = each(
+      ("# the source\u{2028}hide 10 10 40 20 other.png\n", "line 2 of the areas: its page isn't"),
+      ("# the source\u{b}gray 10 10 0 20 memo.png\n", "line 2 of the areas: X, Y, WIDTH and"),
+      ("# one\u{2029}# two\u{85}hdie 10 10 40 20 memo.png\n", "line 3 of the areas: expected"),
+      ("hide 10 10 40 20 memo.png\u{2028}keep 0 0 5 5 memo.png\n", "it isn't a PNG or JPEG file"),
+      ("# page one\u{c}hide 10 10 40 20 other.png\n", "line 2 of the areas: its page isn't"),
+    )
+    write_file("list.txt", list)
+    result = run_command("{each("check", "fix --out fixed")} memo.png --areas list.txt")
+    expect result.exit_code == 2 and result.stdout == "" and result.stderr.contains(message)
+  })
+}
