@@ -32,3 +32,35 @@ test "gray has no other spelling" {
   line = "{each("grey", "Gray", "GRAY", "gra", "grays")} 1 2 3 4 a.png"
   expect parse_areas(line, ["a.png"]) fails BadLine { line: 1, mistake: :bad_form }
 }
+
+// Unicode's mandatory line breaks, from its annex 14.
+const line_breaks = ["\r\n", "\r", "\u{b}", "\u{c}", "\u{85}", "\u{2028}", "\u{2029}", "\n"]
+
+type BreakIndex = Int where 0 <= it < 8
+type Line = blank | comment | area
+
+test "every area is read under its line's number, however the lines end" (
+  lines: List<(Line, BreakIndex)>,
+) {
+  var text = "", expected = List<Area>()
+  for at, (line, ending) in lines {
+    text.add(match line {
+      // An LF right after a CR would be part of the same break.
+      :blank => if text.ends_with("\r") { " " } else { "" }
+      :comment => "# Åsa’s name…"  // These share bytes with U+0085 and U+2028.
+      :area => "hide {at} 2 3 4 Å….png"
+    })
+
+    text.add(line_breaks[ending])
+    if line == :area {
+      expected.push(Area {
+        line: at + 1,
+        action: :hide,
+        rect: rect(at, 2, 3, 4),
+        page_name: "Å….png",
+      })
+    }
+  }
+
+  expect parse_areas(text, ["Å….png"]) == expected
+}
