@@ -104,6 +104,8 @@ Files
 - A PNG that's damaged, or has more rows than its header says, is refused.
 - A PNG is animated, and so is refused, if it has an acTL chunk anywhere, even for a single frame.
   Frames without that chunk, which no browser plays, are extra data.
+- A line of the list ends with LF, CR LF, a lone CR, a vertical tab, a form feed, U+0085, U+2028 or
+  U+2029, and each counts in line numbers.
 - A mistaken line in the list of areas stops the run, including any that doesn't begin with exactly
   `hide`, `gray` or `keep`. So does an area that doesn't fit on its page, or whose page wasn't
   given, and two pages with the same file name.

@@ -59,14 +59,16 @@ fn parse_area(line: Int, text: Str) -> Area {
   Area { line, action, rect, page_name }
 }
 
+// Whatever looks like a line break has to end a line, or a comment could swallow the areas after
+// it. CR LF comes first, so that it counts as one.
+const other_line_ends = ["\r\n", "\r", "\u{b}", "\u{c}", "\u{85}", "\u{2028}", "\u{2029}"]
+
 // An area for a page that wasn't given is refused, since a misspelled name would leave it
 // uncovered.
 pub fn parse_areas(text: Str, page_names: [Text]) -> List<Area> {
   known = Set.of(page_names)
-  var areas = List<Area>()
-
-  // A lone CR ends a line too, or a comment could swallow the areas after it.
-  unix_text = text.trim_prefix("\u{feff}").replace("\r\n", "\n").replace("\r", "\n")
+  var areas = List<Area>(), unix_text: Text = text.trim_prefix("\u{feff}")
+  for line_end in other_line_ends { unix_text = unix_text.replace(line_end, "\n") }
   for index, whole_line in unix_text.lines() {
     line = whole_line.trim()
     if line.is_empty() or line.starts_with("#") { continue }
