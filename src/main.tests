@@ -855,3 +855,14 @@ test "a line that follows a pasted line break is read" with scenarios {
     expect result.exit_code == 2 and result.stdout == "" and result.stderr.contains(message)
   })
 }
+
+fn last_line(result: CommandResult) -> Text { result.stdout.lines().last() else panic("it prints") }
+
+test "the last line doesn't say that ink runs on when it only touches" with scenarios {
+  with_tool(() => {
+    inks = [rect(50, 50, 60, 12), rect(60, 45, 2, 5), rect(90, 34, 2, 13)]
+    write_file("page.png", white_file(200, 100, inks.map(ink => (ink, u8(0)))))
+    result = run_command("fix page.png -o out")
+    expect result.exit_code == 1 and not last_line(result).contains("runs on")
+  })
+}
