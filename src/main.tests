@@ -433,6 +433,15 @@ fn has_ink_beside(fixed: Page, boxes: [Rect], all_boxes: [Rect]) -> Bool {
   around.any(run => fixed.planes[0].rows[run.top][run.left..run.right].any(tone => tone < 203))
 }
 
+fn last_line(result: CommandResult) -> Text { result.stdout.lines().last() else panic("it prints") }
+
+// The number that the last line gives for a reason, or 0 if it doesn't give that reason.
+fn count_after(reason: Str, result: CommandResult) -> Int {
+  line = last_line(result)
+  rest = line.cut_text(reason).1 else return 0
+  rest.cut(' ').0.to_int() else panic("a number follows")
+}
+
 fn expect_told_where_to_look(page: Page, list: Str, out: Str) {
   write_file("page.png", write_png(page, Hints()))
   write_file("list.txt", list)
@@ -442,17 +451,20 @@ fn expect_told_where_to_look(page: Page, list: Str, out: Str) {
   (notes, outlines) = (sheet.split_text("<li>").list(), sheet.split_text("<g class=").list())
   picture = Picture { page, hints: Hints(), has_extra_data: false }
   covers = redaction.examine("page.png", picture, parse_areas(list, ["page.png"]), none).covers
-  var exit_code = 0
+  var exit_code = 0, touched = 0
   for at, cover in covers {
     is_touched = has_ink_beside(fixed, cover.boxes, covers.flat_map(other => other.boxes))
     needs_a_look = is_touched or cover.edge == :runs_on
     if needs_a_look { exit_code = 1 }
+    if is_touched { touched += 1 }
     expect result.stdout.lines()[1 + at].contains("look at it") == is_touched
     expect notes[1 + at].contains("Look at") == needs_a_look
     expect outlines[2 + at].starts_with(`"look"`) == needs_a_look
   }
 
   expect result.exit_code == exit_code
+  expect count_after("Ink runs on from ", result) == covers.count(cover => cover.edge == :runs_on)
+  expect count_after("Ink touches ", result) == touched
 }
 
 // A scenario gets few seeds, so each one draws many pages.
@@ -855,8 +867,6 @@ test "a line that follows a pasted line break is read" with scenarios {
     expect result.exit_code == 2 and result.stdout == "" and result.stderr.contains(message)
   })
 }
-
-fn last_line(result: CommandResult) -> Text { result.stdout.lines().last() else panic("it prints") }
 
 test "the last line doesn't say that ink runs on when it only touches" with scenarios {
   with_tool(() => {
