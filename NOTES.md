@@ -82,6 +82,7 @@ Widening
 - `fix` says to look at a cover that ink runs on from, or that ink touches on the page as written,
   along a side or at a corner. Another final cover isn't ink, but a dark kept photo can be. `check`
   only judges the covers as they were given.
+- When `fix` exits with 1, its last line gives each reason that holds, with a count.
 - Dots and accents are covered if they're above or below a cover, within half the thickness. One may
   be as wide as the thickness if it's flat, as a tilde is. Pages are taken to be upright for this.
 - Accents beside a cover on a sideways page, and the tips of light print on a dark ground, aren't

@@ -53,6 +53,9 @@ pub fn Findings.is_safe(self) -> Bool {
     and not @is_jpeg
 }
 
+// Whether the fixed page can't be published until someone has looked at it.
+pub fn Findings.needs_a_look(self) -> Bool { @covers.any(cover => cover.needs_a_look()) }
+
 // The fixed page's file name. A dot that begins a name doesn't begin an extension.
 pub fn Findings.written_name(self) -> Text {
   if not @is_jpeg { return @page_name }

@@ -274,11 +274,8 @@ fn fix(pages: [cli.File], options: Fix) -> u8 {
   }
 
   print_line("Read {options.out.text()}/review.html before you publish them.")
-  unsure = results.sum(findings => findings.covers.count(cover => cover.needs_a_look()))
-  if unsure == 0 { return 0 }
-  print_line(
-    "Ink runs on from {unsure.with_noun("cover", "covers")}, so look at what's left there."
-  )
+  if not results.any(findings => findings.needs_a_look()) { return 0 }
+  print_line("{report.reasons_to_look(results).join(" ")} Look there before you publish.")
   exit_doubtful
 }
 

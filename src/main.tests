@@ -396,7 +396,7 @@ test "fix names the cover that cuts into the line above, and exits with 1" with 
           2. at 130 75 40 12, unlisted: safe
         Wrote 1 page with solid covers to out/pages.
         Read out/review.html before you publish them.
-        Ink runs on from 1 cover, so look at what's left there.
+        Ink touches 1 final cover. Look there before you publish.
 
         """,
     }

@@ -83,3 +83,15 @@ pub fn terminal_lines(findings: Findings, is_painted: Bool) -> List<Text> {
   for fault in page_faults(findings) { lines.push("  DOUBTFUL: {fault}") }
   lines
 }
+
+// A sentence for each reason that someone has to look at the fixed pages.
+pub fn reasons_to_look(pages: [Findings]) -> List<Text> {
+  covers = pages.flat_map(findings => findings.covers)
+  counts = [
+    ("Ink runs on from", covers.count(cover => cover.edge == :runs_on), "cover"),
+    ("Ink touches", covers.count(cover => cover.is_touched), "final cover"),
+  ]
+  counts
+    .filter(((_, count, _)) => count > 0)
+    .map(((reason, count, noun)) => "{reason} {count.with_noun(noun, "{noun}s")}.")
+}
