@@ -479,16 +479,26 @@ test "fix says to look at just the covers that ink touches as written, or runs o
   })
 }
 
-// Transparent paper of 200 by 100, with a black patch of each given opacity on it.
-fn transparent_file(patches: [(Rect, u8)]) -> List<u8> {
-  var page = filled_page(200, 100, [(:alpha, 0)])
-  for (area, alpha) in patches { draw(edit page.planes[0], area, alpha) }
-  stored = page.planes[0].rows.flat_map(row => concat([[0], row.flat_map(alpha => [0, alpha])]))
-  var file = signature.list()
-  add_chunk(edit file, "IHDR", [0, 0, 0, 200, 0, 0, 0, 100, 8, 4, 0, 0, 0])
+// The page has a plane of gray, and then one of alpha.
+fn file_with_alpha(page: Page) -> List<u8> {
+  var stored = List<u8>(), file = signature.list()
+  for y, grays in page.planes[0].rows {
+    stored.push(0)
+    for x, gray in grays { stored.extend([gray, page.planes[1].rows[y][x]]) }
+  }
+
+  size = concat([u32(page.width).be_bytes(), u32(page.height).be_bytes()])
+  add_chunk(edit file, "IHDR", concat([size, [8, 4, 0, 0, 0]]))
   add_chunk(edit file, "IDAT", deflate(stored))
   add_chunk(edit file, "IEND", "")
   file
+}
+
+// Transparent paper of 200 by 100, with a black patch of each given opacity on it.
+fn transparent_file(patches: [(Rect, u8)]) -> List<u8> {
+  var page = filled_page(200, 100, [(:gray, 0), (:alpha, 0)])
+  for (area, alpha) in patches { draw(edit page.planes[1], area, alpha) }
+  file_with_alpha(page)
 }
 
 test "a word that's too transparent to see is written pure white" with scenarios {
@@ -874,5 +884,32 @@ test "the last line doesn't say that ink runs on when it only touches" with scen
     write_file("page.png", white_file(200, 100, inks.map(ink => (ink, u8(0)))))
     result = run_command("fix page.png -o out")
     expect result.exit_code == 1 and not last_line(result).contains("runs on")
+  })
+}
+
+// The ticket's cases are on a sheet of 2550 by 3300. Its top left part is enough, at the same
+// thickness.
+const fix_sheet = "fix page.png -a list.txt --thickness 21 -o out"
+
+test "fix names a letter that was erased from off-white paper, unless it's hidden or kept"
+    with scenarios {
+  with_tool(() => {
+    letter = rect(420, 300, 4, 30)
+    var page = filled_page(500, 400, [(:gray, 250), (:alpha, 255)])
+    draw(edit page.planes[1], letter, 0)
+    write_file("page.png", file_with_alpha(page))
+    list = each("", "hide 410 290 30 50 page.png", "keep 410 290 30 50 page.png")
+    write_file("list.txt", list)
+    result = run_command(fix_sheet)
+    expect result.exit_code == if list == "" { 1 } else { 0 }
+    for said in [result.stdout, saved("out/review.html").utf8_lossy()] {
+      expect said.contains("erased pixels") == (list == "")
+      expect said.contains("420 300 4 30") == (list == "")
+    }
+
+    if not list.starts_with("hide") {
+      expect saved("out/pages/page.png")
+        == white_file(500, 400, [(page.bounds(), 250), (letter, 255)])
+    }
   })
 }
