@@ -7,7 +7,7 @@ import server/scenarios {
 import ./drawing { draw, filled_page, inked_page }
 import ./geometry { Rect, bounds_of, rect }
 import ./jpeg/making { gray_jpeg, jfif, orientation_note, segment }
-import ./page { Page }
+import ./page { Page, Plane }
 import ./png/chunks { add_chunk, signature, split }
 import ./png/hints { Hints }
 import ./png/reading { read_png }
@@ -910,6 +910,58 @@ test "fix names a letter that was erased from off-white paper, unless it's hidde
     if not list.starts_with("hide") {
       expect saved("out/pages/page.png")
         == white_file(500, 400, [(page.bounds(), 250), (letter, 255)])
+    }
+  })
+}
+
+fn any_patch(edit rng: random.Rng, longest: Int) -> Rect {
+  (left, top) = (rng.below(60), rng.below(40))
+  rect(left, top, rng.between(1, min(60 - left, longest)), rng.between(1, min(40 - top, longest)))
+}
+
+// The rectangle around the pixels that are more than half transparent, not kept, and not painted
+// black.
+fn erased_but_showing(alphas: Plane, kept: [Rect], fixed: Page) -> Rect? {
+  var pixels = List<Rect>()
+  for y, row in alphas.rows {
+    for x, alpha in row {
+      pixel = rect(x, y, 1, 1)
+      is_kept = kept.any(area => area.contains(pixel))
+      if alpha <= 127 and not is_kept and fixed.planes[0].rows[y][x] != 0 { pixels.push(pixel) }
+    }
+  }
+
+  if pixels.is_empty() { none } else { bounds_of(pixels) }
+}
+
+test "on opaque paper, fix names whatever was erased and is neither covered nor kept" (seed: u32)
+    with scenarios {
+  with_tool(() => {
+    var rng = random.new(seed)
+    for trial in 0..40 {
+      is_opaque = rng.chance(0.8)
+      var page = filled_page(60, 40, [(:gray, 250), (:alpha, if is_opaque { 255 } else { 0 })])
+      for _ in 0..rng.below(4) {
+        alpha = rng.choice([u8(0), 13, 127, 128]) else panic("not empty")
+        draw(edit page.planes[1], any_patch(edit rng, 14), alpha)
+      }
+
+      kept = List.filled_by(rng.below(3), _ => any_patch(edit rng, 60))
+      lines = kept.map(area => "keep {report.position(area)} page.png\n")
+      hidden = "hide {report.position(any_patch(edit rng, 25))} page.png"
+      write_file("list.txt", lines.join("") + hidden)
+      write_file("page.png", file_with_alpha(page))
+      result = run_command("fix page.png -a list.txt -o out{trial}")
+      fixed = read_png(saved("out{trial}/pages/page.png")).page
+      sheet = saved("out{trial}/review.html").utf8_lossy()
+      if is_opaque and erased_but_showing(page.planes[1], kept, fixed) is some(area) {
+        words = "erased pixels within {report.position(area)}"
+        expect result.exit_code == 1 and result.stdout.contains(words) and sheet.contains(words)
+        expect count_after("There are erased pixels on ", result) == 1
+      } else {
+        expect not result.stdout.contains("erased") and not sheet.contains("erased")
+        expect result.exit_code == if sheet.contains("Look at what") { 1 } else { 0 }
+      }
     }
   })
 }
