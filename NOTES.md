@@ -27,7 +27,9 @@
 6. A written page holds only what can be seen: no color under transparency, and no extra data.
 7. My originals are never changed, and I never get half of a set of pages.
 8. If `fix` exits with 0, no ink touches a final cover.
-9. A pixel that's too transparent to be visible, at a twentieth opaque or less, leaves no trace.
+9. A pixel that's too transparent to be visible, at a twentieth opaque or less, is written white,
+   whatever it stored. If `fix` exits with 0, a mostly opaque page has no erased pixel outside the
+   final covers and the `keep` areas.
 10. If any page is refused, nothing is written.
 11. The PDF holds the fixed pages, pixel for pixel, and nothing else.
 12. A JPEG is never passed as safe.
@@ -97,6 +99,9 @@ Files
 - `check` doesn't pass a page that has any transparency or extra data, wherever it is. That includes
   a palette's unused colors other than grays, two entries in use with the same color, and a
   transparency table that makes no pixel transparent.
+- A pixel is erased if it's more than half transparent. A page is mostly opaque if under half of its
+  pixels are erased, leaving out the `hide` and `gray` areas. Only `fix` names erased pixels, with
+  one rectangle for each page, which the sheet also outlines.
 - Pages are flattened onto white, and written as gray or RGB. A 16-bit page stays 16-bit.
 - Only the hints are passed on, which are the resolution, gamma, primaries and sRGB chunks. Color
   profiles and EXIF data aren't.

@@ -1,6 +1,6 @@
 // Fits a few rectangles over a stroke. Its own outline could trace the letters beneath it, and a
 // single box would swallow the text beside a slanted stroke, or the page inside a scanner's border.
-import ./geometry { Rect, bounds_of }
+import ./geometry { Rect, bounds_of, include }
 import ./strokes { Thickness }
 
 // Two halves of a rectangle, and the area that's saved by boxing the runs in each separately.
@@ -12,10 +12,6 @@ fn cut_at_row(bounds: Rect, y: Int) -> Cut {
 
 fn cut_at_column(bounds: Rect, x: Int) -> Cut {
   Cut { first: Rect { ..bounds, right: x }, second: Rect { ..bounds, left: x } }
-}
-
-fn include(edit bounds: Rect?, piece: Rect) {
-  bounds = if bounds is some(known) { known.joined(piece) } else { piece }
 }
 
 // Item n is the area of the box around the first n + 1 strips.

@@ -33,6 +33,7 @@ pub data Findings {
   covers: List<Cover>,
   kept: List<Rect>,
   transparency: Transparency,
+  erased: Rect?,  // around the erased pixels that are neither in a final cover nor kept
   has_extra_data: Bool,
   is_jpeg: Bool,
 }
@@ -54,7 +55,9 @@ pub fn Findings.is_safe(self) -> Bool {
 }
 
 // Whether the fixed page can't be published until someone has looked at it.
-pub fn Findings.needs_a_look(self) -> Bool { @covers.any(cover => cover.needs_a_look()) }
+pub fn Findings.needs_a_look(self) -> Bool {
+  @erased is not none or @covers.any(cover => cover.needs_a_look())
+}
 
 // The fixed page's file name. A dot that begins a name doesn't begin an extension.
 pub fn Findings.written_name(self) -> Text {

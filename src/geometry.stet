@@ -82,6 +82,10 @@ pub fn Rect.joined(self, other: Rect) -> Rect {
   }
 }
 
+pub fn include(edit bounds: Rect?, piece: Rect) {
+  bounds = if bounds is some(known) { known.joined(piece) } else { piece }
+}
+
 pub fn bounds_of(rects: [Rect]) -> Rect {
   require not rects.is_empty()
 

@@ -255,11 +255,13 @@ fn save_fixed(jobs: [Job], out: cli.File, with_pdf: Bool) -> List<Findings> {
 }
 
 fn fix(pages: [cli.File], options: Fix) -> u8 {
-  // It exits with 0 just when no ink touches a cover that it reports on, or runs on from one.
+  // It exits with 0 just when no page that it reports on has erased pixels showing, and no ink
+  // touches a cover or runs on from one.
   claim if succeeds {
     any print_findings(reported, _) returned _ {
       (result == 0) == every findings in reported {
-        every cover in findings.covers { not cover.is_touched and cover.edge != :runs_on }
+        findings.erased is none
+          and every cover in findings.covers { not cover.is_touched and cover.edge != :runs_on }
       }
     }
   }

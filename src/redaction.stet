@@ -15,7 +15,7 @@ import ./picture { Picture }
 import ./runs { without }
 import ./shades { Patch, Shade, gray_tone, overlap, settle_shades, spares_islands }
 import ./strokes { Thickness, default_thickness, find_strokes }
-import ./tones { covered, tones_ignore_listed, tones_of }
+import ./tones { covered, erased_outside, tones_ignore_listed, tones_of }
 import ./widening { widen }
 
 part proofs/redaction
@@ -254,6 +254,13 @@ pub fn examine(page_name: Str, picture: Picture, areas: [Area], chosen: Thicknes
   thickness = chosen else default_thickness(page.bounds())
   covers = covers_on(page, areas, thickness)
   shades = settle_shades(patches_of(covers))
+  (kept, transparency) = (kept_rects(areas), transparency_of(page))
+  erased = if transparency == :absent {
+    none
+  } else {
+    erased_outside(page, hidden_rects(areas), covers.flat_map(cover => cover.boxes) + kept)
+  }
+
   Findings {
     page_name,
     bounds: page.bounds(),
@@ -261,8 +268,9 @@ pub fn examine(page_name: Str, picture: Picture, areas: [Area], chosen: Thicknes
     covers: List.filled_by(covers.size, at => {
       Cover { ..covers[at], shade: shades[at], is_on_jpeg: picture.is_jpeg }
     }),
-    kept: kept_rects(areas),
-    transparency: transparency_of(page),
+    kept,
+    transparency,
+    erased,
     has_extra_data: picture.has_extra_data,
     is_jpeg: picture.is_jpeg,
   }

@@ -58,6 +58,10 @@ pub fn page_faults(findings: Findings) -> List<Text> {
   faults
 }
 
+pub fn erasure(area: Rect) -> Text {
+  "erased pixels within {position(area)} may show what was there, so look at them"
+}
+
 pub fn headline(findings: Findings) -> Text {
   if findings.covers.is_empty() { return "no covers" }
   doubtful = findings.covers.count(cover => not cover.is_safe())
@@ -81,6 +85,7 @@ pub fn terminal_lines(findings: Findings, is_painted: Bool) -> List<Text> {
   }
 
   for fault in page_faults(findings) { lines.push("  DOUBTFUL: {fault}") }
+  if is_painted and findings.erased is some(area) { lines.push("  {erasure(area)}") }
   lines
 }
 
@@ -90,6 +95,7 @@ pub fn reasons_to_look(pages: [Findings]) -> List<Text> {
   counts = [
     ("Ink runs on from", covers.count(cover => cover.edge == :runs_on), "cover"),
     ("Ink touches", covers.count(cover => cover.is_touched), "final cover"),
+    ("There are erased pixels on", pages.count(findings => findings.erased is not none), "page"),
   ]
   counts
     .filter(((_, count, _)) => count > 0)

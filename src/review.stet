@@ -43,13 +43,18 @@ fn note(cover: Cover) -> Html {
 fn section(findings: Findings) -> Html {
   (width, height) = (findings.bounds.width(), findings.bounds.height())
   covers = findings.covers
-  markers = List.filled_by(covers.size, at => marker(at + 1, covers[at], width.ceil_div(60)))
+  var markers = List.filled_by(covers.size, at => marker(at + 1, covers[at], width.ceil_div(60)))
   var page_notes = List<Html>()
   for area in findings.kept {
     page_notes.push("<p class='kept'>Kept at {report.position(area)}: not searched for covers.</p>")
   }
 
   for fault in report.page_faults(findings) { page_notes.push("<p>Removed: {fault}.</p>") }
+  if findings.erased is some(area) {
+    markers.push("<g class='look'>{outline(area)}</g>")
+    page_notes.push("<p><b class='look'>The {report.erasure(area)}.</b></p>")
+  }
+
   """
     <section>
     <h2>{findings.page_name} <small>{report.headline(findings)}</small></h2>

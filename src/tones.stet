@@ -1,7 +1,7 @@
 // How light each pixel looks. This only guides the search for covers and letter tips. Whether a
 // cover varies is always decided from the page's own samples.
 import ./flattening { fill, is_visible }
-import ./geometry { Rect, is_covered }
+import ./geometry { Rect, include, is_covered }
 import ./page { Channel, Page, Plane, Rows, agree_outside, opaque, rows_agree_outside, sample_at }
 import ./runs { runs_of }
 
@@ -103,11 +103,19 @@ fn alphas_of(page: Page, listed: [Rect]) -> Rows? {
   alphas
 }
 
+fn count_unlisted(page: Rect, listed: [Rect]) -> Int {
+  page.area() - runs_of(listed).sum(run => run.area())
+}
+
+fn is_mostly_opaque(alphas: Rows, unlisted_pixels: Int) -> Bool {
+  alphas.sum(row => count_erased(row)) < unlisted_pixels / 2
+}
+
 // Erasing a patch is a way to cover it, so an erased pixel counts as black. But if most of the page
 // is transparent, that's just its paper.
 fn seen_through(take tones: Rows, alphas: Rows, unlisted_pixels: Int) -> Rows {
-  is_mostly_opaque = alphas.sum(row => count_erased(row)) < unlisted_pixels / 2
-  for y, row in alphas { apply_alphas(edit tones[y], row, is_mostly_opaque) }
+  erased_is_dark = is_mostly_opaque(alphas, unlisted_pixels)
+  for y, row in alphas { apply_alphas(edit tones[y], row, erased_is_dark) }
   tones
 }
 
@@ -115,7 +123,29 @@ fn seen_through(take tones: Rows, alphas: Rows, unlisted_pixels: Int) -> Rows {
 pub fn tones_of(page: Page, listed: [Rect] = []) -> Rows {
   tones = color_tones(page, listed)
   alphas = alphas_of(page, listed) else return tones
-  seen_through(tones, alphas, page.bounds().area() - runs_of(listed).sum(run => run.area()))
+  seen_through(tones, alphas, count_unlisted(page.bounds(), listed))
+}
+
+fn bounds_of_erased(alphas: Rows) -> Rect? {
+  var bounds: Rect? = none
+  for y, row in alphas {
+    if count_erased(row) == 0 { continue }
+    left = row.find_where(alpha => alpha < half_opaque) else panic("one was counted")
+    last = row.find_last_where(alpha => alpha < half_opaque) else panic("one was counted")
+    include(edit bounds, Rect { left, top: y, right: last + 1, bottom: y + 1 })
+  }
+
+  bounds
+}
+
+// The rectangle around the erased pixels that are neither listed nor excused. They're written
+// lighter than off-white paper, so they can spell out what was erased. A page whose paper is
+// transparent has none.
+pub fn erased_outside(page: Page, listed: [Rect], excused: [Rect]) -> Rect? {
+  var alphas = try alphas_of(page, listed)
+  if not is_mostly_opaque(alphas, count_unlisted(page.bounds(), listed)) { return none }
+  fill(edit alphas, excused, opaque)
+  bounds_of_erased(alphas)
 }
 
 // The tone that a quarter of the light pixels reach, judging by every eighth row. The commonest
