@@ -965,3 +965,37 @@ test "on opaque paper, fix names whatever was erased and is neither covered nor 
     }
   })
 }
+
+// Fixes the top left part of a white sheet, and returns what's printed and the page that's written.
+fn fixed_sheet(patches: [(Rect, u8)], line: Str) -> (CommandResult, Page) {
+  write_file("page.png", white_file(2300, 950, patches))
+  write_file("list.txt", if line == "" { "" } else { "{line} page.png" })
+  result = run_command(fix_sheet)
+  (result, read_png(saved("out/pages/page.png")).page)
+}
+
+fn has_tone(page: Page, area: Rect, tone: Int) -> Bool {
+  page.planes[0].rows[area.top..area.bottom].all(row => {
+    row[area.left..area.right].all(sample => sample == tone)
+  })
+}
+
+test "the agency's cut stays black if a gray area's cover takes it in" with scenarios {
+  with_tool(() => {
+    (strip, block) = (rect(400, 300, 1500, 50), rect(400, 300, 1600, 600))
+    (theirs, mine, tone) = each(
+      (strip, rect(1900, 300, 300, 50), 0),
+      (strip, rect(1902, 300, 300, 50), 0),
+      (strip, rect(421, 300, 1479, 50), 0),
+      (strip, rect(420, 300, 1480, 50), 96),
+      (block, rect(1000, 560, 200, 45), 0),
+    )
+    opening = rect(600, 500, 1200, 165)
+    (result, fixed) = fixed_sheet([(theirs, 0), (opening, 255)], "gray {report.position(mine)}")
+    expect result.exit_code == 0 and has_tone(fixed, theirs, tone) and has_tone(fixed, mine, tone)
+    for said in [result.stdout, saved("out/review.html").utf8_lossy()] {
+      expect said.contains("painted black") == (tone == 0)
+      expect said.contains("painted gray") == (tone == 96)
+    }
+  })
+}
