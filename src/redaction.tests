@@ -423,3 +423,49 @@ test "on a messy page, gray lines change nothing but the tone of whole covers" (
 
   expect redact(page, covers) == expected and painted_tones(page, marks) == tones
 }
+
+// How far a pixel is from the nearest of the areas, along the axis where it's farther.
+fn distance_to(areas: [Rect], x: Int, y: Int) -> Int {
+  areas
+      .map(area => {
+        max(max(area.left - x, x + 1 - area.right), max(area.top - y, y + 1 - area.bottom))
+      })
+      .min()
+    else panic("there's an area")
+}
+
+fn sticks_out_by(stroke: Rect, areas: [Rect]) -> Int {
+  var farthest = 0
+  for y in stroke.top..stroke.bottom {
+    for x in stroke.left..stroke.right { farthest = max(farthest, distance_to(areas, x, y)) }
+  }
+
+  farthest
+}
+
+// An area that's about where the stroke is, or anywhere near it.
+fn area_near(stroke: Rect, edit rng: random.Rng) -> Rect {
+  if rng.chance(0.4) {
+    return rect(rng.between(20, 130), rng.between(10, 70), rng.between(1, 40), rng.between(1, 20))
+  }
+
+  (left, top) = (stroke.left + rng.between(-2, 9), stroke.top + rng.between(-2, 9))
+  (right, bottom) = (stroke.right - rng.between(-2, 9), stroke.bottom - rng.between(-2, 9))
+  Rect { left, top, right: max(right, left + 1), bottom: max(bottom, top + 1) }
+}
+
+test "a stroke that sticks out of the gray areas by the thickness is black, and else it's gray" (
+  seed: u32,
+) {
+  var rng = random.new(seed)
+  stroke = rect(50, 30, rng.between(12, 80), rng.between(8, 40))
+  page = page_of_240([(stroke, 0), (rect(51, 31, 1, 1), u8(rng.below(2)))])
+  grays = List.filled_by(rng.between(1, 3), _ => area_near(stroke, edit rng))
+  fixed = redact(page, examined(page, grays.map(area => (Action.gray, area))).covers)
+  expect inspect(fixed, [stroke]).is_solid()
+  if sticks_out_by(stroke, grays) >= 8 {
+    expect pixel(fixed, 50, 30) == [0]
+  } else if grays.any(area => area.overlaps(stroke)) {
+    expect pixel(fixed, 50, 30) == [96]
+  }
+}
