@@ -1,13 +1,9 @@
 # Notes
 
 ## Open questions
-- **What color is a gray cover that overlaps a black one?** It can't be gray while the other is
-  black, since one of them would have two colors, against rule 1. So it's painted black, as it was
-  before there was `gray`, and `fix` says so. Painting both gray would pass off the agency's cut as
-  mine.
-- **Should an unlisted stroke that touches a `gray` area stay black?** It's part of that area's
-  final cover, as it is for `hide`, so it's painted gray too, even if it was the agency's. Listing
-  the stroke as `hide` makes both black.
+- **How far does a stroke stick out between two `gray` areas?** Each of its pixels is measured from
+  the nearest one. So a stretch between two of them is taken for mine unless it's about twice the
+  thickness long.
 
 ## Rules that must always hold
 1. Every pixel in a final cover has exactly one color, whatever was beneath it.
@@ -36,6 +32,7 @@
 13. Nothing of a JPEG is published but its visible pixels and its resolution.
 14. Nothing beneath a `gray` area survives, any more than beneath a `hide` area.
 15. A list with no `gray` line gives only black covers, and the pages that it gave before `gray`.
+16. A stroke that sticks out of my `gray` areas by the thickness is never painted gray.
 
 For a JPEG, these rules are about the decoded, upright pixels.
 
@@ -45,8 +42,10 @@ Covers
   outline, the exit codes are the same, and so is all that `check` prints.
 - The final cover of a `gray` area is tone 96 of 255 in every channel, or 24,672 in 16 bits. Every
   other is black. That goes for a cover that was safe in another color too.
-- A `gray` area's final cover is black if it shares a pixel with a black one, including another that
-  was made black by this rule. One that only meets a black one stays gray.
+- A `gray` area's final cover is black if it takes in a stroke that has a pixel the thickness or more
+  away from every `gray` area, across or down. The gaps that are filled in a stroke don't count.
+- It's also black if it shares a pixel with a black one, including another that was made black by
+  these rules. One that only meets a black one stays gray.
 - The output of `fix` and the review sheet say "painted gray" for each cover that was, and "painted
   black, since it overlaps a black cover" for any other `gray` area's.
 - A safe cover keeps its outline, and so does one whose only fault is that it's stored as JPEG. Any

@@ -36,7 +36,11 @@ spec fn follows_list(drafts: [Draft], listed: [Area]) -> Bool {
   drafts.size >= listed.size and every at in 0..drafts.size {
     if at < listed.size {
       starts_with_area(drafts[at], listed[at].rect)
-        and drafts[at].shade == if listed[at].action == :gray { Shade.gray } else { Shade.black }
+        and if listed[at].action == :gray {
+          drafts[at].shade is :gray | :merged
+        } else {
+          drafts[at].shade == :black
+        }
     } else {
       drafts[at].shade == :black
     }
@@ -74,6 +78,14 @@ fn Draft.absorb(edit self, stroke: Draft) {
   }
 }
 
+// Whether any of the stroke is the thickness or more away from all of the areas.
+fn sticks_out(stroke: [Rect], areas: [Rect], thickness: Thickness) -> Bool {
+  bounds = bounds_of(stroke)
+  near =
+    areas.filter_map(area => area.grown(thickness - 1, area.joined(bounds)).intersection(bounds))
+  not without(stroke, near).is_empty()
+}
+
 // A stroke that overlaps a listed area becomes part of that cover, since people list areas roughly.
 fn draft_covers(areas: [Area], tones: Rows, thickness: Thickness) -> List<Draft> {
   claim every area in areas {
@@ -86,11 +98,17 @@ fn draft_covers(areas: [Area], tones: Rows, thickness: Thickness) -> List<Draft>
   claim follows_list(result, areas.filter(area => area.action != :keep))
 
   (listed, kept) = (hidden_rects(areas), kept_rects(areas))
+  grays = areas.filter(area => area.action == :gray).map(area => area.rect)
   var drafts = areas.filter(area => area.is_hidden()).map(draft_listed)
   for runs in find_strokes(tones, thickness, listed, kept) {
     stroke = draft_stroke(runs, listed, kept, thickness)
     match listed.find_where(area => stroke.shape.any(part => part.overlaps(area))) {
-      some(at) => drafts[at].absorb(stroke)
+      some(at) => {
+        drafts[at].absorb(stroke)
+        if drafts[at].shade == :gray and sticks_out(runs, grays, thickness) {
+          drafts[at].shade = :merged
+        }
+      }
       none => drafts.push(stroke)
     }
   }
@@ -165,7 +183,7 @@ pub spec fn hides_listed(findings: Findings, areas: [Area]) -> Bool {
   }
 }
 
-// Each `gray` area has a cover of its own that's gray or darkened, and every other cover is black.
+// Each `gray` area has a cover of its own that's gray, darkened or merged. Every other is black.
 pub spec fn has_listed_shades(covers: [Cover], areas: [Area]) -> Bool {
   listed = areas.filter(area => area.action != :keep)
   covers.size >= listed.size and every at in 0..covers.size {
@@ -232,7 +250,7 @@ pub fn examine(page_name: Str, picture: Picture, areas: [Area], chosen: Thicknes
   claim if succeeds {
     asked = result.covers.map(cover => Patch {
       boxes: cover.boxes,
-      shade: if cover.shade == :black { :black } else { :gray },
+      shade: if cover.shade == :darkened { :gray } else { cover.shade },
     })
 
     spares_islands(asked, result.covers.map(cover => cover.shade))

@@ -356,11 +356,23 @@ fn painted_tones(page: Page, marks: [(Action, Rect)]) -> List<u8> {
   })
 }
 
-test "a gray area's cover takes in the tips and the stroke that touch it, and they're gray too" {
+test "a gray area's cover takes in the tips and the stroke that touch it, all in one tone" {
   page = page_of_240(tipped_bar)
-  marks = [(Action.gray, each(bar, rect(22, 22, 30, 8), rect(80, 20, 30, 12)))]
-  expect painted_tones(page, marks) == [96]
-  expect pixel(redact(page, examined(page, marks).covers), 30, 15) == [96]
+  (area, tone) = each(
+    (bar, u8(96)),
+    (rect(22, 22, 51, 8), u8(96)),
+    (rect(22, 22, 30, 8), u8(0)),
+    (rect(80, 20, 30, 12), u8(0)),
+  )
+  marks = [(Action.gray, area)]
+  expect painted_tones(page, marks) == [tone]
+  expect pixel(redact(page, examined(page, marks).covers), 30, 15) == [tone]
+}
+
+test "a stroke that sticks out blackens every gray area on it, and any that overlaps those" {
+  areas = [rect(20, 20, 20, 12), rect(60, 20, 20, 12), rect(70, 28, 40, 6), rect(20, 70, 20, 12)]
+  marks = areas.map(area => (Action.gray, area))
+  expect painted_tones(page_of_240([(bar, 0)]), marks) == [0, 0, 0, 96]
 }
 
 test "a gray area that overlaps a hide area is black, whichever is listed first" {
@@ -375,11 +387,17 @@ test "a gray cover is black if its margin overlaps an unlisted one's, and not if
   expect painted_tones(page, [(:gray, bar)]) == [tone, 0]
 }
 
-// A pixel at a time, black floods each cover that it reaches. The listed covers come first.
-fn model_tones(covers: [Cover], marks: [(Action, Rect)]) -> List<u8> {
+// A pixel at a time, black floods each cover that it reaches, from the black covers and from the
+// strokes that stick out of the gray areas. The listed covers come first.
+fn model_tones(page: Page, covers: [Cover], marks: [(Action, Rect)]) -> List<u8> {
   var tones = List.filled(covers.size, u8(0)), meetings = Set<List<Int>>()
+  listed = marks.map(((_, area)) => area)
+  grays = marks.filter(((action, _)) => action == :gray).map(((_, area)) => area)
+  stroke_runs = find_strokes(tones_of(page, listed), 8, listed).flatten()
   for at, (action, _) in marks {
-    if action == :gray { tones[at] = 96 }
+    if action != :gray { continue }
+    held = stroke_runs.filter(run => covers[at].boxes.any(box => box.overlaps(run)))
+    if held.all(run => sticks_out_by(run, grays) < 8) { tones[at] = 96 }
   }
 
   for y in 0..50 {
@@ -414,7 +432,7 @@ test "on a messy page, gray lines change nothing but the tone of whole covers" (
   expect covers.map(cover => Cover { ..cover, shade: :black }) == plain
 
   var expected = redact(page, plain)
-  tones = model_tones(plain, marks)
+  tones = model_tones(page, plain, marks)
   for at, cover in plain {
     for edit plane in expected.planes {
       for box in cover.boxes { draw(edit plane, box, tones[at]) }

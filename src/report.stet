@@ -36,7 +36,7 @@ pub fn painting(cover: Cover) -> Str? {
   match cover.shade {
     :black => none
     :gray => "painted gray"
-    :darkened => "painted black, since it overlaps a black cover"
+    :darkened | :merged => "painted black, since it overlaps a black cover"
   }
 }
 

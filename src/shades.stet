@@ -1,13 +1,14 @@
 // Chooses the one color that each final cover is painted.
 import ./geometry { Rect }
 
-// A darkened cover was listed as gray, but is painted black since it overlaps a black one.
-pub type Shade = black | gray | darkened
+// A darkened cover was listed as gray, but is painted black since it overlaps a black one. So is
+// a merged one, since it takes in a stroke that's someone else's.
+pub type Shade = black | gray | darkened | merged
 
 // It's for every byte of a pixel, which makes 24,672 on a 16-bit page.
 pub const gray_tone: u8 = 96
 
-// A final cover, and the shade that the list asks for.
+// A final cover, and the shade that it would have by itself.
 pub data Patch { boxes: List<Rect>, shade: Shade }
 
 pub spec fn overlap(first: [Rect], second: [Rect]) -> Bool {
