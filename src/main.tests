@@ -999,3 +999,25 @@ test "the agency's cut stays black if a gray area's cover takes it in" with scen
     }
   })
 }
+
+const check_sheet = "check page.png -a list.txt --thickness 21"
+
+test "the underscores of a hidden name are covered" with scenarios {
+  with_tool(() => {
+    inks = [rect(400, 260, 340, 44), rect(430, 310, 25, 2), rect(570, 310, 25, 2)]
+    (result, fixed) = fixed_sheet(inks.map(ink => (ink, u8(0))), "")
+    expect run_command(check_sheet).exit_code == 1
+    expect result.exit_code == 0 and has_tone(fixed, bounds_of(inks), 0)
+  })
+}
+
+test "fix says to look at an accent that could be a comma of the line above" with scenarios {
+  with_tool(() => {
+    inks = [rect(400, 300, 200, 40), rect(420, 290, 8, 6), rect(412, 258, 4, 35)]
+    (result, _) = fixed_sheet(inks.map(ink => (ink, u8(0))), "hide 400 300 200 40")
+    expect run_command(check_sheet).exit_code == 1
+    expect result.exit_code == 1 and result.stdout.lines()[1].ends_with("so look at it")
+    expect count_after("A mark is left near ", result) == 1
+    expect saved("out/review.html").contains("Look at what")
+  })
+}
