@@ -487,3 +487,38 @@ test "a stroke that sticks out of the gray areas by the thickness is black, and 
     expect pixel(fixed, 50, 30) == [96]
   }
 }
+
+// A stem or a wide letter that's close to the mark, on its far side from the cover.
+fn letter_beyond(mark: Rect, is_above: Bool, thickness: Int, edit rng: random.Rng) -> Rect {
+  width = if rng.chance(0.5) { 2 } else { thickness - 2 }
+  height = rng.between(thickness, 2 * thickness)
+  (left, gap) = (mark.left + rng.between(-width - 4, 4), rng.between(-mark.height(), 4))
+  rect(left, if is_above { mark.top - gap - height } else { mark.bottom + gap }, width, height)
+}
+
+test "a low mark near a cover is covered, or if other print is by it, may be named" (seed: u32) {
+  var rng = random.new(seed)
+  for _ in 0..20 {
+    (thickness, cover) = (rng.between(8, 24), rect(40, 85, 120, 30))
+    (height, gap) = (rng.between(1, thickness / 2), rng.between(1, thickness / 2))
+    width = rng.between(1, if rng.chance(0.7) { thickness + 2 } else { 120 })
+    is_above = rng.chance(0.5)
+    top = if is_above { cover.top - gap - height } else { cover.bottom + gap }
+    mark = rect(40 + any_offset(edit rng, 120 - width), top, width, height)
+    letter = letter_beyond(mark, is_above, thickness, edit rng)
+    is_i =
+      not is_above and letter.width() <= 2 * width and width <= min(2 * height + 1, thickness / 2)
+    is_alone = is_i or letter.touches(mark) or letter.touches(cover) or rng.chance(0.2)
+    var page = inked_page(200, 200, if is_alone { [cover, mark] } else { [cover, mark, letter] })
+    page.planes[0].rows[100][100] = u8(rng.below(2))
+    findings = examined(page, if rng.chance(0.5) { [(:hide, cover)] } else { [] }, thickness)
+    [found] = findings.covers else panic("there's one cover")
+    is_hidden = found.boxes.any(box => box.contains(mark))
+    expect found.edge != :clean and not findings.is_safe()
+    expect if is_alone {
+      is_hidden and not found.needs_a_look()
+    } else {
+      is_hidden or found.needs_a_look()
+    }
+  }
+}
