@@ -80,12 +80,19 @@ Widening
   between them, or where a gray one meets a black one or nearly does.
 - Touching ink is followed for up to twice the thickness. It isn't followed along a ruled line, or
   into the body of the next line of print, which is meant to be read. If any is left, it "runs on".
-- `fix` says to look at a cover that ink runs on from, or that ink touches on the page as written,
-  along a side or at a corner. Another final cover isn't ink, but a dark kept photo can be. `check`
-  only judges the covers as they were given.
+- `fix` says to look at a cover that has a stray mark, that ink runs on from, or that ink touches on
+  the page as written, along a side or at a corner. Another final cover isn't ink, but a dark kept
+  photo can be. `check` only judges the covers as they were given.
 - When `fix` exits with 1, its last line gives each reason that holds, with a count.
 - Dots and accents are covered if they're above or below a cover, within half the thickness. One may
   be as wide as the thickness if it's flat, as a tilde is. Pages are taken to be upright for this.
+- A mark that's at most half the thickness high may be any width, as an underscore is, if it's within
+  the cover's width. Under or over a step, any of it that's more than the thickness away is left, as
+  a stray mark.
+- A small mark is left if it's level with a letter of the line above and right beside its end, or is
+  nearer to a letter under it than to the cover. If it's at most half the thickness high and within
+  the cover's width, it's a stray mark, unless it's about round and over a stem about as wide, as the
+  dot of an i is. A cover with a stray mark is doubtful.
 - Accents beside a cover on a sideways page, and the tips of light print on a dark ground, aren't
   looked for, and there's no warning of them.
 - All the rectangles of one cover grow up and down by the same amount for tips, so that their steps

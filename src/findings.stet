@@ -24,7 +24,7 @@ pub fn Cover.is_safe(self) -> Bool {
 }
 
 // Whether something may still show beside the final cover, or it may have cut into other print.
-pub fn Cover.needs_a_look(self) -> Bool { @edge == :runs_on or @is_touched }
+pub fn Cover.needs_a_look(self) -> Bool { @edge is :has_stray_mark | :runs_on or @is_touched }
 
 pub data Findings {
   page_name: Text,

@@ -454,10 +454,11 @@ fn expect_told_where_to_look(page: Page, list: Str, out: Str) {
   var exit_code = 0, touched = 0
   for at, cover in covers {
     is_touched = has_ink_beside(fixed, cover.boxes, covers.flat_map(other => other.boxes))
-    needs_a_look = is_touched or cover.edge == :runs_on
+    is_stray = cover.edge == :has_stray_mark
+    needs_a_look = is_touched or is_stray or cover.edge == :runs_on
     if needs_a_look { exit_code = 1 }
     if is_touched { touched += 1 }
-    expect result.stdout.lines()[1 + at].contains("look at it") == is_touched
+    expect result.stdout.lines()[1 + at].contains("look at it") == (is_touched or is_stray)
     expect notes[1 + at].contains("Look at") == needs_a_look
     expect outlines[2 + at].starts_with(`"look"`) == needs_a_look
   }
@@ -465,11 +466,14 @@ fn expect_told_where_to_look(page: Page, list: Str, out: Str) {
   expect result.exit_code == exit_code
   expect count_after("Ink runs on from ", result) == covers.count(cover => cover.edge == :runs_on)
   expect count_after("Ink touches ", result) == touched
+  expect count_after("A mark may be left near ", result)
+    == covers.count(cover => cover.edge == :has_stray_mark)
 }
 
 // A scenario gets few seeds, so each one draws many pages.
-test "fix says to look at just the covers that ink touches as written, or runs on from" (seed: u32)
-    with scenarios {
+test "fix says to look at just the covers that ink touches as written, runs on from or strays near" (
+  seed: u32,
+) with scenarios {
   with_tool(() => {
     var rng = random.new(seed)
     for trial in 0..40 {
@@ -1017,7 +1021,7 @@ test "fix says to look at an accent that could be a comma of the line above" wit
     (result, _) = fixed_sheet(inks.map(ink => (ink, u8(0))), "hide 400 300 200 40")
     expect run_command(check_sheet).exit_code == 1
     expect result.exit_code == 1 and result.stdout.lines()[1].ends_with("so look at it")
-    expect count_after("A mark is left near ", result) == 1
+    expect count_after("A mark may be left near ", result) == 1
     expect saved("out/review.html").contains("Look at what")
   })
 }

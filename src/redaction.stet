@@ -136,7 +136,7 @@ fn judge(
     if starts_with_area(draft, area) { result.boxes.size > 0 and result.boxes[0].contains(area) }
   }
 
-  widened = widen(draft.boxes, around, page, thickness)
+  widened = widen(draft.shape, draft.boxes, around, page, thickness)
   cover = Cover {
     line: draft.line,
     bounds: bounds_of(draft.shape),

@@ -506,15 +506,18 @@ test "a low mark near a cover is covered, or if other print is by it, may be nam
     top = if is_above { cover.top - gap - height } else { cover.bottom + gap }
     mark = rect(40 + any_offset(edit rng, 120 - width), top, width, height)
     letter = letter_beyond(mark, is_above, thickness, edit rng)
-    is_i =
-      not is_above and letter.width() <= 2 * width and width <= min(2 * height + 1, thickness / 2)
+    is_i = not is_above
+      and letter.width() <= 2 * width
+      and width <= min(2 * height + 1, 2 * thickness / 3)
     is_alone = is_i or letter.touches(mark) or letter.touches(cover) or rng.chance(0.2)
     var page = inked_page(200, 200, if is_alone { [cover, mark] } else { [cover, mark, letter] })
     page.planes[0].rows[100][100] = u8(rng.below(2))
     findings = examined(page, if rng.chance(0.5) { [(:hide, cover)] } else { [] }, thickness)
     [found] = findings.covers else panic("there's one cover")
     is_hidden = found.boxes.any(box => box.contains(mark))
-    expect found.edge != :clean and not findings.is_safe()
+
+    // The search can take a mark that's very close for part of the stroke.
+    expect not findings.is_safe() and (found.edge != :clean or found.bounds.overlaps(mark))
     expect if is_alone {
       is_hidden and not found.needs_a_look()
     } else {

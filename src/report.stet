@@ -24,6 +24,7 @@ pub fn cover_faults(cover: Cover, with_levels: Bool) -> List<Text> {
   match cover.edge {
     :clean => {}
     :has_tips => faults.push("ink sticks out of it")
+    :has_stray_mark => faults.push("a mark near it may belong to what's hidden")
     :runs_on => faults.push("ink runs on from it into other print")
   }
 
@@ -68,15 +69,23 @@ pub fn headline(findings: Findings) -> Text {
   "{findings.covers.size.with_noun("cover", "covers")}, {doubtful} doubtful"
 }
 
+// Why to look at a cover on the fixed page. Its faults already say if ink runs on.
+fn advice(cover: Cover) -> Text {
+  var reasons = List<Text>()
+  if cover.edge == :has_stray_mark { reasons.push("the mark may still show") }
+  if cover.is_touched { reasons.push("ink touches the final cover") }
+  if reasons.is_empty() { "" } else { "; {reasons.join(" and ")}, so look at it" }
+}
+
 pub fn terminal_lines(findings: Findings, is_painted: Bool) -> List<Text> {
   var lines: List<Text> = ["{findings.page_name}: {headline(findings)}"]
   for index, cover in findings.covers {
     faults = cover_faults(cover, with_levels: true).join(", ")
     verdict = if cover.is_safe() { "safe" } else { "DOUBTFUL: {faults}" }
     paint = if is_painted and painting(cover) is some(how) { "; {how}" } else { "" }
-    advice = if cover.is_touched { "; ink touches the final cover, so look at it" } else { "" }
+    look = if is_painted { advice(cover) } else { "" }
     lines.push(
-      "  {index + 1}. at {position(cover.bounds)}, {origin(cover)}: {verdict}{paint}{advice}"
+      "  {index + 1}. at {position(cover.bounds)}, {origin(cover)}: {verdict}{paint}{look}"
     )
   }
 
@@ -95,6 +104,7 @@ pub fn reasons_to_look(pages: [Findings]) -> List<Text> {
   counts = [
     ("Ink runs on from", covers.count(cover => cover.edge == :runs_on), "cover"),
     ("Ink touches", covers.count(cover => cover.is_touched), "final cover"),
+    ("A mark may be left near", covers.count(cover => cover.edge == :has_stray_mark), "cover"),
     ("There are erased pixels on", pages.count(findings => findings.erased is not none), "page"),
   ]
   counts

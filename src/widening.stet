@@ -1,11 +1,13 @@
 // Widens a cover's boxes over the parts of letters that stick out of it.
 import ./geometry { Rect, bounds_of }
 import ./ink { Mark, Surroundings, reach, rim_width }
+import ./runs { runs_of, without }
 import ./strokes { Thickness }
 
 // Ink that runs on goes too far to be a letter's tip, or joins the next line of print. Some of it
-// is left showing, so a person has to look at what it is.
-pub type Edge = clean | has_tips | runs_on
+// is left showing, so a person has to look at what it is. So is a stray mark, which is near enough
+// to be a hidden letter's, but could as well belong to the next line.
+pub type Edge = clean | has_tips | has_stray_mark | runs_on
 
 pub data Widened { boxes: List<Rect>, edge: Edge }
 
@@ -29,16 +31,48 @@ fn pieces_by_box(mark: Mark, boxes: [Rect], thickness: Thickness) -> Map<Int, Li
   pieces
 }
 
-// What a cover's boxes are widened against. `letters` are the larger marks that don't touch it.
-data Setting { page: Rect, thickness: Thickness, letters: List<Rect> }
+// What a cover's boxes are widened against. `letters` are the larger marks that don't touch it, and
+// `stems` are the strokes that come down from their tops.
+data Setting { page: Rect, thickness: Thickness, letters: List<Rect>, stems: List<Rect> }
+
+// They're measured a little way down, which is past a serif.
+fn stems_of(letter: Mark, thickness: Thickness) -> List<Rect> {
+  bounds = bounds_of(letter.runs)
+  row = bounds.top + min(thickness / 2, bounds.height() / 2)
+  letter.runs.filter(run => run.top == row).map(run => Rect { ..run, top: bounds.top })
+}
+
+fn setting_of(loose: [Mark], page: Rect, thickness: Thickness) -> Setting {
+  letters = loose.filter(mark => not is_dot_sized(bounds_of(mark.runs), thickness))
+  Setting {
+    page,
+    thickness,
+    letters: letters.map(letter => bounds_of(letter.runs)),
+    stems: letters.flat_map(letter => stems_of(letter, thickness)),
+  }
+}
+
+fn is_low(mark: Rect, thickness: Thickness) -> Bool { 2 * mark.height() <= thickness }
 
 // A tilde or a circumflex is as wide as a letter, but much flatter.
 fn is_dot_sized(mark: Rect, thickness: Thickness) -> Bool {
   3 * max(mark.width(), mark.height()) <= 2 * thickness
-    or (2 * mark.height() <= thickness and mark.width() <= thickness)
+    or (is_low(mark, thickness) and mark.width() <= thickness)
 }
 
 fn shares_columns(a: Rect, b: Rect) -> Bool { a.left < b.right and b.left < a.right }
+
+fn is_within_width(mark: Rect, cover: Rect) -> Bool {
+  cover.left <= mark.left and mark.right <= cover.right
+}
+
+// Whether a mark that's as flat as an accent but wider is just above or below one of the parts.
+fn is_underscore(mark: Rect, parts: [Rect], thickness: Thickness) -> Bool {
+  is_low(mark, thickness) and mark.width() > thickness and parts.any(part => {
+    gap = max(part.top - mark.bottom, mark.top - part.bottom)
+    shares_columns(mark, part) and 0 <= gap <= thickness / 2
+  })
+}
 
 // A mark that's level with whole letters above or below the box belongs to the next line of print,
 // which the marker only grazed. So the box stops at the body of that line.
@@ -82,22 +116,43 @@ fn Setting.follow(self, mark: Mark, boxes: [Rect]) -> (List<Rect>, Bool) {
   (wider, is_whole)
 }
 
-// Whether a small mark is a comma of the line above the box, or an i's dot in the line below.
+// Whether a small mark is under the box, and is nearer to the letter that's under it.
+fn is_over_letter(dot: Rect, box: Rect, letter: Rect) -> Bool {
+  shares_columns(letter, dot) and 0 <= letter.top - dot.bottom < dot.top - box.bottom
+}
+
+// Whether a small mark could be a comma of the line above the box, or an accent in the line below.
 fn Setting.is_on_next_line(self, dot: Rect, box: Rect) -> Bool {
   @letters.any(letter => {
     is_comma = letter.bottom <= box.top
       and letter.top < dot.top < letter.bottom
       and 3 * (dot.left - letter.right).abs() <= @thickness
-    is_comma
-      or (shares_columns(letter, dot) and 0 <= letter.top - dot.bottom < dot.top - box.bottom)
+    is_comma or is_over_letter(dot, box, letter)
   })
+}
+
+// The dot of an i or a j is about round, and its stem is about as wide.
+fn Setting.dots_an_i(self, dot: Rect, box: Rect) -> Bool {
+  dot.width() <= min(3 * (dot.height() + 1) / 2, 2 * @thickness / 3)
+    and @stems.any(stem => stem.width() <= 2 * dot.width() and is_over_letter(dot, box, stem))
 }
 
 // Dots and accents float clear of their letters. One above may belong to a stem that sticks out
 // itself, so that gap is measured from the widened box.
-fn Setting.is_dot_of(self, dot: Rect, box: Rect, wider: Rect) -> Bool {
+fn Setting.is_near(self, dot: Rect, box: Rect, wider: Rect) -> Bool {
   gap = max(wider.top - dot.bottom, dot.top - box.bottom)
-  gap <= @thickness / 2 and shares_columns(dot, wider) and not @is_on_next_line(dot, box)
+  gap <= @thickness / 2 and shares_columns(dot, wider)
+}
+
+// Each piece of a mark goes to the nearest box. One that's over the thickness from them all is
+// left, since there's room for print between.
+fn Setting.take_in(self, mark: Mark, boxes: [Rect], edit wider: [Rect]) {
+  for at, pieces in pieces_by_box(mark, boxes, @thickness) {
+    limit = boxes[at].grown(@thickness, @page)
+    for part in pieces.filter_map(piece => piece.intersection(limit)) {
+      wider[at] = wider[at].joined(part)
+    }
+  }
 }
 
 // Each box is joined with the one in the same place in `others`.
@@ -125,14 +180,31 @@ fn even_out(edit wider: [Rect], boxes: [Rect], page: Rect) {
   }
 }
 
-pub fn widen(boxes: [Rect], around: Surroundings, page: Rect, thickness: Thickness) -> Widened {
+// `shape` is exactly the cover's pixels, and `boxes` fit over them.
+pub fn widen(
+  shape: [Rect],
+  boxes: [Rect],
+  around: Surroundings,
+  page: Rect,
+  thickness: Thickness,
+) -> Widened {
   // Widening never uncovers anything.
   claim result.boxes.size == boxes.size
   claim every at in 0..boxes.size { result.boxes[at].contains(boxes[at]) }
 
-  loose = around.marks.filter(mark => not mark.is_touching).map(mark => bounds_of(mark.runs))
-  letters = loose.filter(mark => not is_dot_sized(mark, thickness))
-  setting = Setting { page, thickness, letters }
+  (cover, parts) = (bounds_of(boxes), boxes + shape)
+  var underscores = List<Mark>(), loose = List<Mark>()
+  for mark in around.marks {
+    if mark.is_touching { continue }
+    bounds = bounds_of(mark.runs)
+    if is_within_width(bounds, cover) and is_underscore(bounds, parts, thickness) {
+      underscores.push(mark)
+    } else {
+      loose.push(mark)
+    }
+  }
+
+  setting = setting_of(loose, page, thickness)
   var over_tips = boxes.list(), over_other_print = boxes.list()
   var has_tips = around.has_ink_in_rim, runs_on = false
   for mark in around.marks {
@@ -150,12 +222,20 @@ pub fn widen(boxes: [Rect], around: Surroundings, page: Rect, thickness: Thickne
   }
 
   // A dot doesn't bring in further dots, or a cover would creep across a speckled page.
-  var over_dots = copy over_tips
-  for dot in loose.filter(mark => is_dot_sized(mark, thickness)) {
+  // A suspect may be a hidden letter's, so it's reported unless the boxes come to hold it.
+  var over_dots = copy over_tips, suspects = underscores.flat_map(mark => mark.runs)
+  for mark in underscores { setting.take_in(mark, boxes, edit over_dots) }
+  for dot in loose.map(mark => bounds_of(mark.runs)).filter(mark => is_dot_sized(mark, thickness)) {
     for at, box in boxes {
-      if not setting.is_dot_of(dot, box, over_tips[at]) { continue }
-      has_tips = true
-      over_dots[at] = over_dots[at].joined(dot)
+      if not setting.is_near(dot, box, over_tips[at]) { continue }
+      if not setting.is_on_next_line(dot, box) {
+        has_tips = true
+        over_dots[at] = over_dots[at].joined(dot)
+      } else if is_low(dot, thickness)
+          and is_within_width(dot, cover)
+          and not setting.dots_an_i(dot, box) {
+        suspects.push(dot)
+      }
     }
   }
 
@@ -164,6 +244,12 @@ pub fn widen(boxes: [Rect], around: Surroundings, page: Rect, thickness: Thickne
   Widened {
     // The margin is for ink that's too faint to have been found.
     boxes: over_dots.map(box => box.grown(rim_width(thickness), page)),
-    edge: if runs_on { :runs_on } else if has_tips { :has_tips } else { :clean },
+    edge: if runs_on {
+      :runs_on
+    } else if suspects.is_empty() {
+      if has_tips { :has_tips } else { :clean }
+    } else {
+      if without(runs_of(suspects), over_dots).is_empty() { :has_tips } else { :has_stray_mark }
+    },
   }
 }

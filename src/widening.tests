@@ -9,7 +9,13 @@ const bar = rect(40, 40, 60, 14)
 fn widened(inks: [Rect], boxes: List<Rect> = [bar]) -> Widened {
   page = inked_page(200, 100, boxes + inks)
   outline = Outline { shape: boxes, is_solid: false }
-  widen(boxes, surroundings_of(tones_of(page), page.bounds(), [outline], 12)[0], page.bounds(), 12)
+  widen(
+    boxes,
+    boxes,
+    surroundings_of(tones_of(page), page.bounds(), [outline], 12)[0],
+    page.bounds(),
+    12,
+  )
 }
 
 test "nearby words and lines aren't taken in" {
@@ -69,9 +75,10 @@ test "a dot below is covered, unless it's nearer to a letter of the next line" {
   expect widened([rect(60, 58, 3, 3), rect(60, 63, 3, 12)]).edge == :clean
 }
 
-test "a comma of the line above isn't a dot" {
+test "a comma of the line above isn't covered as a dot is, but it's reported" {
   expect widened([rect(60, 30, 3, 6)]).edge == :has_tips
-  expect widened([rect(60, 30, 3, 6), rect(49, 20, 9, 13)]).edge == :clean
+  expect widened([rect(60, 30, 3, 6), rect(49, 20, 9, 13)])
+    == Widened { boxes: [rect(38, 38, 64, 18)], edge: :has_stray_mark }
 }
 
 test "a tip that ends with the rim still gets a margin" {
@@ -82,4 +89,33 @@ test "a tip that ends with the rim still gets a margin" {
 test "a tilde is covered, though it's wider than a dot" {
   expect widened([rect(60, 31, 11, 4)])
     == Widened { boxes: [rect(38, 29, 64, 27)], edge: :has_tips }
+}
+
+test "an underscore is covered if it's low, near, and within the cover's width" {
+  expect widened([rect(40, 60, 60, 6)])
+    == Widened { boxes: [rect(38, 38, 64, 30)], edge: :has_tips }
+  expect widened([rect(50, 32, 13, 2)])
+    == Widened { boxes: [rect(38, 30, 64, 26)], edge: :has_tips }
+  other = each(rect(40, 60, 60, 7), rect(40, 61, 60, 6), rect(39, 60, 60, 6), rect(41, 60, 60, 6))
+  expect widened([other]) == Widened { boxes: [rect(38, 38, 64, 18)], edge: :clean }
+}
+
+test "an underscore isn't taken for the next line by a descender or a dot" {
+  expect widened([rect(50, 54, 2, 9), rect(56, 59, 14, 2)])
+    == Widened { boxes: [rect(38, 38, 64, 27)], edge: :has_tips }
+  expect widened([rect(60, 57, 2, 2), rect(56, 60, 14, 2)]).edge == :has_tips
+}
+
+test "a line under two steps is covered, unless print would fit above it" {
+  line = rect(45, 60, 110, 2)
+  expect widened([line], [bar, rect(100, 36, 60, 14)])
+    == Widened { boxes: [rect(38, 38, 75, 30), rect(98, 34, 64, 30)], edge: :has_tips }
+  expect widened([line], [bar, rect(100, 28, 60, 14)]).edge == :has_stray_mark
+}
+
+test "only the dot of an i is passed over for the letter below it" {
+  (dot, stem) = (rect(60, 58, 3, 3), rect(60, 63, 3, 12))
+  expect widened([dot, stem, rect(56, 63, 4, 2)]).edge == :clean
+  expect widened([dot, rect(57, 63, 9, 12)]).edge == :has_stray_mark
+  expect widened([rect(56, 59, 11, 2), stem]).edge == :has_stray_mark
 }
