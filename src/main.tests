@@ -1025,3 +1025,38 @@ test "fix says to look at an accent that could be a comma of the line above" wit
     expect saved("out/review.html").contains("Look at what")
   })
 }
+
+fn part_of(page: Page, area: Rect) -> List<List<u8>> {
+  page.planes[0].rows[area.top..area.bottom].map(row => row[area.left..area.right].list())
+}
+
+test "a word that's kept in an opening or a notch of a scanned block stays" with scenarios {
+  with_tool(() => {
+    (block, gap, letter, kept, inside) = each(
+      (
+        rect(400, 300, 1200, 180),
+        rect(900, 360, 160, 60),
+        rect(950, 378, 4, 24),
+        "keep 890 350 180 80",
+        rect(903, 363, 154, 54),
+      ),
+      (
+        rect(400, 300, 1200, 120),
+        rect(900, 300, 90, 60),
+        rect(940, 318, 4, 24),
+        "keep 890 290 110 80",
+        rect(903, 300, 84, 57),
+      ),
+    )
+    list = each(kept, "")
+    speck = rect(500, block.bottom - 25, 1, 1)
+    (result, fixed) = fixed_sheet([(block, 0), (speck, 3), (gap, 255), (letter, 0)], list)
+    expect result.exit_code == 0
+    if list == "" {
+      expect has_tone(fixed, block, 0)
+    } else {
+      expect part_of(fixed, inside) == part_of(read_png(saved("page.png")).page, inside)
+      expect without(runs_of([block]), [inside]).all(run => has_tone(fixed, run, 0))
+    }
+  })
+}
