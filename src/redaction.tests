@@ -3,6 +3,7 @@ import ./areas { Action }
 import ./drawing { deepened, draw, filled_page, inked_page }
 import ./geometry { rect }
 import ./png/hints { Hints }
+import ./runs { runs_of }
 
 fn examined(page: Page, marks: [(Action, Rect)] = [], thickness: Thickness = 8) -> Findings {
   areas = marks.map(((action, area)) => Area { line: 1, action, rect: area, page_name: "a.png" })
@@ -523,5 +524,78 @@ test "a low mark near a cover is covered, or if other print is by it, may be nam
     } else {
       is_hidden or found.needs_a_look()
     }
+  }
+}
+
+const block = rect(30, 30, 140, 100)
+
+// A window, or a notch in any side or corner of the block, whose walls are thick enough to be
+// found.
+fn any_opening(thickness: Int, edit rng: random.Rng) -> Rect {
+  (width, height) =
+    (2 * thickness + 1 + any_offset(edit rng, 50), thickness + any_offset(edit rng, 40))
+  [x, y] = [140 - width, 100 - height].map(room => {
+    rng.choice([0, room, rng.between(thickness, room - thickness), room / 2])
+      else panic("not empty")
+  }) else panic("there are two")
+
+  rect(30 + x, 30 + y, width, height)
+}
+
+// The block is doubtful, as a scanned one would be.
+fn block_with(opening: Rect, inks: [Rect]) -> Page {
+  var page = inked_page(200, 160, [block])
+  draw(edit page.planes[0], rect(30, 30, 140, 1), 3)
+  draw(edit page.planes[0], opening, 235)
+  for ink in inks { draw(edit page.planes[0], ink, 40) }
+  page
+}
+
+fn agree_on(a: Page, b: Page, runs: [Rect]) -> Bool {
+  runs.all(run => {
+    a.planes[0].rows[run.top][run.left..run.right] == b.planes[0].rows[run.top][run.left..run.right]
+  })
+}
+
+fn is_black(page: Page, runs: [Rect]) -> Bool { agree_on(page, inked_page(200, 160, runs), runs) }
+
+test "a kept opening stays but for the margin, or is named, and hides what sticks into it" (
+  seed: u32,
+) {
+  var rng = random.new(seed)
+  thickness = rng.between(8, 16)
+  (opening, bounds) = (any_opening(thickness, edit rng), rect(0, 0, 200, 160))
+  walls = without(runs_of([block]), [opening])
+  inside = without(runs_of([opening]), walls.map(run => run.grown(thickness / 8 + 1, bounds)))
+  letter = rect(opening.left + opening.width() / 2, opening.top + 4, 2, opening.height() - 7)
+
+  // Parts of hidden letters: a tip on any wall, and an accent or an underscore near one.
+  var secrets = List<Rect>()
+  for _ in 0..rng.below(30) {
+    (x, y) = (rng.between(20, 170), rng.between(20, 130))
+    mark = if rng.chance(0.5) { rect(x, y, 2, 7) } else { rect(x, y, rng.between(7, 20), 2) }
+    near = Rect { ..mark, top: mark.top - thickness / 2, bottom: mark.bottom + thickness / 2 }
+    is_apart =
+      not mark.grown(1, bounds).touches(letter) and not secrets.any(other => other.touches(mark))
+    if is_apart and walls.any(run => run.overlaps(if mark.height() == 2 { near } else { mark })) {
+      secrets.push(mark)
+    }
+  }
+
+  has_letter = opening.height() > 2 * thickness
+  page = block_with(opening, if has_letter { secrets + [letter] } else { secrets })
+  findings = examined(page, [(:keep, opening.grown(rng.below(9), bounds))], thickness)
+  (fixed, unkept) =
+    (redact(page, findings.covers), redact(page, examined(page, [], thickness).covers))
+  is_named = findings.covers.any(cover => cover.needs_a_look())
+  expect agree_on(page, fixed, inside) or (is_named and not secrets.is_empty())
+  expect is_black(fixed, walls)
+  for run in runs_of(secrets) {
+    if is_black(unkept, [run]) { expect is_black(fixed, [run]) }
+  }
+
+  // With nothing that sticks into it, what's on the rest of the block makes no difference.
+  if not secrets.any(mark => mark.overlaps(opening.grown(thickness, bounds))) {
+    expect agree_on(page, fixed, inside)
   }
 }
