@@ -63,12 +63,65 @@ fn windows(runs: [Rect], kept: [Rect], thickness: Thickness) -> List<Rect> {
     .flatten()
 }
 
+fn with_cracks_filled(stroke: [Rect], thickness: Thickness) -> List<Rect> {
+  runs = joined_across(stroke, letter_size(thickness))
+  runs_of(runs + slots(runs, thickness))
+}
+
 // Returns the runs of the whole cover. A window that's within one of `kept` is left open.
 pub fn with_gaps_filled(stroke: [Rect], kept: [Rect], thickness: Thickness) -> List<Rect> {
-  var runs = joined_across(stroke, letter_size(thickness))
-  runs = runs_of(runs + slots(runs, thickness))
+  var runs = with_cracks_filled(stroke, thickness)
   runs = runs_of(runs + bites(runs, letter_size(thickness)))
   runs_of(runs + windows(runs, kept, thickness))
+}
+
+// The bounds of a gap, taken out to the edge of `area` on each side that has no wall.
+fn with_mouths(gap: Rect, walls: [Rect], area: Rect) -> Rect {
+  (x, y) = ((gap.left + gap.right) / 2, (gap.top + gap.bottom) / 2)
+  [left, top, right, bottom] = [
+    (gap.left - 1, y),
+    (x, gap.top - 1),
+    (gap.right, y),
+    (x, gap.bottom),
+  ].map(((column, row)) => walls.any(run => run.top == row and run.left <= column < run.right))
+    else panic("there are four")
+  Rect {
+    left: if left { gap.left } else { area.left },
+    top: if top { gap.top } else { area.top },
+    right: if right { gap.right } else { area.right },
+    bottom: if bottom { gap.bottom } else { area.bottom },
+  }
+}
+
+// `walls` are the stroke's runs in `area` and a pixel beyond, which shows whether a gap goes on.
+fn openings_in(area: Rect, walls: [Rect], thickness: Thickness) -> List<List<Rect>> {
+  // A row that leads out sideways is the paper along a ragged edge, or beside a shorter line.
+  rows = without(runs_of([bounds_of(walls)]), walls).filter(run => {
+    run.width() > letter_size(thickness) and area.left <= run.left and run.right <= area.right
+  })
+
+  connected_shapes(rows, corners_touch: false).filter_map(gap => {
+    bounds = bounds_of(gap)
+    if bounds.height() < thickness or not area.contains(bounds) { return none }
+    paper = without(runs_of([with_mouths(bounds, walls, area)]), walls)
+    pieces = connected_shapes(paper, corners_touch: false)
+    stacked(try pieces.first_where(piece => piece.any(run => run.contains(gap[0]))))
+  })
+}
+
+// The stroke's windows and notches that have room for a word, and are wholly within one of `kept`.
+// A notch comes with the kept paper outside its mouth, or the margin would put a lid on it.
+pub fn kept_openings(stroke: [Rect], kept: [Rect], thickness: Thickness) -> List<List<Rect>> {
+  bounds = bounds_of(stroke)
+  near = kept.filter(area => area.overlaps(bounds))
+  if near.is_empty() { return [] }
+  runs = with_cracks_filled(stroke, thickness)
+  whole = runs_of(runs + windows(runs, near, thickness))
+  near.flat_map(area => {
+    around = area.grown(1, area.joined(bounds))
+    walls = whole.filter_map(run => run.intersection(around))
+    if walls.is_empty() { [] } else { openings_in(area, walls, thickness) }
+  })
 }
 
 // Adds a box over each bite that a final cover's boxes leave between them, or the fixed page
