@@ -33,6 +33,7 @@
 14. Nothing beneath a `gray` area survives, any more than beneath a `hide` area.
 15. A list with no `gray` line gives only black covers, and the pages that it gave before `gray`.
 16. A stroke that sticks out of my `gray` areas by the thickness is never painted gray.
+17. Keeping an opening uncovers nothing outside it, and no ink in it that touches the cover.
 
 For a JPEG, these rules are about the decoded, upright pixels.
 
@@ -68,8 +69,16 @@ Covers
   thickness high; a bite out of a corner, of up to twice the thickness each way; and a window that
   it encloses, unless that's over eight times the thickness each way, as inside a scanner's border.
   So a word that's walled in by covers is blacked out, and a larger opening is taken for the page.
-- `keep` only spares a stroke or a window that's wholly inside it, apart from any listed areas. It
-  doesn't stop another cover from widening into it.
+- `keep` only spares a stroke, a window or a notch that's wholly inside it, apart from any listed
+  areas. It doesn't stop a cover from widening into it.
+- A kept opening is a window or a notch that's at least the thickness high, and somewhere over twice
+  that wide. It may lead out of the `keep` area by a crack, or sideways past the end of a wall. It's
+  cut out of the final cover but for the margin, with the kept paper outside a notch's mouth, even if
+  the stroke is part of a listed area's cover. That changes nothing that `check` prints.
+- In a kept opening, whatever may be a hidden word's stays covered, with a band along the whole of
+  the nearest side. That's all of any ink that touches the cover, and any dot or low mark within half
+  the thickness above or below, other than the dot of an i. `fix` says to look at any cover that
+  takes more of a kept opening than its margin.
 - The default thickness is never under 6 pixels or over 255.
 
 Widening
@@ -77,7 +86,8 @@ Widening
   cover that's wholly inside it.
 - A cover that ink touches is doubtful, even if it's solid, so a fixed page can fail `check` where a
   final cover meets other print. It can also fail where two final covers meet and leave a gap
-  between them, or where a gray one meets a black one or nearly does.
+  between them, where a gray one meets a black one or nearly does, or at a kept opening that's
+  ragged or has dots in it.
 - Touching ink is followed for up to twice the thickness. It isn't followed along a ruled line, or
   into the body of the next line of print, which is meant to be read. If any is left, it "runs on".
 - `fix` says to look at a cover that has a stray mark, that ink runs on from, or that ink touches on

@@ -13,7 +13,8 @@ pub data Cover {
   edge: Edge,
   boxes: List<Rect>,  // the final cover, which is painted
   shade: Shade,
-  is_touched: Bool = false,  // by ink on the fixed page, so only `fix` finds this out
+  cuts_into_kept: Bool = false,  // it takes more of a kept opening than its margin
+  is_touched: Bool = false,      // by ink on the fixed page, so only `fix` finds this out
   is_on_jpeg: Bool = false,
 }
 
@@ -24,7 +25,9 @@ pub fn Cover.is_safe(self) -> Bool {
 }
 
 // Whether something may still show beside the final cover, or it may have cut into other print.
-pub fn Cover.needs_a_look(self) -> Bool { @edge is :has_stray_mark | :runs_on or @is_touched }
+pub fn Cover.needs_a_look(self) -> Bool {
+  @edge is :has_stray_mark | :runs_on or @is_touched or @cuts_into_kept
+}
 
 pub data Findings {
   page_name: Text,

@@ -2,7 +2,7 @@
 // showing through, so it has to be inspected and painted as part of the cover.
 import ./boxing { stacked }
 import ./geometry { Rect, bounds_of, rect }
-import ./runs { connected_shapes, joined_across, runs_of, without }
+import ./runs { clipped, connected_shapes, joined_across, runs_of, without }
 import ./strokes { Thickness }
 
 fn letter_size(thickness: Thickness) -> Int { 2 * thickness }
@@ -95,31 +95,40 @@ fn with_mouths(gap: Rect, walls: [Rect], area: Rect) -> Rect {
 
 // `walls` are the stroke's runs in `area` and a pixel beyond, which shows whether a gap goes on.
 fn openings_in(area: Rect, walls: [Rect], thickness: Thickness) -> List<List<Rect>> {
-  // A row that leads out sideways is the paper along a ragged edge, or beside a shorter line.
+  // A gap may lead out along a ragged edge or beside a shorter line, and still count as within.
   rows = without(runs_of([bounds_of(walls)]), walls).filter(run => {
-    run.width() > letter_size(thickness) and area.left <= run.left and run.right <= area.right
+    area.contains(run) or (run.is_within_width_of(area) and run.width() > letter_size(thickness))
   })
 
   connected_shapes(rows, corners_touch: false).filter_map(gap => {
     bounds = bounds_of(gap)
-    if bounds.height() < thickness or not area.contains(bounds) { return none }
+    has_room = bounds.height() >= thickness and gap.any(run => run.width() > letter_size(thickness))
+    if not has_room or not area.contains(bounds) { return none }
     paper = without(runs_of([with_mouths(bounds, walls, area)]), walls)
     pieces = connected_shapes(paper, corners_touch: false)
-    stacked(try pieces.first_where(piece => piece.any(run => run.contains(gap[0]))))
+    stacked(
+      pieces.first_where(piece => piece.any(run => run.contains(gap[0]))) else panic("it's paper")
+    )
   })
 }
 
 // The stroke's windows and notches that have room for a word, and are wholly within one of `kept`.
 // A notch comes with the kept paper outside its mouth, or the margin would put a lid on it.
 pub fn kept_openings(stroke: [Rect], kept: [Rect], thickness: Thickness) -> List<List<Rect>> {
+  if stroke.is_empty() or kept.is_empty() { return [] }
   bounds = bounds_of(stroke)
-  near = kept.filter(area => area.overlaps(bounds))
-  if near.is_empty() { return [] }
   runs = with_cracks_filled(stroke, thickness)
-  whole = runs_of(runs + windows(runs, near, thickness))
-  near.flat_map(area => {
-    around = area.grown(1, area.joined(bounds))
-    walls = whole.filter_map(run => run.intersection(around))
+  whole = runs_of(runs + windows(runs, kept, thickness))
+
+  // A crack that's kept may be the narrow end of an opening, but one that leads out is sealed.
+  kept_cracks = connected_shapes(without(runs, stroke), corners_touch: false).filter(crack => {
+    extent = bounds_of(crack)
+    kept.any(area => area.contains(extent))
+  })
+
+  sealed = without(whole, kept_cracks.flatten())
+  kept.flat_map(area => {
+    walls = clipped(sealed, area.grown(1, area.joined(bounds)))
     if walls.is_empty() { [] } else { openings_in(area, walls, thickness) }
   })
 }

@@ -105,3 +105,10 @@ test "a window of two lines is kept with its step, but not by an area around one
   expect openings(lines, rect(50, 40, 40, 16)) == [lines]
   expect openings(lines, lines[0]) == []
 }
+
+test "an opening is kept with its narrow end, and without a crack that leads out of the area" {
+  (window, kept) = (rect(50, 40, 13, 6), rect(45, 35, 40, 20))
+  narrowed = [rect(50, 40, 10, 2), rect(50, 42, 13, 4)]
+  expect openings(narrowed, kept) == [narrowed]
+  expect openings([window, each(rect(55, 20, 3, 20), rect(20, 42, 30, 2))], kept) == [[window]]
+}

@@ -38,6 +38,10 @@ pub fn Rect.contains(self, other: Rect) -> Bool {
   @left <= other.left and other.right <= @right and @top <= other.top and other.bottom <= @bottom
 }
 
+pub fn Rect.is_within_width_of(self, other: Rect) -> Bool {
+  other.left <= @left and @right <= other.right
+}
+
 pub fn Rect.overlaps(self, other: Rect) -> Bool {
   @left < other.right and other.left < @right and @top < other.bottom and other.top < @bottom
 }

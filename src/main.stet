@@ -255,13 +255,13 @@ fn save_fixed(jobs: [Job], out: cli.File, with_pdf: Bool) -> List<Findings> {
 }
 
 fn fix(pages: [cli.File], options: Fix) -> u8 {
-  // It exits with 0 just when no page that it reports on has erased pixels showing, and no ink
-  // touches a cover, runs on from one or is left near one as a stray mark.
+  // It exits with 0 just when no page that it reports on has erased pixels showing, no cover cuts
+  // into a kept opening, and no ink touches a cover, runs on from one or is a stray mark near one.
   claim if succeeds {
     any print_findings(reported, _) returned _ {
       (result == 0) == every findings in reported {
         findings.erased is none and every cover in findings.covers {
-          not cover.is_touched and cover.edge is :clean | :has_tips
+          not cover.is_touched and not cover.cuts_into_kept and cover.edge is :clean | :has_tips
         }
       }
     }

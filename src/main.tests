@@ -1060,3 +1060,16 @@ test "a word that's kept in an opening or a notch of a scanned block stays" with
     }
   })
 }
+
+test "fix names the cover that's widened into a kept opening, and exits with 1" with scenarios {
+  with_tool(() => {
+    (block, opening, tip) =
+      (rect(400, 300, 1200, 180), rect(900, 360, 160, 60), rect(950, 360, 4, 8))
+    (result, fixed) = fixed_sheet([(block, 0), (opening, 255), (tip, 0)], "keep 890 350 180 80")
+    expect result.exit_code == 1 and result.stdout.contains("kept opening, so look at it")
+    expect count_after("A kept opening is cut into by ", result) == 1
+    expect saved("out/review.html").contains("widened into a kept opening. Look at")
+    expect has_tone(fixed, tip, 0) and has_tone(fixed, rect(903, 371, 154, 46), 255)
+    expect not run_command(check_sheet).stdout.contains("look")
+  })
+}

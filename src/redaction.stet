@@ -3,28 +3,39 @@ import ./areas { Area, BadLine, hidden_rects, kept_rects }
 import ./boxing { boxes_over, stacked }
 import ./findings { Cover, Findings }
 import ./flattening { fill, flatten, paint, transparency_of }
-import ./gaps { with_bites_filled, with_gaps_filled }
+import ./gaps { kept_openings, with_bites_filled, with_gaps_filled }
 import ./geometry { Rect, bounds_of, is_beside, is_covered }
 import ./ink { Outline, Surroundings, final_threshold, is_touched, surroundings_of }
 import ./inspection { Inspection, inspect, is_flat }
+import ./openings { cuts_into, with_openings_cut }
 import ./page {
   Page, Rows, agree_outside, color_planes, has_only_colors_of, is_all_opaque, is_opaque_at,
   is_unseen_at, sample_at,
 }
 import ./picture { Picture }
-import ./runs { without }
+import ./runs { runs_of, without }
 import ./shades { Patch, Shade, gray_tone, overlap, settle_shades, spares_islands }
-import ./strokes { Thickness, default_thickness, find_strokes }
+import ./strokes { Thickness, dark_threshold, default_thickness, find_strokes, trimmed }
 import ./tones { covered, erased_outside, tones_ignore_listed, tones_of }
 import ./widening { widen }
 
 part proofs/redaction
 
-// A cover as it was given. `shape` is exactly its pixels, and `boxes` fit over them.
-data Draft { line: Int?, shape: List<Rect>, boxes: List<Rect>, shade: Shade = :black }
+// A cover as it was given. `shape` is exactly its pixels, and `boxes` fit over them. Either can
+// reach into its kept openings, which are cut out last.
+data Draft {
+  line: Int?,
+  shape: List<Rect>,
+  boxes: List<Rect>,
+  openings: List<List<Rect>> = [],
+  shade: Shade = :black,
+}
 
 spec fn starts_with_area(draft: Draft, area: Rect) -> Bool {
-  draft.shape.first() == area and draft.boxes.size > 0 and draft.boxes[0].contains(area)
+  draft.line is not none
+    and draft.shape.first() == area
+    and draft.boxes.size > 0
+    and draft.boxes[0].contains(area)
 }
 
 fn draft_listed(area: Area) -> Draft {
@@ -48,7 +59,14 @@ spec fn follows_list(drafts: [Draft], listed: [Area]) -> Bool {
 }
 
 // Listed areas that only touch each other are taken exactly as they were listed.
-fn draft_stroke(stroke: [Rect], listed: [Rect], kept: [Rect], thickness: Thickness) -> Draft {
+fn draft_stroke(
+  stroke: [Rect],
+  listed: [Rect],
+  kept: [Rect],
+  tones: Rows,
+  dark_below: u8,
+  thickness: Thickness,
+) -> Draft {
   bounds = bounds_of(stroke)
   if without(stroke, listed.filter(area => area.overlaps(bounds))).is_empty() {
     shape = stacked(stroke)
@@ -56,7 +74,9 @@ fn draft_stroke(stroke: [Rect], listed: [Rect], kept: [Rect], thickness: Thickne
   }
 
   runs = with_gaps_filled(stroke, kept, thickness)
-  Draft { line: none, shape: stacked(runs), boxes: boxes_over(runs, thickness) }
+  near = kept.filter(area => area.overlaps(bounds))
+  openings = kept_openings(trimmed(stroke, near, tones, dark_below), near, thickness)
+  Draft { line: none, shape: stacked(runs), boxes: boxes_over(runs, thickness), openings }
 }
 
 // Adds a stroke to the cover of a listed area.
@@ -69,6 +89,7 @@ fn Draft.absorb(edit self, stroke: Draft) {
 
   area = @shape[0]
   @shape.append(stroke.shape.filter(part => not area.contains(part)))
+  @openings.append(stroke.openings)
   for box in stroke.boxes {
     if box.contains(@boxes[0]) {
       @boxes[0] = box
@@ -98,10 +119,11 @@ fn draft_covers(areas: [Area], tones: Rows, thickness: Thickness) -> List<Draft>
   claim follows_list(result, areas.filter(area => area.action != :keep))
 
   (listed, kept) = (hidden_rects(areas), kept_rects(areas))
+  dark_below = dark_threshold(tones)
   grays = areas.filter(area => area.action == :gray).map(area => area.rect)
   var drafts = areas.filter(area => area.is_hidden()).map(draft_listed)
   for runs in find_strokes(tones, thickness, listed, kept) {
-    stroke = draft_stroke(runs, listed, kept, thickness)
+    stroke = draft_stroke(runs, listed, kept, tones, dark_below, thickness)
     match listed.find_where(area => stroke.shape.any(part => part.overlaps(area))) {
       some(at) => {
         drafts[at].absorb(stroke)
@@ -149,11 +171,72 @@ fn judge(
   if cover.is_safe() { Cover { ..cover, boxes: draft.shape } } else { cover }
 }
 
+// A draft's pixels, less its kept openings, and what's around those.
+data Walls { shape: List<Rect>, around: Surroundings }
+
+fn walls_of(
+  drafts: [Draft],
+  outlines: [Outline],
+  tones: Rows,
+  page: Rect,
+  kept: [Rect],
+  thickness: Thickness,
+) -> List<Walls> {
+  open = List.filled_by(drafts.size, at => {
+    draft = drafts[at]
+    var shape = stacked(without(runs_of(draft.shape), draft.openings.flatten()))
+
+    // A listed area is a wall, even where it's in an opening.
+    if draft.line is not none { shape.push(draft.shape[0]) }
+    Outline { ..outlines[at], shape }
+  })
+
+  around = surroundings_of(tones, page, open, thickness, kept)
+  List.filled_by(drafts.size, at => Walls { shape: open[at].shape, around: around[at] })
+}
+
+// Cuts a cover's kept openings out of it. `openings` are those of all the covers, since one can be
+// widened into another's.
+fn opened(
+  cover: Cover,
+  draft: Draft,
+  walls: Walls,
+  openings: [Rect],
+  page: Rect,
+  thickness: Thickness,
+) -> Cover {
+  claim result == Cover { ..cover, boxes: result.boxes, cuts_into_kept: result.cuts_into_kept }
+  claim if cover.is_safe() { result == cover }
+  claim every area: Rect {
+    if starts_with_area(draft, area) and cover.boxes.size > 0 and cover.boxes[0].contains(area) {
+      result.boxes.size > 0 and result.boxes[0].contains(area)
+    }
+  }
+
+  // Nothing is uncovered but the openings.
+  claim every x: Int, y: Int {
+    if is_covered(cover.boxes, x, y) {
+      is_covered(result.boxes, x, y) or any opening in draft.openings { is_covered(opening, x, y) }
+    }
+  }
+
+  if cover.is_safe() { return cover }
+  var boxes =
+    with_openings_cut(cover.boxes, draft.openings, walls.shape, walls.around, page, thickness)
+
+  // A listed area stays the first box, in one piece.
+  if draft.line is not none and boxes != cover.boxes { boxes.insert(0, draft.shape[0]) }
+  cuts_into_kept = cuts_into(openings, boxes, walls.shape, page, thickness)
+  Cover { ..cover, boxes, cuts_into_kept }
+}
+
 fn outlines_of(drafts: [Draft], inspections: [Inspection]) -> List<Outline> {
   List.filled_by(drafts.size, at => {
     Outline { shape: drafts[at].shape, is_solid: inspections[at].is_solid() }
   })
 }
+
+fn openings_of(drafts: [Draft]) -> List<Rect> { drafts.flat_map(draft => draft.openings.flatten()) }
 
 fn inspect_each(page: Page, drafts: [Draft]) -> List<Inspection> {
   drafts.map(draft => inspect(page, draft.shape))
@@ -165,9 +248,21 @@ fn covers_on(page: Page, areas: [Area], thickness: Thickness) -> List<Cover> {
   drafts = draft_covers(areas, tones, thickness)
   inspections = inspect_each(page, drafts)
   outlines = outlines_of(drafts, inspections)
-  around = surroundings_of(tones, page.bounds(), outlines, thickness, kept_rects(areas))
+  (bounds, kept, openings) = (page.bounds(), kept_rects(areas), openings_of(drafts))
+  walls: List<Walls> = if openings.is_empty() {
+    []
+  } else {
+    walls_of(drafts, outlines, tones, bounds, kept, thickness)
+  }
+
+  around = surroundings_of(tones, bounds, outlines, thickness, kept)
   List.filled_by(drafts.size, at => {
-    judge(page.bounds(), drafts[at], inspections[at], around[at], thickness)
+    cover = judge(bounds, drafts[at], inspections[at], around[at], thickness)
+    if openings.is_empty() {
+      cover
+    } else {
+      opened(cover, drafts[at], walls[at], openings, bounds, thickness)
+    }
   })
 }
 

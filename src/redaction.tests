@@ -3,7 +3,7 @@ import ./areas { Action }
 import ./drawing { deepened, draw, filled_page, inked_page }
 import ./geometry { rect }
 import ./png/hints { Hints }
-import ./runs { runs_of }
+import ./runs { clipped, runs_of }
 
 fn examined(page: Page, marks: [(Action, Rect)] = [], thickness: Thickness = 8) -> Findings {
   areas = marks.map(((action, area)) => Area { line: 1, action, rect: area, page_name: "a.png" })
@@ -559,6 +559,24 @@ fn agree_on(a: Page, b: Page, runs: [Rect]) -> Bool {
 
 fn is_black(page: Page, runs: [Rect]) -> Bool { agree_on(page, inked_page(200, 160, runs), runs) }
 
+// The final covers as they are before any opening is cut out of them.
+fn uncut_covers(page: Page, kept: Rect, thickness: Thickness) -> List<Cover> {
+  area = Area { line: 1, action: :keep, rect: kept, page_name: "a.png" }
+  drafts = draft_covers([area], tones_of(page), thickness)
+  inspections = inspect_each(page, drafts)
+  around = surroundings_of(
+    tones_of(page),
+    page.bounds(),
+    outlines_of(drafts, inspections),
+    thickness,
+    [kept],
+  )
+  List.filled_by(
+    drafts.size,
+    at => judge(page.bounds(), drafts[at], inspections[at], around[at], thickness),
+  )
+}
+
 test "a kept opening stays but for the margin, or is named, and hides what sticks into it" (
   seed: u32,
 ) {
@@ -566,8 +584,8 @@ test "a kept opening stays but for the margin, or is named, and hides what stick
   thickness = rng.between(8, 16)
   (opening, bounds) = (any_opening(thickness, edit rng), rect(0, 0, 200, 160))
   walls = without(runs_of([block]), [opening])
-  inside = without(runs_of([opening]), walls.map(run => run.grown(thickness / 8 + 1, bounds)))
-  letter = rect(opening.left + opening.width() / 2, opening.top + 4, 2, opening.height() - 7)
+  letter =
+    rect(opening.left + opening.width() / 2, opening.top + 4, 2, max(opening.height() - 8, 1))
 
   // Parts of hidden letters: a tip on any wall, and an accent or an underscore near one.
   var secrets = List<Rect>()
@@ -584,18 +602,71 @@ test "a kept opening stays but for the margin, or is named, and hides what stick
 
   has_letter = opening.height() > 2 * thickness
   page = block_with(opening, if has_letter { secrets + [letter] } else { secrets })
-  findings = examined(page, [(:keep, opening.grown(rng.below(9), bounds))], thickness)
-  (fixed, unkept) =
-    (redact(page, findings.covers), redact(page, examined(page, [], thickness).covers))
+
+  // The search can take a mark that's joined to a wall for part of it. That can deepen a notch, and
+  // the margin follows it.
+  joined = secrets.filter(mark => walls.any(run => run.touches(mark)))
+  found = find_strokes(tones_of(page), thickness).flatten()
+  stroke = walls + joined.flat_map(mark => clipped(found, mark))
+  inside = without(runs_of([opening]), stroke.map(run => run.grown(thickness / 8 + 1, bounds)))
+  slack = rng.between(if without(runs_of(stroke), [block]).is_empty() { 0 } else { 3 }, 8)
+  kept = opening.grown(slack, bounds)
+  findings = examined(page, [(:keep, kept)], thickness)
+  (fixed, uncut) =
+    (redact(page, findings.covers), redact(page, uncut_covers(page, kept, thickness)))
   is_named = findings.covers.any(cover => cover.needs_a_look())
   expect agree_on(page, fixed, inside) or (is_named and not secrets.is_empty())
   expect is_black(fixed, walls)
   for run in runs_of(secrets) {
-    if is_black(unkept, [run]) { expect is_black(fixed, [run]) }
+    if is_black(uncut, [run]) { expect is_black(fixed, [run]) }
   }
 
   // With nothing that sticks into it, what's on the rest of the block makes no difference.
   if not secrets.any(mark => mark.overlaps(opening.grown(thickness, bounds))) {
     expect agree_on(page, fixed, inside)
   }
+}
+
+// The block with a kept window, at a thickness of 16. Its margin is 3.
+fn kept_window(window: Rect, inks: [Rect], marks: [(Action, Rect)] = []) -> (List<Cover>, Page) {
+  page = block_with(window, inks)
+  covers = examined(page, marks + [(Action.keep, window)], 16).covers
+  (covers, redact(page, covers))
+}
+
+test "a kept letter that's too near a wall isn't lost without a word" {
+  gap = each(1..=5)
+  (covers, fixed) = kept_window(rect(60, 60, 80, 40), [rect(60 + gap, 70, 3, 20)])
+  expect covers[0].cuts_into_kept == (gap <= 3)
+  expect pixel(fixed, 62 + gap, 80) == if gap <= 3 { [0] } else { [40] }
+}
+
+test "the smallest opening stays, though ink that's joined to its wall narrows it" {
+  (_, fixed) = kept_window(rect(74, 72, 33, 16), [rect(74, 80, 7, 2)])
+  expect pixel(fixed, 95, 80) == [235]
+}
+
+test "a kept opening doesn't show where the tip that sticks into it is" {
+  window = rect(60, 60, 80, 40)
+  (covers, fixed) = kept_window(window, [rect(80, 60, 2, 6)])
+  expect covers[0].cuts_into_kept and fixed == kept_window(window, [rect(120, 60, 2, 6)]).1
+  expect pixel(fixed, 100, 68) == [0] and pixel(fixed, 100, 69) == [235]
+}
+
+test "the dot of a kept i stays, though it's near the wall" {
+  (covers, fixed) = kept_window(rect(60, 60, 80, 40), [rect(90, 66, 3, 3), rect(90, 72, 3, 18)])
+  expect not covers[0].needs_a_look() and pixel(fixed, 90, 66) == [40]
+}
+
+test "an area that's listed in a kept opening is covered in full, and the rest stays" {
+  (window, area) = (rect(60, 60, 80, 40), rect(each(50, 60, 61, 70), 70, 20, 20))
+  (covers, fixed) = kept_window(window, [], [(each(Action.hide, :gray), area)])
+  expect inspect(fixed, [area]).is_solid() and pixel(fixed, area.right - 1, 70)[0] <= 96
+  expect pixel(fixed, 120, 80) == [235] and not covers.any(cover => cover.needs_a_look())
+}
+
+test "a listed area is named if it's widened over a kept letter" {
+  (covers, _) =
+    kept_window(rect(60, 60, 80, 40), [rect(90, 72, 8, 16)], [(:hide, rect(70, 70, 20, 20))])
+  expect covers.map(cover => cover.cuts_into_kept) == [true, false]
 }

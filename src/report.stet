@@ -73,6 +73,7 @@ pub fn headline(findings: Findings) -> Text {
 fn advice(cover: Cover) -> Text {
   var reasons = List<Text>()
   if cover.edge == :has_stray_mark { reasons.push("the mark may still show") }
+  if cover.cuts_into_kept { reasons.push("it's widened into a kept opening") }
   if cover.is_touched { reasons.push("ink touches the final cover") }
   if reasons.is_empty() { "" } else { "; {reasons.join(" and ")}, so look at it" }
 }
@@ -105,6 +106,7 @@ pub fn reasons_to_look(pages: [Findings]) -> List<Text> {
     ("Ink runs on from", covers.count(cover => cover.edge == :runs_on), "cover"),
     ("Ink touches", covers.count(cover => cover.is_touched), "final cover"),
     ("A mark may be left near", covers.count(cover => cover.edge == :has_stray_mark), "cover"),
+    ("A kept opening is cut into by", covers.count(cover => cover.cuts_into_kept), "cover"),
     ("There are erased pixels on", pages.count(findings => findings.erased is not none), "page"),
   ]
   counts

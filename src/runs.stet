@@ -62,6 +62,10 @@ pub fn without(runs: [Rect], rects: [Rect]) -> List<Rect> {
   rest
 }
 
+pub fn clipped(runs: [Rect], area: Rect) -> List<Rect> {
+  runs.filter_map(run => run.intersection(area))
+}
+
 // Groups the runs that touch. Groups are in the order of their first runs.
 pub fn connected_shapes(runs: [Rect], corners_touch: Bool = true) -> List<List<Rect>> {
   var sets = UnionFind.new(), first_above = 0

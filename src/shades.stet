@@ -54,7 +54,7 @@ spec fn overlaps_no_gray(patches: [Patch], shades: [Shade], black: Int) -> Bool 
   }
 }
 
-fn share_a_pixel(first: [Rect], second: [Rect]) -> Bool {
+pub fn share_a_pixel(first: [Rect], second: [Rect]) -> Bool {
   claim result == overlap(first, second)
 
   first.any(one => second.any(other => one.overlaps(other)))

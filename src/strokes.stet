@@ -2,7 +2,7 @@
 // as the thinnest cover fits inside them, with room for the pinholes that a marker leaves.
 import ./geometry { Rect, bounds_of }
 import ./page { Rows }
-import ./runs { add_runs, connected_shapes, without }
+import ./runs { add_runs, clipped, connected_shapes, without }
 import ./tones { paper_tone }
 
 // The thickness of the thinnest cover, in pixels. It's also the scale for every other distance.
@@ -130,6 +130,27 @@ fn is_long_enough(shape: Rect, thickness: Thickness) -> Bool {
   2 * max(shape.width(), shape.height()) >= 3 * thickness
 }
 
+// A cover's tones are below this.
+pub fn dark_threshold(tones: Rows) -> u8 { u8(Int(paper_tone(tones)) * 3 / 5) }
+
+// A square can reach over a pixel or two of paper, and take in the letter beyond. This gives back
+// such paper and print where they're kept.
+pub fn trimmed(stroke: [Rect], kept: [Rect], tones: Rows, dark_below: u8) -> List<Rect> {
+  bounds = bounds_of(stroke)
+  loose = kept.flat_map(area => {
+    var dark = List<Rect>()
+    for run in clipped(stroke, area.grown(1, area.joined(bounds))) {
+      mask = tones[run.top][run.left..run.right].map(tone => u8(tone < dark_below))
+      add_runs(edit dark, mask, run.left, run.top)
+    }
+
+    attached = connected_shapes(dark).filter(piece => not area.contains(bounds_of(piece)))
+    without(clipped(stroke, area), attached.flatten())
+  })
+
+  without(stroke, loose)
+}
+
 // Returns each stroke as its runs. A kept photo is spared even if a listed area, which is dark in
 // `tones`, sticks out of it.
 pub fn find_strokes(
@@ -138,7 +159,7 @@ pub fn find_strokes(
   listed: [Rect] = [],
   kept: [Rect] = [],
 ) -> List<List<Rect>> {
-  thick = thick_runs(without_pinholes(tones), u8(Int(paper_tone(tones)) * 3 / 5), thickness)
+  thick = thick_runs(without_pinholes(tones), dark_threshold(tones), thickness)
   spared = connected_shapes(without(thick, listed)).filter(piece => {
     bounds = bounds_of(piece)
     kept.any(area => area.contains(bounds))

@@ -62,16 +62,16 @@ fn is_dot_sized(mark: Rect, thickness: Thickness) -> Bool {
 
 fn shares_columns(a: Rect, b: Rect) -> Bool { a.left < b.right and b.left < a.right }
 
-fn is_within_width(mark: Rect, cover: Rect) -> Bool {
-  cover.left <= mark.left and mark.right <= cover.right
+fn is_just_above_or_below(mark: Rect, part: Rect, thickness: Thickness) -> Bool {
+  gap = max(part.top - mark.bottom, mark.top - part.bottom)
+  shares_columns(mark, part) and 0 <= gap <= thickness / 2
 }
 
-// Whether a mark that's as flat as an accent but wider is just above or below one of the parts.
+// Whether a mark that's as flat as an accent but wider is near one of a cover's parts.
 fn is_underscore(mark: Rect, parts: [Rect], thickness: Thickness) -> Bool {
-  is_low(mark, thickness) and mark.width() > thickness and parts.any(part => {
-    gap = max(part.top - mark.bottom, mark.top - part.bottom)
-    shares_columns(mark, part) and 0 <= gap <= thickness / 2
-  })
+  is_low(mark, thickness)
+    and mark.width() > thickness
+    and parts.any(part => is_just_above_or_below(mark, part, thickness))
 }
 
 // A mark that's level with whole letters above or below the box belongs to the next line of print,
@@ -197,7 +197,7 @@ pub fn widen(
   for mark in around.marks {
     if mark.is_touching { continue }
     bounds = bounds_of(mark.runs)
-    if is_within_width(bounds, cover) and is_underscore(bounds, parts, thickness) {
+    if bounds.is_within_width_of(cover) and is_underscore(bounds, parts, thickness) {
       underscores.push(mark)
     } else {
       loose.push(mark)
@@ -232,7 +232,7 @@ pub fn widen(
         has_tips = true
         over_dots[at] = over_dots[at].joined(dot)
       } else if is_low(dot, thickness)
-          and is_within_width(dot, cover)
+          and dot.is_within_width_of(cover)
           and not setting.dots_an_i(dot, box) {
         suspects.push(dot)
       }
@@ -252,4 +252,30 @@ pub fn widen(
       if without(runs_of(suspects), over_dots).is_empty() { :has_tips } else { :has_stray_mark }
     },
   }
+}
+
+// The bounds within `window` of each mark that may belong to the words under `shape`: the tips, and
+// the dots and low marks that are near it or a tip. Only the dot of an i is taken for other print.
+pub fn marks_of_hidden_words(
+  window: Rect,
+  shape: [Rect],
+  around: Surroundings,
+  page: Rect,
+  thickness: Thickness,
+) -> List<Rect> {
+  var tips = List<Rect>(), loose = List<Mark>()
+  for mark in around.marks {
+    inside = mark.runs.filter_map(run => run.intersection(window))
+    if inside.is_empty() { continue }
+    if mark.is_touching { tips.push(bounds_of(inside)) } else { loose.push(mark) }
+  }
+
+  (setting, parts) = (setting_of(loose, page, thickness), tips + shape)
+  small = loose.map(mark => bounds_of(mark.runs)).filter(mark => {
+    (is_low(mark, thickness) or is_dot_sized(mark, thickness)) and parts.any(part => {
+      is_just_above_or_below(mark, part, thickness) and not setting.dots_an_i(mark, part)
+    })
+  })
+
+  tips + small.filter_map(mark => mark.intersection(window))
 }

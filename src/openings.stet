@@ -1,0 +1,97 @@
+// Cuts the kept openings of a stroke out of its final cover, so that their words can be read.
+import ./geometry { Rect, bounds_of, is_covered }
+import ./ink { Surroundings, rim_width }
+import ./shades { share_a_pixel }
+import ./strokes { Thickness }
+import ./widening { marks_of_hidden_words }
+
+// The parts of `area` that are above, below and beside a hole that overlaps it.
+fn pieces_around(area: Rect, hole: Rect) -> List<Rect> {
+  require area.overlaps(hole)
+  claim every x: Int, y: Int {
+    is_covered(result, x, y) == (is_covered([area], x, y) and not is_covered([hole], x, y))
+  }
+
+  var pieces = List<Rect>()
+  middle = Rect { ..area, top: max(area.top, hole.top), bottom: min(area.bottom, hole.bottom) }
+  if area.top < hole.top { pieces.push(Rect { ..area, bottom: hole.top }) }
+  if area.left < hole.left { pieces.push(Rect { ..middle, right: hole.left }) }
+  if hole.right < area.right { pieces.push(Rect { ..middle, left: hole.right }) }
+  if hole.bottom < area.bottom { pieces.push(Rect { ..area, top: hole.bottom }) }
+  pieces
+}
+
+fn cut_hole(edit rects: List<Rect>, hole: Rect) {
+  claim every x: Int, y: Int {
+    is_covered(rects, x, y) == (is_covered(old rects, x, y) and not is_covered([hole], x, y))
+  }
+
+  pieces = rects.filter(area => area.overlaps(hole)).flat_map(area => pieces_around(area, hole))
+  rects.retain(area => not area.overlaps(hole))
+  rects.append(pieces)
+}
+
+fn minus(take rects: List<Rect>, holes: [Rect]) -> List<Rect> {
+  claim every x: Int, y: Int {
+    is_covered(result, x, y) == (is_covered(old rects, x, y) and not is_covered(holes, x, y))
+  }
+
+  for hole in holes { cut_hole(edit rects, hole) }
+  rects
+}
+
+fn with_margin(rects: [Rect], page: Rect, thickness: Thickness) -> List<Rect> {
+  rects.map(area => area.grown(rim_width(thickness), page))
+}
+
+// A band along the whole of the nearest side, since a bump would show where a tall letter is.
+fn band_over(mark: Rect, opening: Rect) -> Rect {
+  bands = [
+    Rect { ..opening, bottom: mark.bottom },
+    Rect { ..opening, top: mark.top },
+    Rect { ..opening, right: mark.right },
+    Rect { ..opening, left: mark.left },
+  ]
+  bands.min_by(band => if band.width() == opening.width() { band.height() } else { band.width() })
+    else panic("there are four")
+}
+
+// What's left of an opening, once the cover has its margin and is widened over the ink there.
+fn clear_part(
+  opening: [Rect],
+  shape: [Rect],
+  around: Surroundings,
+  page: Rect,
+  thickness: Thickness,
+) -> List<Rect> {
+  // A mark that's just outside a notch's mouth has its margin inside.
+  window = bounds_of(opening).grown(rim_width(thickness), page)
+  bands = marks_of_hidden_words(window, shape, around, page, thickness)
+    .map(mark => band_over(mark, window))
+  minus(opening, with_margin(bands + shape, page, thickness))
+}
+
+// `shape` is exactly the cover's pixels, and `boxes` are widened over them.
+pub fn with_openings_cut(
+  boxes: [Rect],
+  openings: [List<Rect>],
+  shape: [Rect],
+  around: Surroundings,
+  page: Rect,
+  thickness: Thickness,
+) -> List<Rect> {
+  minus(boxes, openings.flat_map(opening => clear_part(opening, shape, around, page, thickness)))
+}
+
+// Whether the boxes take more of the openings than the margin around `shape`.
+pub fn cuts_into(
+  openings: [Rect],
+  boxes: [Rect],
+  shape: [Rect],
+  page: Rect,
+  thickness: Thickness,
+) -> Bool {
+  bounds = bounds_of(boxes)
+  near = openings.filter(part => part.overlaps(bounds))
+  not near.is_empty() and share_a_pixel(minus(near, with_margin(shape, page, thickness)), boxes)
+}
