@@ -21,14 +21,21 @@ fn pieces_around(area: Rect, hole: Rect) -> List<Rect> {
   pieces
 }
 
-fn cut_hole(edit rects: List<Rect>, hole: Rect) {
+fn with_hole(rects: [Rect], hole: Rect) -> List<Rect> {
   claim every x: Int, y: Int {
-    is_covered(rects, x, y) == (is_covered(old rects, x, y) and not is_covered([hole], x, y))
+    is_covered(result, x, y) == (is_covered(rects, x, y) and not is_covered([hole], x, y))
   }
 
-  pieces = rects.filter(area => area.overlaps(hole)).flat_map(area => pieces_around(area, hole))
-  rects.retain(area => not area.overlaps(hole))
-  rects.append(pieces)
+  var rest = List<Rect>()
+  for at, area in rects {
+    invariant every x: Int, y: Int {
+      is_covered(rest, x, y) == (is_covered(rects[..at], x, y) and not is_covered([hole], x, y))
+    }
+
+    if area.overlaps(hole) { rest.append(pieces_around(area, hole)) } else { rest.push(area) }
+  }
+
+  rest
 }
 
 fn minus(take rects: List<Rect>, holes: [Rect]) -> List<Rect> {
@@ -36,7 +43,10 @@ fn minus(take rects: List<Rect>, holes: [Rect]) -> List<Rect> {
     is_covered(result, x, y) == (is_covered(old rects, x, y) and not is_covered(holes, x, y))
   }
 
-  for hole in holes { cut_hole(edit rects, hole) }
+  for hole in holes {
+    if rects.any(area => area.overlaps(hole)) { rects = with_hole(rects, hole) }
+  }
+
   rects
 }
 
@@ -64,11 +74,24 @@ fn clear_part(
   page: Rect,
   thickness: Thickness,
 ) -> List<Rect> {
+  claim every x: Int, y: Int {
+    if is_covered(result, x, y) { is_covered(opening, x, y) }
+  }
+
   // A mark that's just outside a notch's mouth has its margin inside.
   window = bounds_of(opening).grown(rim_width(thickness), page)
   bands = marks_of_hidden_words(window, shape, around, page, thickness)
     .map(mark => band_over(mark, window))
   minus(opening, with_margin(bands + shape, page, thickness))
+}
+
+// Whether all that was covered still is, apart from the openings.
+pub spec fn only_opens(before: [Rect], after: [Rect], openings: [List<Rect>]) -> Bool {
+  every x: Int, y: Int {
+    if is_covered(before, x, y) {
+      is_covered(after, x, y) or any opening in openings { is_covered(opening, x, y) }
+    }
+  }
 }
 
 // `shape` is exactly the cover's pixels, and `boxes` are widened over them.
@@ -80,6 +103,8 @@ pub fn with_openings_cut(
   page: Rect,
   thickness: Thickness,
 ) -> List<Rect> {
+  claim only_opens(boxes, result, openings)
+
   minus(boxes, openings.flat_map(opening => clear_part(opening, shape, around, page, thickness)))
 }
 

@@ -7,7 +7,7 @@ import ./gaps { kept_openings, with_bites_filled, with_gaps_filled }
 import ./geometry { Rect, bounds_of, is_beside, is_covered }
 import ./ink { Outline, Surroundings, final_threshold, is_touched, surroundings_of }
 import ./inspection { Inspection, inspect, is_flat }
-import ./openings { cuts_into, with_openings_cut }
+import ./openings { cuts_into, only_opens, with_openings_cut }
 import ./page {
   Page, Rows, agree_outside, color_planes, has_only_colors_of, is_all_opaque, is_opaque_at,
   is_unseen_at, sample_at,
@@ -174,6 +174,7 @@ fn judge(
 // A draft's pixels, less its kept openings, and what's around those.
 data Walls { shape: List<Rect>, around: Surroundings }
 
+// It's empty if the page has no kept openings.
 fn walls_of(
   drafts: [Draft],
   outlines: [Outline],
@@ -182,6 +183,7 @@ fn walls_of(
   kept: [Rect],
   thickness: Thickness,
 ) -> List<Walls> {
+  if drafts.all(draft => draft.openings.is_empty()) { return [] }
   open = List.filled_by(drafts.size, at => {
     draft = drafts[at]
     var shape = stacked(without(runs_of(draft.shape), draft.openings.flatten()))
@@ -195,39 +197,42 @@ fn walls_of(
   List.filled_by(drafts.size, at => Walls { shape: open[at].shape, around: around[at] })
 }
 
+// A listed area stays the first box, in one piece.
+fn Draft.cut_open(
+  self,
+  boxes: [Rect],
+  walls: Walls,
+  page: Rect,
+  thickness: Thickness,
+) -> List<Rect> {
+  claim every area: Rect {
+    if starts_with_area(self, area) and boxes.size > 0 and boxes[0].contains(area) {
+      result.size > 0 and result[0].contains(area)
+    }
+  }
+
+  claim only_opens(boxes, result, @openings)
+
+  cut = with_openings_cut(boxes, @openings, walls.shape, walls.around, page, thickness)
+  if @line is none or cut == boxes { cut } else { @shape[..1] + cut }
+}
+
 // Cuts a cover's kept openings out of it. `openings` are those of all the covers, since one can be
 // widened into another's.
 fn opened(
   cover: Cover,
   draft: Draft,
-  walls: Walls,
+  walls: read Walls?,
   openings: [Rect],
   page: Rect,
   thickness: Thickness,
 ) -> Cover {
-  claim result == Cover { ..cover, boxes: result.boxes, cuts_into_kept: result.cuts_into_kept }
-  claim if cover.is_safe() { result == cover }
-  claim every area: Rect {
-    if starts_with_area(draft, area) and cover.boxes.size > 0 and cover.boxes[0].contains(area) {
-      result.boxes.size > 0 and result.boxes[0].contains(area)
-    }
-  }
+  claim only_opens(cover.boxes, result.boxes, draft.openings)
 
-  // Nothing is uncovered but the openings.
-  claim every x: Int, y: Int {
-    if is_covered(cover.boxes, x, y) {
-      is_covered(result.boxes, x, y) or any opening in draft.openings { is_covered(opening, x, y) }
-    }
-  }
-
+  found = walls else return cover
   if cover.is_safe() { return cover }
-  var boxes =
-    with_openings_cut(cover.boxes, draft.openings, walls.shape, walls.around, page, thickness)
-
-  // A listed area stays the first box, in one piece.
-  if draft.line is not none and boxes != cover.boxes { boxes.insert(0, draft.shape[0]) }
-  cuts_into_kept = cuts_into(openings, boxes, walls.shape, page, thickness)
-  Cover { ..cover, boxes, cuts_into_kept }
+  boxes = draft.cut_open(cover.boxes, found, page, thickness)
+  Cover { ..cover, boxes, cuts_into_kept: cuts_into(openings, boxes, found.shape, page, thickness) }
 }
 
 fn outlines_of(drafts: [Draft], inspections: [Inspection]) -> List<Outline> {
@@ -248,21 +253,12 @@ fn covers_on(page: Page, areas: [Area], thickness: Thickness) -> List<Cover> {
   drafts = draft_covers(areas, tones, thickness)
   inspections = inspect_each(page, drafts)
   outlines = outlines_of(drafts, inspections)
-  (bounds, kept, openings) = (page.bounds(), kept_rects(areas), openings_of(drafts))
-  walls: List<Walls> = if openings.is_empty() {
-    []
-  } else {
-    walls_of(drafts, outlines, tones, bounds, kept, thickness)
-  }
-
-  around = surroundings_of(tones, bounds, outlines, thickness, kept)
+  (kept, openings) = (kept_rects(areas), openings_of(drafts))
+  walls = walls_of(drafts, outlines, tones, page.bounds(), kept, thickness)
+  around = surroundings_of(tones, page.bounds(), outlines, thickness, kept)
   List.filled_by(drafts.size, at => {
-    cover = judge(bounds, drafts[at], inspections[at], around[at], thickness)
-    if openings.is_empty() {
-      cover
-    } else {
-      opened(cover, drafts[at], walls[at], openings, bounds, thickness)
-    }
+    cover = judge(page.bounds(), drafts[at], inspections[at], around[at], thickness)
+    opened(cover, drafts[at], walls.get(at), openings, page.bounds(), thickness)
   })
 }
 

@@ -33,12 +33,16 @@ pub fn covers_ignore_listed(
   (outlines, other_outlines) = (outlines_of(drafts, ones), outlines_of(drafts, others))
   prove outlines == other_outlines
   around = surroundings_of(tones, a.bounds(), outlines, thickness, kept_rects(areas))
+  walls = walls_of(drafts, outlines, tones, a.bounds(), kept_rects(areas), thickness)
+  openings = openings_of(drafts)
   prove every at in 0..first.size {
-    first[at] == judge(a.bounds(), drafts[at], ones[at], around[at], thickness)
+    cover = judge(a.bounds(), drafts[at], ones[at], around[at], thickness)
+    first[at] == opened(cover, drafts[at], walls.get(at), openings, a.bounds(), thickness)
   }
 
   prove every at in 0..first.size {
-    second[at] == judge(a.bounds(), drafts[at], others[at], around[at], thickness)
+    cover = judge(a.bounds(), drafts[at], others[at], around[at], thickness)
+    second[at] == opened(cover, drafts[at], walls.get(at), openings, a.bounds(), thickness)
   }
 
   prove every at in 0..first.size {
