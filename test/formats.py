@@ -52,7 +52,7 @@ def check(width, height, depth, color_type, interlaced, has_table):
     Path("areas").write_text(f"{listed}keep 0 0 {width} {height} page.png\n")
     command = [os.environ["PROGRAM"], "fix", "page.png", "-a", "areas", "-o", name]
     run = subprocess.run(command, capture_output=True, text=True)
-    assert run.returncode == int("Ink runs on" in run.stdout) and not run.stderr, (name, run)
+    assert run.returncode == int("Look there" in run.stdout) and not run.stderr, (name, run)
 
     # The sheet outlines the kept area first, and then the final covers.
     outlines = re.findall(r'<rect x="(\d+)" y="(\d+)" width="(\d+)" height="(\d+)"',
