@@ -169,6 +169,11 @@ fn fix_page(job: Job) -> (Findings, List<u8>) {
     }
   }
 
+  // The erased pixels that were found are reported.
+  claim if succeeds {
+    any redaction.examine(_, _, _, _) returned found { found.erased == result.0.erased }
+  }
+
   // Those covers take in every area that the job lists to be hidden.
   claim if succeeds { hides_listed(result.0, job.areas) }
 

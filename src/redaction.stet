@@ -16,7 +16,9 @@ import ./picture { Picture }
 import ./runs { runs_of, without }
 import ./shades { Patch, Shade, gray_tone, overlap, settle_shades, spares_islands }
 import ./strokes { Thickness, dark_threshold, default_thickness, find_strokes, trimmed }
-import ./tones { covered, erased_outside, tones_ignore_listed, tones_of }
+import ./tones {
+  covered, erased_outside, has_opaque_paper, is_erased_at, is_inside, tones_ignore_listed, tones_of,
+}
 import ./widening { widen }
 
 part proofs/redaction
@@ -118,11 +120,26 @@ fn draft_covers(areas: [Area], tones: Rows, thickness: Thickness) -> List<Draft>
   // The listed ones come first, in order, and only a `gray` area's is gray.
   claim follows_list(result, areas.filter(area => area.action != :keep))
 
+  // None is merged unless a stroke sticks out of the gray areas.
+  claim if any draft in result { draft.shade == :merged } {
+    any stroke in find_strokes(tones, thickness, hidden_rects(areas), kept_rects(areas)) {
+      sticks_out(
+        stroke,
+        areas.filter(area => area.action == :gray).map(area => area.rect),
+        thickness,
+      )
+    }
+  }
+
   (listed, kept) = (hidden_rects(areas), kept_rects(areas))
   dark_below = dark_threshold(tones)
   grays = areas.filter(area => area.action == :gray).map(area => area.rect)
   var drafts = areas.filter(area => area.is_hidden()).map(draft_listed)
-  for runs in find_strokes(tones, thickness, listed, kept) {
+  strokes = find_strokes(tones, thickness, listed, kept)
+  for runs in strokes {
+    invariant (any stroke in strokes { sticks_out(stroke, grays, thickness) })
+      or every draft in drafts { draft.shade != :merged }
+
     stroke = draft_stroke(runs, listed, kept, tones, dark_below, thickness)
     match listed.find_where(area => stroke.shape.any(part => part.overlaps(area))) {
       some(at) => {
@@ -334,6 +351,18 @@ pub fn examine(page_name: Str, picture: Picture, areas: [Area], chosen: Thicknes
   // Every area that's listed to be hidden lies within a final cover.
   claim if succeeds { hides_listed(result, areas) }
 
+  // On opaque paper, each erased pixel is in an area or a final cover, or else it's reported.
+  claim if succeeds and has_opaque_paper(picture.page, hidden_rects(areas)) {
+    every x: Int, y: Int {
+      if is_erased_at(picture.page, x, y) {
+        is_covered(hidden_rects(areas), x, y)
+          or is_covered(kept_rects(areas), x, y)
+          or (any cover in result.covers { is_covered(cover.boxes, x, y) })
+          or is_inside(result.erased, x, y)
+      }
+    }
+  }
+
   claim if succeeds { keeps_gray_from_black(result.covers) }
   claim if succeeds { has_listed_shades(result.covers, areas) }
 
@@ -453,7 +482,7 @@ pub spec fn are_same_covers(a: [Cover], b: [Cover]) -> Bool {
 // Marks the covers that ink touches on the page as it's written. Widening can bring a cover up to
 // print that was clear of it, and flattening changes what looks like ink.
 pub fn reexamine(findings: Findings, fixed: Page) -> Findings {
-  claim are_same_covers(findings.covers, result.covers)
+  claim are_same_covers(findings.covers, result.covers) and result.erased == findings.erased
 
   // Unless a cover is marked, each pixel beside it is in a final cover, or too light to be ink.
   claim every cover in result.covers {

@@ -126,9 +126,31 @@ pub fn tones_of(page: Page, listed: [Rect] = []) -> Rows {
   seen_through(tones, alphas, count_unlisted(page.bounds(), listed))
 }
 
+pub spec fn is_inside(bounds: Rect?, x: Int, y: Int) -> Bool {
+  bounds is some(area) and is_covered([area], x, y)
+}
+
+// Whether a pixel is more than half transparent.
+pub spec fn is_erased_at(page: Page, x: Int, y: Int) -> Bool {
+  0 <= channel_at(page, :alpha, x, y) <= 127
+}
+
+pub spec fn has_opaque_paper(page: Page, listed: [Rect]) -> Bool {
+  alphas_of(page, listed) is some(alphas)
+    and is_mostly_opaque(alphas, count_unlisted(page.bounds(), listed))
+}
+
 fn bounds_of_erased(alphas: Rows) -> Rect? {
+  claim every x: Int, y: Int {
+    if 0 <= sample_at(alphas, x, y) <= 127 { is_inside(result, x, y) }
+  }
+
   var bounds: Rect? = none
   for y, row in alphas {
+    invariant every x: Int, above: Int {
+      if above < y and 0 <= sample_at(alphas, x, above) <= 127 { is_inside(bounds, x, above) }
+    }
+
     if count_erased(row) == 0 { continue }
     left = row.find_where(alpha => alpha < half_opaque) else panic("one was counted")
     last = row.find_last_where(alpha => alpha < half_opaque) else panic("one was counted")
@@ -142,6 +164,14 @@ fn bounds_of_erased(alphas: Rows) -> Rect? {
 // lighter than off-white paper, so they can spell out what was erased. A page whose paper is
 // transparent has none.
 pub fn erased_outside(page: Page, listed: [Rect], excused: [Rect]) -> Rect? {
+  claim if has_opaque_paper(page, listed) {
+    every x: Int, y: Int {
+      if is_erased_at(page, x, y) {
+        is_covered(listed, x, y) or is_covered(excused, x, y) or is_inside(result, x, y)
+      }
+    }
+  }
+
   var alphas = try alphas_of(page, listed)
   if not is_mostly_opaque(alphas, count_unlisted(page.bounds(), listed)) { return none }
   fill(edit alphas, excused, opaque)
