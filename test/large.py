@@ -95,3 +95,39 @@ BARS = [bytes(10110) + WHITE[10110:], b"\x60" * 10010 + WHITE[10010:]]
 fixed = [BARS[y // 200 % 2] if y % 200 < 20 else WHITE for y in range(10000)]
 assert stored_rows(Path("chained/pages/largest.png").read_bytes()) \
     == b"".join(map(difference, fixed, [bytes(15000)] + fixed))
+
+
+def bit_row(*blacks):
+    """A row of the largest page, with black from each start up to each end."""
+    bits = (1 << 15000) - 1
+    for start, end in blacks:
+        bits &= ~(((1 << end - start) - 1) << 15000 - end)
+    return b"\0" + bits.to_bytes(1875, "big")
+
+
+def save_largest(rows, others=()):
+    compressed = zlib.compress(b"".join(rows), 1)
+    Path("largest.png").write_bytes(assemble(15000, 10000, 1, 0, compressed, others=others))
+
+
+# A block with 1,000 kept openings, and an underscore below it. The thickness is 94, and the margin 12.
+LEFTS, TOPS = range(400, 14400, 350), range(400, 9150, 350)
+block, blank = bit_row((200, 14600)), bit_row()
+pierced = bit_row((200, 400), *((x + 200, x + 350) for x in LEFTS), (14400, 14600))
+save_largest([blank] * 200 + [block] * 200 + ([pierced] * 100 + [block] * 250) * 25
+             + [blank] * 20 + [bit_row((500, 900))] * 10 + [blank] * 820)
+Path("areas").write_text("".join(f"keep {x} {y} 200 100 largest.png\n" for x in LEFTS for y in TOPS))
+opened = run("fix", "largest.png", "-a", "areas", "-o", "opened")
+assert opened.returncode == 0, opened
+solid = WHITE[:188] + bytes(14424) + WHITE[14612:]
+pierced = solid[:400] + (bytes(12) + WHITE[:176] + bytes(162)) * 40 + solid[14400:]
+fixed = [WHITE] * 188 + [solid] * 224 + ([pierced] * 76 + [solid] * 274) * 24 + [pierced] * 76 \
+    + [solid] * 304 + [WHITE] * 808
+assert stored_rows(Path("opened/pages/largest.png").read_bytes()) \
+    == b"".join(map(difference, fixed, [bytes(15000)] + fixed))
+
+# Here black is transparent, and two pixels are erased near opposite corners.
+save_largest([blank, bit_row((14998, 14999))] + [blank] * 9997 + [bit_row((0, 1))],
+             [(b"tRNS", bytes(2))])
+erased = run("fix", "largest.png", "-o", "erased")
+assert erased.returncode == 1 and "erased pixels within 0 1 14999 9999 " in erased.stdout, erased
