@@ -911,6 +911,9 @@ test "fix names a letter that was erased from off-white paper, unless it's hidde
       expect said.contains("420 300 4 30") == (list == "")
     }
 
+    outline = `<rect x="420" y="300" width="4" height="30"/>`
+    expect saved("out/review.html").contains(outline) == (list == "")
+    expect not run_command("check page.png -a list.txt").stdout.contains("erased")
     if not list.starts_with("hide") {
       expect saved("out/pages/page.png")
         == white_file(500, 400, [(page.bounds(), 250), (letter, 255)])

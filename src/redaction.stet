@@ -244,6 +244,7 @@ fn opened(
   page: Rect,
   thickness: Thickness,
 ) -> Cover {
+  claim result == Cover { ..cover, boxes: result.boxes, cuts_into_kept: result.cuts_into_kept }
   claim only_opens(cover.boxes, result.boxes, draft.openings)
 
   found = walls else return cover
