@@ -31,7 +31,7 @@
 12. A JPEG is never passed as safe.
 13. Nothing of a JPEG is published but its visible pixels and its resolution.
 14. Nothing beneath a `gray` area survives, any more than beneath a `hide` area.
-15. A list with no `gray` line gives only black covers, and the pages that it gave before `gray`.
+15. A list with no `gray` line gives only black covers.
 16. A stroke that sticks out of my `gray` areas by the thickness is never painted gray.
 17. Keeping an opening uncovers nothing outside it, and no ink in it that touches the cover.
 
@@ -43,8 +43,9 @@ Covers
   outline, the exit codes are the same, and so is all that `check` prints.
 - The final cover of a `gray` area is tone 96 of 255 in every channel, or 24,672 in 16 bits. Every
   other is black. That goes for a cover that was safe in another color too.
-- A `gray` area's final cover is black if it takes in a stroke that has a pixel the thickness or more
-  away from every `gray` area, across or down. The gaps that are filled in a stroke don't count.
+- A `gray` area's final cover is black if it takes in a stroke that has a pixel the thickness or
+  more away from every `gray` area, across or down. The gaps that are filled in a stroke don't
+  count.
 - It's also black if it shares a pixel with a black one, including another that was made black by
   these rules. One that only meets a black one stays gray.
 - The output of `fix` and the review sheet say "painted gray" for each cover that was, and "painted
@@ -73,12 +74,12 @@ Covers
   areas. It doesn't stop a cover from widening into it.
 - A kept opening is a window or a notch that's at least the thickness high, and somewhere over twice
   that wide. It may lead out of the `keep` area by a crack, or sideways past the end of a wall. It's
-  cut out of the final cover but for the margin, with the kept paper outside a notch's mouth, even if
-  the stroke is part of a listed area's cover. That changes nothing that `check` prints.
+  cut out of the final cover but for the margin, with the kept paper outside a notch's mouth, even
+  if the stroke is part of a listed area's cover. That changes nothing that `check` prints.
 - In a kept opening, whatever may be a hidden word's stays covered, with a band along the whole of
-  the nearest side. That's all of any ink that touches the cover, and any dot or low mark within half
-  the thickness above or below, other than the dot of an i. `fix` says to look at any cover that
-  takes more of a kept opening than its margin.
+  the nearest side. That's all of any ink that touches the cover, and any dot or low mark within
+  half the thickness above or below, other than the dot of an i. `fix` says to look at any cover
+  that takes more of a kept opening than its margin.
 - The default thickness is never under 6 pixels or over 255.
 
 Widening
@@ -96,13 +97,13 @@ Widening
 - When `fix` exits with 1, its last line gives each reason that holds, with a count.
 - Dots and accents are covered if they're above or below a cover, within half the thickness. One may
   be as wide as the thickness if it's flat, as a tilde is. Pages are taken to be upright for this.
-- A mark that's at most half the thickness high may be any width, as an underscore is, if it's within
-  the cover's width. Under or over a step, any of it that's more than the thickness away is left, as
-  a stray mark.
+- A mark that's at most half the thickness high may be any width, as an underscore is, if it's
+  within the cover's width. Under or over a step, any of it that's more than the thickness away is
+  left, as a stray mark.
 - A small mark is left if it's level with a letter of the line above and right beside its end, or is
   nearer to a letter under it than to the cover. If it's at most half the thickness high and within
-  the cover's width, it's a stray mark, unless it's about round and over a stem about as wide, as the
-  dot of an i is. A cover with a stray mark is doubtful.
+  the cover's width, it's a stray mark, unless it's about round and over a stem about as wide, as
+  the dot of an i is. A cover with a stray mark is doubtful.
 - Accents beside a cover on a sideways page, and the tips of light print on a dark ground, aren't
   looked for, and there's no warning of them.
 - All the rectangles of one cover grow up and down by the same amount for tips, so that their steps

@@ -23,7 +23,7 @@ refuse an animated PNG. Export a PDF's pages as images first, and convert any ot
 | Exit code | `check` | `fix` |
 |-|-|-|
 | 0 | Nothing doubtful was found. | The pages were written. |
-| 1 | A page isn't safe as it is. | They were written, but ink touches a final cover or runs on from one, so look at the covers that it names. |
+| 1 | A page isn't safe as it is. | They were written, but look at the covers or the erased pixels that it names. Its last line says why. |
 | 2 | An input is wrong or can't be read. | The same, or the folder can't be written. |
 
 ## Listing areas
@@ -38,7 +38,7 @@ from the top left corner, then the page's file name without its folders.
 
 `hide` is always covered, whether or not it's already blacked out. `keep` spares a photo, a logo, a
 square bullet or a heavy headline that would otherwise be taken for an unlisted cover. It also
-spares a word that's walled in by covers, if it takes in the whole opening.
+spares words in an opening or a notch of an unlisted cover, as described below.
 
 `gray` is for your own cuts, so that readers can tell them from the agency's. It's checked and
 widened just as `hide` is, but `fix` paints its cover in tone 96 of 255, even if it was already
@@ -46,9 +46,14 @@ black, and says "painted gray". All other covers are black, so keep the line if 
 again.
 
 **Leave some paper between a gray area and a black cover.** A cover has just one color. So a gray
-one that overlaps a `hide` area's cover or an unlisted one is painted black, and `fix` says so. An
-unlisted stroke that touches the area itself is part of its cover, and turns gray with it. And where
-a gray cover meets a black one, or nearly does, `check` can take them for one doubtful cover.
+one that overlaps a `hide` area's cover or an unlisted one is painted black, and `fix` says so. So
+is one that takes in an unlisted stroke which sticks out of your `gray` areas by the thickness or
+more. And where a gray cover meets a black one, or nearly does, `check` can take them for one
+doubtful cover.
+
+A stroke that sticks out by less is taken for yours and turns gray, even if it was the agency's.
+Between two `gray` areas, that can be a stretch of up to twice the thickness. A bar that's kept, or
+is too thin to be found, is only ink, so a gray cover can be widened over it.
 
 **List everything that you mean to hide.** The search for unlisted covers is a safety net. It finds
 dark strokes and erased patches that are at least 1/160 of the page's longer side thick (about
@@ -63,6 +68,32 @@ a wider area where that matters.
 **Read around each widened cover.** `fix` names any that ink still touches, such as one that cut
 into the line above. But a neighboring letter that's swallowed whole can't be told from a tip, so
 you won't be told of it.
+
+A low mark, such as an underscore or an accent, makes a cover doubtful if it's at most half the
+thickness high, within half the thickness above or below, and within the cover's width. `fix` covers
+it, or if it could as well be the next line's, names the cover. These can still show with no
+warning:
+- A mark that's farther away, or that touches a letter of the next line and so looks like part of
+  it.
+- A higher mark, or one that reaches past the cover's end, unless it's as small as an accent and no
+  other print is by it.
+- A round mark under the cover that's nearer to a stem below it, and so passes for the dot of an i.
+
+**Keep the whole of an opening, with some paper around it.** An opening or a notch stays, but for
+the cover's margin, if it's wholly inside one `keep` area, over twice the thickness wide and at
+least the thickness high. For a notch, take in the ends of both its walls. Any other can be blacked
+out with no warning, though `fix` prints "kept at". And in one that stays:
+- Ink that touches a wall, or a dot or a low mark near one, may be a hidden word's. It stays
+  covered, with a band along that side, which can cut into the kept words. `fix` names the cover.
+- A letter that lies flat against a wall can be taken for part of it, and lost with no warning.
+- Whatever else is there is published, even if it's faint or was meant to be hidden. The cover's
+  edge follows the opening's, so the fixed page can fail `check` if that's ragged.
+
+**Don't erase letters.** Transparent pixels are written white, so on off-white paper more contrast
+shows what was erased. `fix` names the rectangle around any that are more than half transparent and
+outside the final covers and `keep` areas. List a `hide` area over them, and fix the original again.
+It doesn't name pixels that are at least half opaque, or any on a page that's mostly transparent.
+And the fixed page has no transparency left, so `check` passes it though the letters can be read.
 
 **Save each PNG upright first.** An area is refused on a PNG that only its EXIF data turns upright,
 and on a sideways page, accents beside a cover can be left showing with no warning.
@@ -95,21 +126,24 @@ Proved, for every page once it has been decoded, and for the covers that were li
 - A page is only called safe if all its covers are, no pixel is less than opaque, and the PNG reader
   reported no extra data. `check` exits with 0 just when every page that it reports on is safe.
 - `check` never calls a JPEG safe, or any cover on one.
-- Every `hide` or `gray` area lies within a final cover, and widening never uncovers anything.
+- Every `hide` or `gray` area lies within a final cover. Widening never uncovers anything, and
+  cutting out the kept openings that were found uncovers nothing else.
 - Each final cover is black all over or tone 96 all over, whatever was beneath it, even where covers
   overlap.
-- Only a `gray` area's cover can be gray. It is gray unless it overlaps a `hide` area's cover or an
-  unlisted one, directly or through other `gray` areas' covers. This doesn't prove that the agency's
-  bars stay black: one that touches the area, or is a few pixels from it, can become part of its
-  cover and turn gray.
+- Only a `gray` area's cover can be gray. If no stroke on the page is found to stick out of the
+  `gray` areas, it is gray unless it overlaps a `hide` area's cover or an unlisted one, directly or
+  through other `gray` areas' covers. That the agency's bars stay black is only tested.
 - Outside the final covers, every opaque pixel is unchanged, and every one that's at most a
   twentieth opaque is pure white. The fixed page has the original's size and color channels, and no
   alpha or palette.
 - Two pages that differ only inside their `hide` and `gray` areas get final covers of the same
   outlines and colors, as long as the same covers were already solid.
 - A cover is marked as touched if any pixel beside it on the fixed page, outside the final covers,
-  is dark enough to be ink. `fix` exits with 0 just when no cover that it reports on is touched or
-  has ink running on from it. That says nothing of ink that's clear of the cover.
+  is dark enough to be ink. That says nothing of ink that's clear of the cover.
+- On a page that's found to be mostly opaque, each pixel that's more than half transparent is in a
+  final cover, a `keep` area or the rectangle of erased pixels that `fix` reports.
+- `fix` exits with 0 just when it reports no erased pixels, and no cover that's marked as touched,
+  as having ink that runs on or a mark left near it, or as cutting into a kept opening.
 - The covers that `fix` reports are the ones that it painted, and it makes each PNG from the painted
   page.
 - The PDF is made from as many fixed pages as you gave. Each side that's worked out for a sheet is
@@ -125,6 +159,12 @@ Only tested:
   name. The proofs are about the steps, and don't follow a page from your file to the folder.
 - Finding unlisted covers, that a cover takes in its light corners, notches and windows, and that
   the rectangles which replace a stroke hold all of it.
+- Telling whether a stroke sticks out of the `gray` areas, and that it's then painted black.
+- Finding kept openings, that they stay or are named, and that ink which sticks into them is
+  covered.
+- Finding underscores and accents, and telling them from the dot of an i.
+- Telling whether a page is mostly opaque, and that the rectangle of erased pixels is no larger than
+  it has to be.
 - That a `gray` area gets the same outline, exit codes and output from `check` as a `hide` area.
 - That a final cover takes in little else. The proofs set no limit on its size.
 - Finding letter tips. Generated scans of real type, at 100 to 300 dpi, with skew, noise and a
@@ -151,8 +191,6 @@ Not checked:
 - Damage to a JPEG that still decodes, since the format has no checksum. Read the fixed page.
 - A faint mark on the paper beside a cover, or in a large opening in it. That includes the tips of
   very pale print, and of light print on a dark ground.
-- A mark that's clear of a cover and wider than an accent, such as an underscore in an email
-  address. It's left showing, and the cover can still be called safe.
 - Words that were erased to just over a twentieth opaque. A pixel of up to 12/255, or 3276/65535,
   isn't visible and is written white. But at 13/255, black is written as tone 242, which more
   contrast would show. `check` fails any such page.
@@ -170,6 +208,7 @@ seconds to fix. `--pdf` also holds as much memory as the PDF's size, which was 1
 ## The code
 
 src/redaction.stet joins the steps for one page: `strokes` and `gaps` find covers, `inspection`
-tests them, `boxing`, `ink` and `widening` shape the final ones, `shades` picks their colors, and
-`flattening` paints them. src/png/, src/zlib/, src/jpeg/ and src/pdf/ are the file formats, and
-src/proofs/ has the proofs that compare two pages. [NOTES.md](NOTES.md) has the finer rules.
+tests them, `boxing`, `ink` and `widening` shape the final ones, `openings` cuts out what's kept,
+`shades` picks their colors, and `flattening` paints them. src/png/, src/zlib/, src/jpeg/ and
+src/pdf/ are the file formats, and src/proofs/ has the proofs that compare two pages.
+[NOTES.md](NOTES.md) has the finer rules.
