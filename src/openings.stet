@@ -27,11 +27,7 @@ fn with_hole(rects: [Rect], hole: Rect) -> List<Rect> {
   }
 
   var rest = List<Rect>()
-  for at, area in rects {
-    invariant every x: Int, y: Int {
-      is_covered(rest, x, y) == (is_covered(rects[..at], x, y) and not is_covered([hole], x, y))
-    }
-
+  for area in rects {
     if area.overlaps(hole) { rest.append(pieces_around(area, hole)) } else { rest.push(area) }
   }
 

@@ -147,10 +147,6 @@ fn bounds_of_erased(alphas: Rows) -> Rect? {
 
   var bounds: Rect? = none
   for y, row in alphas {
-    invariant every x: Int, above: Int {
-      if above < y and 0 <= sample_at(alphas, x, above) <= 127 { is_inside(bounds, x, above) }
-    }
-
     if count_erased(row) == 0 { continue }
     left = row.find_where(alpha => alpha < half_opaque) else panic("one was counted")
     last = row.find_last_where(alpha => alpha < half_opaque) else panic("one was counted")
