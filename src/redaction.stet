@@ -137,6 +137,8 @@ fn draft_covers(areas: [Area], tones: Rows, thickness: Thickness) -> List<Draft>
   var drafts = areas.filter(area => area.is_hidden()).map(draft_listed)
   strokes = find_strokes(tones, thickness, listed, kept)
   for runs in strokes {
+    // With this step, the proof doesn't need the longer search.
+    invariant follows_list(drafts, areas.filter(area => area.action != :keep))
     invariant (any stroke in strokes { sticks_out(stroke, grays, thickness) })
       or every draft in drafts { draft.shade != :merged }
 
