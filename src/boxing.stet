@@ -1,6 +1,6 @@
 // Fits a few rectangles over a stroke. Its own outline could trace the letters beneath it, and a
 // single box would swallow the text beside a slanted stroke, or the page inside a scanner's border.
-import ./geometry { Rect, bounds_of, include }
+import ./geometry { Rect, bounds_of, clipped, include }
 import ./strokes { Thickness }
 
 // Two halves of a rectangle, and the area that's saved by boxing the runs in each separately.
@@ -76,25 +76,8 @@ pub fn boxes_over(runs: [Rect], thickness: Thickness) -> List<Rect> {
     else => middle_cut(bounds)
   }
 
-  boxes = [cut.first, cut.second].flat_map(half => {
-    boxes_over(runs.filter_map(run => run.intersection(half)), thickness)
-  })
+  boxes = [cut.first, cut.second].flat_map(half => { boxes_over(clipped(runs, half), thickness) })
 
   saving = bounds.area() - boxes.sum(box => box.area())
   if saving >= worthwhile * (boxes.size - 1) { boxes } else { [bounds] }
-}
-
-// Returns the very same pixels, with each stack of equal runs as one rectangle.
-pub fn stacked(runs: [Rect]) -> List<Rect> {
-  var rects = List<Rect>(), latest = Map<(Int, Int), Size>()
-  for run in runs {
-    if latest.get((run.left, run.right)) is some(at) and rects[at].bottom == run.top {
-      rects[at].bottom = run.bottom
-    } else {
-      latest[(run.left, run.right)] = rects.size
-      rects.push(run)
-    }
-  }
-
-  rects
 }

@@ -1,6 +1,6 @@
 import ./drawing { inked_page }
 import ./geometry { rect }
-import ./runs { add_runs }
+import ./runs { add_runs, stacked }
 
 fn runs_of(rects: [Rect]) -> List<Rect> {
   var runs = List<Rect>()

@@ -1,8 +1,7 @@
 // Fills in the light gaps of a stroke. The search only finds what's dark, but a gap may be a letter
 // showing through, so it has to be inspected and painted as part of the cover.
-import ./boxing { stacked }
-import ./geometry { Rect, bounds_of, rect }
-import ./runs { clipped, connected_shapes, joined_across, runs_of, without }
+import ./geometry { Rect, bounds_of, clipped, rect }
+import ./runs { connected_shapes, joined_across, runs_of, stacked, without }
 import ./strokes { Thickness }
 
 fn letter_size(thickness: Thickness) -> Int { 2 * thickness }
@@ -116,7 +115,6 @@ fn openings_in(area: Rect, walls: [Rect], thickness: Thickness) -> List<List<Rec
 // A notch comes with the kept paper outside its mouth, or the margin would put a lid on it.
 pub fn kept_openings(stroke: [Rect], kept: [Rect], thickness: Thickness) -> List<List<Rect>> {
   if stroke.is_empty() or kept.is_empty() { return [] }
-  bounds = bounds_of(stroke)
   runs = with_cracks_filled(stroke, thickness)
   whole = runs_of(runs + windows(runs, kept, thickness))
 
@@ -128,7 +126,7 @@ pub fn kept_openings(stroke: [Rect], kept: [Rect], thickness: Thickness) -> List
 
   sealed = without(whole, kept_cracks.flatten())
   kept.flat_map(area => {
-    walls = clipped(sealed, area.grown(1, area.joined(bounds)))
+    walls = clipped(sealed, area.padded(1))
     if walls.is_empty() { [] } else { openings_in(area, walls, thickness) }
   })
 }

@@ -1,6 +1,6 @@
 // Finds the ink around each cover, which may be parts of the letters beneath it.
 import ./flattening { fill }
-import ./geometry { Rect, bounds_of, is_beside, is_covered, rect }
+import ./geometry { Rect, bounds_of, clipped, is_beside, is_covered, rect }
 import ./page { Rows, sample_at }
 import ./runs { add_runs, connected_shapes, without }
 import ./strokes { Thickness }
@@ -49,8 +49,7 @@ fn ink_threshold(tones: Rows, cover: Rect, window: Rect, kept: [Rect], step: Int
   })
 
   var paper = median_tone(tones, rows)
-  photos =
-    kept.filter(area => not area.contains(cover)).filter_map(area => area.intersection(window))
+  photos = clipped(kept.filter(area => not area.contains(cover)), window)
   if not photos.is_empty() {
     paper = max(paper, median_tone(tones, without(rows, photos)))
   }

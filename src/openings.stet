@@ -1,50 +1,8 @@
 // Cuts the kept openings of a stroke out of its final cover, so that their words can be read.
-import ./geometry { Rect, bounds_of, is_covered }
+import ./geometry { Rect, bounds_of, is_covered, minus, share_a_pixel }
 import ./ink { Surroundings, rim_width }
-import ./shades { share_a_pixel }
 import ./strokes { Thickness }
 import ./widening { marks_of_hidden_words }
-
-// The parts of `area` that are above, below and beside a hole that overlaps it.
-fn pieces_around(area: Rect, hole: Rect) -> List<Rect> {
-  require area.overlaps(hole)
-  claim every x: Int, y: Int {
-    is_covered(result, x, y) == (is_covered([area], x, y) and not is_covered([hole], x, y))
-  }
-
-  var pieces = List<Rect>()
-  middle = Rect { ..area, top: max(area.top, hole.top), bottom: min(area.bottom, hole.bottom) }
-  if area.top < hole.top { pieces.push(Rect { ..area, bottom: hole.top }) }
-  if area.left < hole.left { pieces.push(Rect { ..middle, right: hole.left }) }
-  if hole.right < area.right { pieces.push(Rect { ..middle, left: hole.right }) }
-  if hole.bottom < area.bottom { pieces.push(Rect { ..area, top: hole.bottom }) }
-  pieces
-}
-
-fn with_hole(rects: [Rect], hole: Rect) -> List<Rect> {
-  claim every x: Int, y: Int {
-    is_covered(result, x, y) == (is_covered(rects, x, y) and not is_covered([hole], x, y))
-  }
-
-  var rest = List<Rect>()
-  for area in rects {
-    if area.overlaps(hole) { rest.append(pieces_around(area, hole)) } else { rest.push(area) }
-  }
-
-  rest
-}
-
-fn minus(take rects: List<Rect>, holes: [Rect]) -> List<Rect> {
-  claim every x: Int, y: Int {
-    is_covered(result, x, y) == (is_covered(old rects, x, y) and not is_covered(holes, x, y))
-  }
-
-  for hole in holes {
-    if rects.any(area => area.overlaps(hole)) { rects = with_hole(rects, hole) }
-  }
-
-  rects
-}
 
 fn with_margin(rects: [Rect], page: Rect, thickness: Thickness) -> List<Rect> {
   rects.map(area => area.grown(rim_width(thickness), page))

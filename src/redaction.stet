@@ -1,10 +1,10 @@
 // Examines a page's covers, and makes the page that can be published.
 import ./areas { Area, BadLine, hidden_rects, kept_rects }
-import ./boxing { boxes_over, stacked }
+import ./boxing { boxes_over }
 import ./findings { Cover, Findings }
 import ./flattening { fill, flatten, paint, transparency_of }
 import ./gaps { kept_openings, with_bites_filled, with_gaps_filled }
-import ./geometry { Rect, bounds_of, is_beside, is_covered }
+import ./geometry { Rect, bounds_of, clipped, is_beside, is_covered, is_inside, overlap }
 import ./ink { Outline, Surroundings, final_threshold, is_touched, surroundings_of }
 import ./inspection { Inspection, inspect, is_flat }
 import ./openings { cuts_into, only_opens, with_openings_cut }
@@ -13,11 +13,11 @@ import ./page {
   is_unseen_at, sample_at,
 }
 import ./picture { Picture }
-import ./runs { runs_of, without }
-import ./shades { Patch, Shade, gray_tone, overlap, settle_shades, spares_islands }
+import ./runs { runs_of, stacked, without }
+import ./shades { Patch, Shade, gray_tone, settle_shades, spares_islands }
 import ./strokes { Thickness, dark_threshold, default_thickness, find_strokes, trimmed }
 import ./tones {
-  covered, erased_outside, has_opaque_paper, is_erased_at, is_inside, tones_ignore_listed, tones_of,
+  covered, erased_outside, has_opaque_paper, is_erased_at, tones_ignore_listed, tones_of,
 }
 import ./widening { widen }
 
@@ -103,9 +103,7 @@ fn Draft.absorb(edit self, stroke: Draft) {
 
 // Whether any of the stroke is the thickness or more away from all of the areas.
 fn sticks_out(stroke: [Rect], areas: [Rect], thickness: Thickness) -> Bool {
-  bounds = bounds_of(stroke)
-  near =
-    areas.filter_map(area => area.grown(thickness - 1, area.joined(bounds)).intersection(bounds))
+  near = clipped(areas.map(area => area.padded(thickness - 1)), bounds_of(stroke))
   not without(stroke, near).is_empty()
 }
 

@@ -3,7 +3,6 @@ import ./areas { Action }
 import ./drawing { deepened, draw, filled_page, inked_page }
 import ./geometry { rect }
 import ./png/hints { Hints }
-import ./runs { clipped, runs_of }
 
 fn examined(page: Page, marks: [(Action, Rect)] = [], thickness: Thickness = 8) -> Findings {
   areas = marks.map(((action, area)) => Area { line: 1, action, rect: area, page_name: "a.png" })

@@ -40,7 +40,23 @@ pub fn runs_of(rects: [Rect]) -> List<Rect> {
   joined_across(runs, 0)
 }
 
-// The pixels of `runs` that aren't in any of the rectangles.
+// Returns the very same pixels, with each stack of equal runs as one rectangle.
+pub fn stacked(runs: [Rect]) -> List<Rect> {
+  var rects = List<Rect>(), latest = Map<(Int, Int), Size>()
+  for run in runs {
+    if latest.get((run.left, run.right)) is some(at) and rects[at].bottom == run.top {
+      rects[at].bottom = run.bottom
+    } else {
+      latest[(run.left, run.right)] = rects.size
+      rects.push(run)
+    }
+  }
+
+  rects
+}
+
+// The pixels of `runs` that aren't in any of the rectangles, as runs again. It takes one pass, so
+// it suits shapes of any size. To keep whole rectangles, use `geometry.minus`.
 pub fn without(runs: [Rect], rects: [Rect]) -> List<Rect> {
   cuts = runs_of(rects)
   var rest = List<Rect>(), first = 0
@@ -60,10 +76,6 @@ pub fn without(runs: [Rect], rects: [Rect]) -> List<Rect> {
   }
 
   rest
-}
-
-pub fn clipped(runs: [Rect], area: Rect) -> List<Rect> {
-  runs.filter_map(run => run.intersection(area))
 }
 
 // Groups the runs that touch. Groups are in the order of their first runs.

@@ -1,5 +1,5 @@
 // Chooses the one color that each final cover is painted.
-import ./geometry { Rect }
+import ./geometry { Rect, overlap, share_a_pixel }
 
 // A darkened cover was listed as gray, but is painted black since it overlaps a black one. So is
 // a merged one, since it takes in a stroke that's someone else's.
@@ -10,15 +10,6 @@ pub const gray_tone: u8 = 96
 
 // A final cover, and the shade that it would have by itself.
 pub data Patch { boxes: List<Rect>, shade: Shade }
-
-pub spec fn overlap(first: [Rect], second: [Rect]) -> Bool {
-  any one in first {
-    any other in second {
-      max(one.left, other.left) < min(one.right, other.right)
-        and max(one.top, other.top) < min(one.bottom, other.bottom)
-    }
-  }
-}
 
 // Whether the patches at these indexes all ask for gray, and overlap none but each other.
 spec fn is_gray_island(patches: [Patch], island: [Int]) -> Bool {
@@ -52,12 +43,6 @@ spec fn overlaps_no_gray(patches: [Patch], shades: [Shade], black: Int) -> Bool 
   0 <= black < patches.size and every at in 0..patches.size {
     shades.get(at) != :gray or not overlap(patches[at].boxes, patches[black].boxes)
   }
-}
-
-pub fn share_a_pixel(first: [Rect], second: [Rect]) -> Bool {
-  claim result == overlap(first, second)
-
-  first.any(one => second.any(other => one.overlaps(other)))
 }
 
 // Returns the shade to paint each patch. If a gray one overlapped a black one, one of them would

@@ -1,8 +1,8 @@
 // Finds the dark strokes and boxes on a page. What tells them from print is that a square as thick
 // as the thinnest cover fits inside them, with room for the pinholes that a marker leaves.
-import ./geometry { Rect, bounds_of }
+import ./geometry { Rect, bounds_of, clipped }
 import ./page { Rows }
-import ./runs { add_runs, clipped, connected_shapes, without }
+import ./runs { add_runs, connected_shapes, without }
 import ./tones { paper_tone }
 
 // The thickness of the thinnest cover, in pixels. It's also the scale for every other distance.
@@ -136,10 +136,9 @@ pub fn dark_threshold(tones: Rows) -> u8 { u8(Int(paper_tone(tones)) * 3 / 5) }
 // A square can reach over a pixel or two of paper, and take in the letter beyond. This gives back
 // such paper and print where they're kept.
 pub fn trimmed(stroke: [Rect], kept: [Rect], tones: Rows, dark_below: u8) -> List<Rect> {
-  bounds = bounds_of(stroke)
   loose = kept.flat_map(area => {
     var dark = List<Rect>()
-    for run in clipped(stroke, area.grown(1, area.joined(bounds))) {
+    for run in clipped(stroke, area.padded(1)) {
       mask = tones[run.top][run.left..run.right].map(tone => u8(tone < dark_below))
       add_runs(edit dark, mask, run.left, run.top)
     }

@@ -1,7 +1,7 @@
 // How light each pixel looks. This only guides the search for covers and letter tips. Whether a
 // cover varies is always decided from the page's own samples.
 import ./flattening { fill, is_visible }
-import ./geometry { Rect, include, is_covered }
+import ./geometry { Rect, include, is_covered, is_inside }
 import ./page { Channel, Page, Plane, Rows, agree_outside, opaque, rows_agree_outside, sample_at }
 import ./runs { runs_of }
 
@@ -124,10 +124,6 @@ pub fn tones_of(page: Page, listed: [Rect] = []) -> Rows {
   tones = color_tones(page, listed)
   alphas = alphas_of(page, listed) else return tones
   seen_through(tones, alphas, count_unlisted(page.bounds(), listed))
-}
-
-pub spec fn is_inside(bounds: Rect?, x: Int, y: Int) -> Bool {
-  bounds is some(area) and is_covered([area], x, y)
 }
 
 // Whether a pixel is more than half transparent.

@@ -1,5 +1,5 @@
 // Widens a cover's boxes over the parts of letters that stick out of it.
-import ./geometry { Rect, bounds_of }
+import ./geometry { Rect, bounds_of, clipped }
 import ./ink { Mark, Surroundings, reach, rim_width }
 import ./runs { runs_of, without }
 import ./strokes { Thickness }
@@ -60,11 +60,9 @@ fn is_dot_sized(mark: Rect, thickness: Thickness) -> Bool {
     or (is_low(mark, thickness) and mark.width() <= thickness)
 }
 
-fn shares_columns(a: Rect, b: Rect) -> Bool { a.left < b.right and b.left < a.right }
-
 fn is_just_above_or_below(mark: Rect, part: Rect, thickness: Thickness) -> Bool {
   gap = max(part.top - mark.bottom, mark.top - part.bottom)
-  shares_columns(mark, part) and 0 <= gap <= thickness / 2
+  mark.shares_columns_with(part) and 0 <= gap <= thickness / 2
 }
 
 // Whether a mark that's as flat as an accent but wider is near one of a cover's parts.
@@ -82,7 +80,7 @@ fn Setting.short_of_next_line(self, box: Rect, mark: Rect) -> Rect {
     middle = (letter.top + letter.bottom) / 2
     is_beside_mark = mark.top <= middle < mark.bottom
       and max(letter.left - mark.right, mark.left - letter.right) <= 2 * reach(@thickness)
-    if not is_beside_mark or not shares_columns(letter, box) { continue }
+    if not is_beside_mark or not letter.shares_columns_with(box) { continue }
     if middle < box.top { top = min(top else box.top, letter.bottom) }
     if middle >= box.bottom { bottom = max(bottom else box.bottom, letter.top) }
   }
@@ -118,7 +116,7 @@ fn Setting.follow(self, mark: Mark, boxes: [Rect]) -> (List<Rect>, Bool) {
 
 // Whether a small mark is under the box, and is nearer to the letter that's under it.
 fn is_over_letter(dot: Rect, box: Rect, letter: Rect) -> Bool {
-  shares_columns(letter, dot) and 0 <= letter.top - dot.bottom < dot.top - box.bottom
+  letter.shares_columns_with(dot) and 0 <= letter.top - dot.bottom < dot.top - box.bottom
 }
 
 // Whether a small mark could be a comma of the line above the box, or an accent in the line below.
@@ -141,7 +139,7 @@ fn Setting.dots_an_i(self, dot: Rect, box: Rect) -> Bool {
 // itself, so that gap is measured from the widened box.
 fn Setting.is_near(self, dot: Rect, box: Rect, wider: Rect) -> Bool {
   gap = max(wider.top - dot.bottom, dot.top - box.bottom)
-  gap <= @thickness / 2 and shares_columns(dot, wider)
+  gap <= @thickness / 2 and dot.shares_columns_with(wider)
 }
 
 // Each piece of a mark goes to the nearest box. One that's over the thickness from them all is
@@ -149,9 +147,7 @@ fn Setting.is_near(self, dot: Rect, box: Rect, wider: Rect) -> Bool {
 fn Setting.take_in(self, mark: Mark, boxes: [Rect], edit wider: [Rect]) {
   for at, pieces in pieces_by_box(mark, boxes, @thickness) {
     limit = boxes[at].grown(@thickness, @page)
-    for part in pieces.filter_map(piece => piece.intersection(limit)) {
-      wider[at] = wider[at].joined(part)
-    }
+    for part in clipped(pieces, limit) { wider[at] = wider[at].joined(part) }
   }
 }
 
@@ -265,7 +261,7 @@ pub fn marks_of_hidden_words(
 ) -> List<Rect> {
   var tips = List<Rect>(), loose = List<Mark>()
   for mark in around.marks {
-    inside = mark.runs.filter_map(run => run.intersection(window))
+    inside = clipped(mark.runs, window)
     if inside.is_empty() { continue }
     if mark.is_touching { tips.push(bounds_of(inside)) } else { loose.push(mark) }
   }
@@ -277,5 +273,5 @@ pub fn marks_of_hidden_words(
     })
   })
 
-  tips + small.filter_map(mark => mark.intersection(window))
+  tips + clipped(small, window)
 }
