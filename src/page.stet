@@ -23,11 +23,25 @@ pub data Page { width: Coordinate, height: Coordinate, planes: List<Plane> }
 
 pub fn Page.bounds(self) -> Rect { rect(0, 0, @width, @height) }
 
+pub fn high_bytes(page: Page, channel: Channel) -> read Plane? {
+  page.planes.first_where(plane => plane.channel == channel)
+}
+
 pub const opaque: u8 = 255
 
 // The plane's sample at a pixel, or -1 if there's no such pixel.
 pub spec fn sample_at(rows: [List<u8>], x: Int, y: Int) -> Int {
   if 0 <= y < rows.size and 0 <= x < rows[y].size { rows[y][x] } else { -1 }
+}
+
+// The sample of a channel's first plane, or -1 if there's none.
+pub spec fn channel_at(page: Page, channel: Channel, x: Int, y: Int) -> Int {
+  at = page.planes.find_where(plane => plane.channel == channel) else return -1
+  sample_at(page.planes[at].rows, x, y)
+}
+
+pub spec fn has_channel(page: Page, channel: Channel) -> Bool {
+  page.planes.find_where(plane => plane.channel == channel) is not none
 }
 
 pub spec fn color_planes(page: Page) -> [Plane] {

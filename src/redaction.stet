@@ -1,6 +1,7 @@
 // Examines a page's covers, and makes the page that can be published.
 import ./areas { Area, BadLine, hidden_rects, kept_rects }
 import ./boxing { boxes_over }
+import ./erasures { erased_outside, has_opaque_paper, is_erased_at }
 import ./findings { Cover, Findings }
 import ./flattening { fill, flatten, paint, transparency_of }
 import ./gaps { kept_openings, with_bites_filled, with_gaps_filled }
@@ -16,9 +17,7 @@ import ./picture { Picture }
 import ./runs { runs_of, stacked, without }
 import ./shades { Patch, Shade, gray_tone, settle_shades, spares_islands }
 import ./strokes { Thickness, dark_threshold, default_thickness, find_strokes, trimmed }
-import ./tones {
-  covered, erased_outside, has_opaque_paper, is_erased_at, tones_ignore_listed, tones_of,
-}
+import ./tones { covered, tones_ignore_listed, tones_of }
 import ./widening { widen }
 
 part proofs/redaction

@@ -1,9 +1,9 @@
-// How light each pixel looks. This only guides the search for covers and letter tips. Whether a
-// cover varies is always decided from the page's own samples.
+// How light each pixel looks. Covers and the ink around them are found from these tones, but
+// whether a cover varies is always decided from the page's own samples.
+import ./erasures { alphas_of, count_unlisted, half_opaque, is_mostly_opaque }
 import ./flattening { fill, is_visible }
-import ./geometry { Rect, include, is_covered, is_inside }
-import ./page { Channel, Page, Plane, Rows, agree_outside, opaque, rows_agree_outside, sample_at }
-import ./runs { runs_of }
+import ./geometry { Rect, is_covered }
+import ./page { Channel, Page, Rows, agree_outside, channel_at, has_channel, high_bytes, sample_at }
 
 part proofs/tones
 
@@ -12,11 +12,6 @@ pub const covered: u8 = 255
 
 const lightest: u8 = covered - 1
 const mid_gray = 128
-const half_opaque: u8 = 128
-
-fn high_bytes(page: Page, channel: Channel) -> read Plane? {
-  page.planes.first_where(plane => plane.channel == channel)
-}
 
 simd fn tones_of_gray(grays: [u8]) -> List<u8> { grays.map(gray => min(gray, lightest)) }
 
@@ -27,8 +22,6 @@ simd fn tones_of_color(reds: [u8], greens: [u8], blues: [u8]) -> List<u8> {
     min(u8((77 * u16(reds[x]) + 150 * u16(greens[x]) + 29 * u16(blues[x])) >> 8), lightest)
   })
 }
-
-simd fn count_erased(alphas: [u8]) -> Int { alphas.count(alpha => alpha < half_opaque) }
 
 simd fn apply_alphas(edit tones: [u8], alphas: [u8], erased_is_dark: Bool) {
   require alphas.size == tones.size
@@ -42,16 +35,6 @@ simd fn apply_alphas(edit tones: [u8], alphas: [u8], erased_is_dark: Bool) {
       min(255 - darkness, lightest)
     }
   }
-}
-
-// The sample of a channel's first plane, or -1 if there's none.
-spec fn channel_at(page: Page, channel: Channel, x: Int, y: Int) -> Int {
-  at = page.planes.find_where(plane => plane.channel == channel) else return -1
-  sample_at(page.planes[at].rows, x, y)
-}
-
-spec fn has_channel(page: Page, channel: Channel) -> Bool {
-  page.planes.find_where(plane => plane.channel == channel) is not none
 }
 
 spec fn is_rgb(page: Page) -> Bool {
@@ -88,29 +71,6 @@ fn color_tones(page: Page, listed: [Rect]) -> Rows {
   tones
 }
 
-fn alphas_of(page: Page, listed: [Rect]) -> Rows? {
-  claim (result is not none) == has_channel(page, :alpha)
-  claim if result is some(alphas)
-      and page.planes.find_where(plane => plane.channel == :alpha) is some(at) {
-    alphas.size == page.planes[at].rows.size and every x: Int, y: Int {
-      sample_at(alphas, x, y)
-        == if is_covered(listed, x, y) { 255 } else { channel_at(page, :alpha, x, y) }
-    }
-  }
-
-  var alphas = copy (try high_bytes(page, :alpha)).rows
-  fill(edit alphas, listed, opaque)
-  alphas
-}
-
-fn count_unlisted(page: Rect, listed: [Rect]) -> Int {
-  page.area() - runs_of(listed).sum(run => run.area())
-}
-
-fn is_mostly_opaque(alphas: Rows, unlisted_pixels: Int) -> Bool {
-  alphas.sum(row => count_erased(row)) < unlisted_pixels / 2
-}
-
 // Erasing a patch is a way to cover it, so an erased pixel counts as black. But if most of the page
 // is transparent, that's just its paper.
 fn seen_through(take tones: Rows, alphas: Rows, unlisted_pixels: Int) -> Rows {
@@ -124,50 +84,6 @@ pub fn tones_of(page: Page, listed: [Rect] = []) -> Rows {
   tones = color_tones(page, listed)
   alphas = alphas_of(page, listed) else return tones
   seen_through(tones, alphas, count_unlisted(page.bounds(), listed))
-}
-
-// Whether a pixel is more than half transparent.
-pub spec fn is_erased_at(page: Page, x: Int, y: Int) -> Bool {
-  0 <= channel_at(page, :alpha, x, y) <= 127
-}
-
-pub spec fn has_opaque_paper(page: Page, listed: [Rect]) -> Bool {
-  alphas_of(page, listed) is some(alphas)
-    and is_mostly_opaque(alphas, count_unlisted(page.bounds(), listed))
-}
-
-fn bounds_of_erased(alphas: Rows) -> Rect? {
-  claim every x: Int, y: Int {
-    if 0 <= sample_at(alphas, x, y) <= 127 { is_inside(result, x, y) }
-  }
-
-  var bounds: Rect? = none
-  for y, row in alphas {
-    if count_erased(row) == 0 { continue }
-    left = row.find_where(alpha => alpha < half_opaque) else panic("one was counted")
-    last = row.find_last_where(alpha => alpha < half_opaque) else panic("one was counted")
-    include(edit bounds, Rect { left, top: y, right: last + 1, bottom: y + 1 })
-  }
-
-  bounds
-}
-
-// The rectangle around the erased pixels that are neither listed nor excused. They're written
-// lighter than off-white paper, so they can spell out what was erased. A page whose paper is
-// transparent has none.
-pub fn erased_outside(page: Page, listed: [Rect], excused: [Rect]) -> Rect? {
-  claim if has_opaque_paper(page, listed) {
-    every x: Int, y: Int {
-      if is_erased_at(page, x, y) {
-        is_covered(listed, x, y) or is_covered(excused, x, y) or is_inside(result, x, y)
-      }
-    }
-  }
-
-  var alphas = try alphas_of(page, listed)
-  if not is_mostly_opaque(alphas, count_unlisted(page.bounds(), listed)) { return none }
-  fill(edit alphas, excused, opaque)
-  bounds_of_erased(alphas)
 }
 
 // The tone that a quarter of the light pixels reach, judging by every eighth row. The commonest
