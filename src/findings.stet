@@ -24,10 +24,22 @@ pub fn Cover.is_safe(self) -> Bool {
   @inspection.is_solid() and @edge == :clean and not @is_on_jpeg
 }
 
-// Whether something may still show beside the final cover, or it may have cut into other print.
-pub fn Cover.needs_a_look(self) -> Bool {
-  @edge is :has_stray_mark | :runs_on or @is_touched or @cuts_into_kept
+// A reason to look at a final cover: something may still show beside it, or it may have cut into
+// other print. The exit code of `fix`, its output and the review sheet all follow from these.
+pub type Concern = runs_on | stray_mark | cuts_into_kept | touched
+
+pub fn Cover.has(self, concern: Concern) -> Bool {
+  match concern {
+    :runs_on => @edge == :runs_on
+    :stray_mark => @edge == :has_stray_mark
+    :cuts_into_kept => @cuts_into_kept
+    :touched => @is_touched
+  }
 }
+
+pub fn Cover.concerns(self) -> List<Concern> { Concern.all.filter(concern => @has(concern)) }
+
+pub fn Cover.needs_a_look(self) -> Bool { Concern.all.any(concern => @has(concern)) }
 
 pub data Findings {
   page_name: Text,

@@ -1,5 +1,5 @@
 // Puts findings into words.
-import ./findings { Cover, Findings }
+import ./findings { Concern, Cover, Findings }
 import ./geometry { Rect }
 import ./inspection { Variation }
 
@@ -69,12 +69,43 @@ pub fn headline(findings: Findings) -> Text {
   "{findings.covers.size.with_noun("cover", "covers")}, {doubtful} doubtful"
 }
 
-// Why to look at a cover on the fixed page. Its faults already say if ink runs on.
+// A cover's faults already say if ink runs on or a mark is near, so some of these aren't needed.
+pub data Wording {
+  on_terminal: Str?,  // in the cover's line
+  on_sheet: Str?,     // in the cover's note
+  total: Str,         // in the last line, before the number of covers
+  noun: Str = "cover",
+  place: Int,  // of the total, in the last line
+}
+
+pub fn wording(concern: Concern) -> Wording {
+  match concern {
+    :runs_on => Wording { on_terminal: none, on_sheet: none, total: "Ink runs on from", place: 1 }
+    :stray_mark => Wording {
+      on_terminal: "the mark may still show",
+      on_sheet: none,
+      total: "A mark may be left near",
+      place: 3,
+    }
+    :cuts_into_kept => Wording {
+      on_terminal: "it's widened into a kept opening",
+      on_sheet: "It's widened into a kept opening.",
+      total: "A kept opening is cut into by",
+      place: 4,
+    }
+    :touched => Wording {
+      on_terminal: "ink touches the final cover",
+      on_sheet: "Ink touches the final cover.",
+      total: "Ink touches",
+      noun: "final cover",
+      place: 2,
+    }
+  }
+}
+
+// Why to look at a cover on the fixed page.
 fn advice(cover: Cover) -> Text {
-  var reasons = List<Text>()
-  if cover.edge == :has_stray_mark { reasons.push("the mark may still show") }
-  if cover.cuts_into_kept { reasons.push("it's widened into a kept opening") }
-  if cover.is_touched { reasons.push("ink touches the final cover") }
+  reasons = cover.concerns().filter_map(concern => wording(concern).on_terminal)
   if reasons.is_empty() { "" } else { "; {reasons.join(" and ")}, so look at it" }
 }
 
@@ -99,17 +130,22 @@ pub fn terminal_lines(findings: Findings, is_painted: Bool) -> List<Text> {
   lines
 }
 
+fn total_sentence(start: Str, count: Int, noun: Str) -> Text? {
+  if count == 0 { none } else { "{start} {count.with_noun(noun, "{noun}s")}." }
+}
+
 // A sentence for each reason that someone has to look at the fixed pages.
 pub fn reasons_to_look(pages: [Findings]) -> List<Text> {
   covers = pages.flat_map(findings => findings.covers)
-  counts = [
-    ("Ink runs on from", covers.count(cover => cover.edge == :runs_on), "cover"),
-    ("Ink touches", covers.count(cover => cover.is_touched), "final cover"),
-    ("A mark may be left near", covers.count(cover => cover.edge == :has_stray_mark), "cover"),
-    ("A kept opening is cut into by", covers.count(cover => cover.cuts_into_kept), "cover"),
-    ("There are erased pixels on", pages.count(findings => findings.erased is not none), "page"),
-  ]
-  counts
-    .filter(((_, count, _)) => count > 0)
-    .map(((reason, count, noun)) => "{reason} {count.with_noun(noun, "{noun}s")}.")
+  var sentences = Concern.all.sorted_by(concern => wording(concern).place).filter_map(concern => {
+    words = wording(concern)
+    total_sentence(words.total, covers.count(cover => cover.has(concern)), words.noun)
+  })
+
+  erased = pages.count(findings => findings.erased is not none)
+  if total_sentence("There are erased pixels on", erased, "page") is some(sentence) {
+    sentences.push(sentence)
+  }
+
+  sentences
 }

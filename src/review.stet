@@ -32,11 +32,11 @@ fn note(cover: Cover) -> Html {
   faults = report.cover_faults(cover, with_levels: false).join(", ")
   verdict = if cover.is_safe() { "Already solid." } else { "Replaced: {faults}." }
   paint = if report.painting(cover) is some(how) { " It's {how}." } else { "" }
-  cut = if cover.cuts_into_kept { " It's widened into a kept opening." } else { "" }
-  touch = if cover.is_touched { " Ink touches the final cover." } else { "" }
-  advice = if cover.needs_a_look() { " Look at what's left beside it." } else { "" }
+  reasons = cover.concerns().filter_map(concern => report.wording(concern).on_sheet)
+  why = reasons.map(reason => " {reason}").join("")
+  advice = if cover.needs_a_look() { "{why} Look at what's left beside it." } else { "" }
   """
-    <li><b class="{outcome(cover)}">{verdict}{paint}{cut}{touch}{advice}</b><br>
+    <li><b class="{outcome(cover)}">{verdict}{paint}{advice}</b><br>
     At {report.position(cover.bounds)}, {report.origin(cover)}.</li>
     """
 }
