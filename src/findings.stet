@@ -15,13 +15,14 @@ pub data Cover {
   shade: Shade,
   cuts_into_kept: Bool = false,  // it takes more of a kept opening than its margin
   is_touched: Bool = false,      // by ink on the fixed page, so only `fix` finds this out
-  is_on_jpeg: Bool = false,
 }
 
-pub fn Cover.is_safe(self) -> Bool {
-  claim if result { @inspection.is_solid() and not @is_on_jpeg }
+// Whether its pixels show nothing wrong, so that it keeps its outline. `Findings.passes` says
+// whether it's safe.
+pub fn Cover.is_sound(self) -> Bool {
+  claim if result { @inspection.is_solid() }
 
-  @inspection.is_solid() and @edge == :clean and not @is_on_jpeg
+  @inspection.is_solid() and @edge == :clean
 }
 
 // A reason to look at a final cover: something may still show beside it, or it may have cut into
@@ -53,17 +54,22 @@ pub data Findings {
   is_jpeg: Bool,
 }
 
+// Whether one of the page's covers is safe. A JPEG can hold detail that its pixels don't show.
+pub fn Findings.passes(self, cover: Cover) -> Bool {
+  claim if result { cover.inspection.is_solid() and not @is_jpeg }
+
+  cover.is_sound() and not @is_jpeg
+}
+
 // Whether the page could be published as it was given.
 pub fn Findings.is_safe(self) -> Bool {
   claim result
     == (@transparency == :absent
       and not @has_extra_data
       and not @is_jpeg
-      and every cover in @covers {
-        cover.inspection.is_solid() and cover.edge == :clean and not cover.is_on_jpeg
-      })
+      and every cover in @covers { cover.inspection.is_solid() and cover.edge == :clean })
 
-  @covers.all(cover => cover.is_safe())
+  @covers.all(cover => @passes(cover))
     and @transparency == :absent
     and not @has_extra_data
     and not @is_jpeg

@@ -120,7 +120,7 @@ fn check_page(job: Job) -> Findings {
   claim if succeeds {
     any io.read(_, _) returned file {
       if file.size >= 2 and file[0] == 0xff and file[1] == 0xd8 {
-        not result.is_safe() and every cover in result.covers { not cover.is_safe() }
+        not result.is_safe() and every cover in result.covers { not result.passes(cover) }
       }
     }
   }

@@ -154,7 +154,7 @@ fn draft_covers(areas: [Area], tones: Rows, thickness: Thickness) -> List<Draft>
   drafts
 }
 
-// A cover that's safe keeps its outline, and any other is replaced by its widened boxes.
+// A cover that's sound keeps its outline, and any other is replaced by its widened boxes.
 fn judge(
   page: Rect,
   draft: Draft,
@@ -162,11 +162,11 @@ fn judge(
   around: Surroundings,
   thickness: Thickness,
 ) -> Cover {
-  claim if result.is_safe() { inspection.is_solid() and result.boxes == draft.shape }
+  claim if result.is_sound() { inspection.is_solid() and result.boxes == draft.shape }
   claim result.shade == draft.shade
 
   // Each of the boxes is within the final cover, for an unlisted cover too.
-  claim result.is_safe() or every at in 0..draft.boxes.size {
+  claim result.is_sound() or every at in 0..draft.boxes.size {
     at < result.boxes.size and result.boxes[at].contains(draft.boxes[at])
   }
 
@@ -184,7 +184,7 @@ fn judge(
     shade: draft.shade,
   }
 
-  if cover.is_safe() { Cover { ..cover, boxes: draft.shape } } else { cover }
+  if cover.is_sound() { Cover { ..cover, boxes: draft.shape } } else { cover }
 }
 
 // A draft's pixels, less its kept openings, and what's around those.
@@ -247,7 +247,7 @@ fn opened(
   claim only_opens(cover.boxes, result.boxes, draft.openings)
 
   found = walls else return cover
-  if cover.is_safe() { return cover }
+  if cover.is_sound() { return cover }
   boxes = draft.cut_open(cover.boxes, found, page, thickness)
   Cover { ..cover, boxes, cuts_into_kept: cuts_into(openings, boxes, found.shape, page, thickness) }
 }
@@ -318,7 +318,7 @@ pub fn examine(page_name: Str, picture: Picture, areas: [Area], chosen: Thicknes
   // A cover that's passed as safe was already opaque and all of one color.
   claim if succeeds {
     every cover in result.covers {
-      if cover.is_safe() {
+      if result.passes(cover) {
         every plane in picture.page.planes { is_flat(plane, cover.boxes) }
       }
     }
@@ -338,7 +338,7 @@ pub fn examine(page_name: Str, picture: Picture, areas: [Area], chosen: Thicknes
 
   // A JPEG is never passed as safe, and nor is any cover on it.
   claim if succeeds and picture.is_jpeg {
-    not result.is_safe() and every cover in result.covers { not cover.is_safe() }
+    not result.is_safe() and every cover in result.covers { not result.passes(cover) }
   }
 
   // A page is refused just when it has an area that doesn't fit, or that depends on the viewer.
@@ -403,9 +403,7 @@ pub fn examine(page_name: Str, picture: Picture, areas: [Area], chosen: Thicknes
     page_name,
     bounds: page.bounds(),
     thickness,
-    covers: List.filled_by(covers.size, at => {
-      Cover { ..covers[at], shade: shades[at], is_on_jpeg: picture.is_jpeg }
-    }),
+    covers: List.filled_by(covers.size, at => Cover { ..covers[at], shade: shades[at] }),
     kept,
     transparency,
     erased,

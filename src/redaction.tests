@@ -92,7 +92,7 @@ test "an erased patch is an unlisted cover" {
   var page = filled_page(100, 60, [(:gray, 235), (:alpha, 255)])
   draw(edit page.planes[1], bar, each(0, 1))
   findings = examined(page)
-  expect findings.covers.map(cover => (cover.bounds, cover.is_safe())) == [(bar, false)]
+  expect findings.covers.map(cover => (cover.bounds, findings.passes(cover))) == [(bar, false)]
 }
 
 test "a stroke that's listed too small is one cover, and is covered in full" {
@@ -155,7 +155,8 @@ test "the rules hold at every pixel of a messy page" (seed: u32) {
   var rng = random.new(seed)
   page = messy_page(edit rng)
   listed = List.filled_by(rng.below(3), _ => any_rect(edit rng))
-  covers = examined(page, listed.map(area => (Action.hide, area))).covers
+  findings = examined(page, listed.map(area => (Action.hide, area)))
+  covers = findings.covers
   fixed = redact(page, covers)
   colors = page.planes.count(plane => plane.channel != :alpha)
   expect fixed.planes.size == colors
@@ -167,7 +168,7 @@ test "the rules hold at every pixel of a messy page" (seed: u32) {
       if listed.any(area => area.contains(here)) { expect not over.is_empty() }
       if not over.is_empty() { expect pixel(fixed, x, y).all(sample => sample == 0) }
       if over.is_empty() and is_opaque { expect pixel(fixed, x, y) == before[..colors] }
-      for cover in over.filter(cover => cover.is_safe()) {
+      for cover in over.filter(cover => findings.passes(cover)) {
         expect is_opaque and before == pixel(page, cover.boxes[0].left, cover.boxes[0].top)
       }
     }
@@ -189,7 +190,8 @@ test "a gray margin beside grainy paper doesn't stop a stroke from being found" 
   draw(edit page.planes[0], rect(180, 0, 20, 100), 150)
   draw(edit page.planes[0], bar, 96)
   draw(edit page.planes[0], rect(30, 22, 2, 8), 10)
-  expect examined(page).covers.map(cover => (cover.bounds, cover.is_safe())) == [(bar, false)]
+  findings = examined(page)
+  expect findings.covers.map(cover => (cover.bounds, findings.passes(cover))) == [(bar, false)]
 }
 
 // The margin is a scanner's lid, a desk or a shaded panel. A darker one can be most of the page.
@@ -341,7 +343,7 @@ test "nothing on a JPEG is safe, though it's fixed just as a PNG of its pixels i
   page = inked_page(100, 60, each(List<Rect>(), [bar], [bar, rect(30, 16, 2, 4)]))
   picture = Picture { page, hints: Hints(), has_extra_data: false, is_jpeg: true }
   findings = examine("a.jpg", picture, [], 8)
-  expect not findings.is_safe() and not findings.covers.any(cover => cover.is_safe())
+  expect not findings.is_safe() and not findings.covers.any(cover => findings.passes(cover))
   expect not findings.covers.any(cover => cover.needs_a_look())
   expect redact(page, findings.covers) == redact(page, examined(page).covers)
 }

@@ -18,7 +18,7 @@ fn variation_text(variation: Variation, with_levels: Bool) -> Text {
 }
 
 // The levels are a measurement of what's hidden, so they're only for the reporter's terminal.
-pub fn cover_faults(cover: Cover, with_levels: Bool) -> List<Text> {
+pub fn cover_faults(findings: Findings, cover: Cover, with_levels: Bool) -> List<Text> {
   var faults = cover.inspection.variations.map(variation => variation_text(variation, with_levels))
   if cover.inspection.is_see_through { faults.push("it isn't opaque") }
   match cover.edge {
@@ -28,7 +28,7 @@ pub fn cover_faults(cover: Cover, with_levels: Bool) -> List<Text> {
     :runs_on => faults.push("ink runs on from it into other print")
   }
 
-  if cover.is_on_jpeg { faults.push("it's stored as JPEG") }
+  if findings.is_jpeg { faults.push("it's stored as JPEG") }
   faults
 }
 
@@ -65,7 +65,7 @@ pub fn erasure(area: Rect) -> Text {
 
 pub fn headline(findings: Findings) -> Text {
   if findings.covers.is_empty() { return "no covers" }
-  doubtful = findings.covers.count(cover => not cover.is_safe())
+  doubtful = findings.covers.count(cover => not findings.passes(cover))
   "{findings.covers.size.with_noun("cover", "covers")}, {doubtful} doubtful"
 }
 
@@ -112,8 +112,8 @@ fn advice(cover: Cover) -> Text {
 pub fn terminal_lines(findings: Findings, is_painted: Bool) -> List<Text> {
   var lines: List<Text> = ["{findings.page_name}: {headline(findings)}"]
   for index, cover in findings.covers {
-    faults = cover_faults(cover, with_levels: true).join(", ")
-    verdict = if cover.is_safe() { "safe" } else { "DOUBTFUL: {faults}" }
+    faults = cover_faults(findings, cover, with_levels: true).join(", ")
+    verdict = if findings.passes(cover) { "safe" } else { "DOUBTFUL: {faults}" }
     paint = if is_painted and painting(cover) is some(how) { "; {how}" } else { "" }
     look = if is_painted { advice(cover) } else { "" }
     lines.push(

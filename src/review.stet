@@ -14,29 +14,30 @@ fn outline(area: Rect) -> Html {
     """
 }
 
-fn outcome(cover: Cover) -> Str {
-  if cover.needs_a_look() { "look" } else if cover.is_safe() { "safe" } else { "replaced" }
+fn outcome(findings: Findings, cover: Cover) -> Str {
+  if cover.needs_a_look() { "look" } else if findings.passes(cover) { "safe" } else { "replaced" }
 }
 
 // The number goes inside the cover, where it can't hide anything that the reader should see.
-fn marker(number: Int, cover: Cover, text_size: Int) -> Html {
+fn marker(findings: Findings, number: Int, cover: Cover) -> Html {
+  text_size = findings.bounds.width().ceil_div(60)
   box = cover.boxes.max_by(box => box.area()) else panic("a cover has a box")
   (x, y) = (box.left + box.width() / 2, box.top + box.height() / 2)
   """
-    <g class="{outcome(cover)}">{cover.boxes.map(outline)}
+    <g class="{outcome(findings, cover)}">{cover.boxes.map(outline)}
     <text x="{x}" y="{y}" dy="0.35em" font-size="{text_size}">{number}</text></g>
     """
 }
 
-fn note(cover: Cover) -> Html {
-  faults = report.cover_faults(cover, with_levels: false).join(", ")
-  verdict = if cover.is_safe() { "Already solid." } else { "Replaced: {faults}." }
+fn note(findings: Findings, cover: Cover) -> Html {
+  faults = report.cover_faults(findings, cover, with_levels: false).join(", ")
+  verdict = if findings.passes(cover) { "Already solid." } else { "Replaced: {faults}." }
   paint = if report.painting(cover) is some(how) { " It's {how}." } else { "" }
   reasons = cover.concerns().filter_map(concern => report.wording(concern).on_sheet)
   why = reasons.map(reason => " {reason}").join("")
   advice = if cover.needs_a_look() { "{why} Look at what's left beside it." } else { "" }
   """
-    <li><b class="{outcome(cover)}">{verdict}{paint}{advice}</b><br>
+    <li><b class="{outcome(findings, cover)}">{verdict}{paint}{advice}</b><br>
     At {report.position(cover.bounds)}, {report.origin(cover)}.</li>
     """
 }
@@ -44,7 +45,8 @@ fn note(cover: Cover) -> Html {
 fn section(findings: Findings) -> Html {
   (width, height) = (findings.bounds.width(), findings.bounds.height())
   covers = findings.covers
-  var markers = List.filled_by(covers.size, at => marker(at + 1, covers[at], width.ceil_div(60)))
+  var markers = List.filled_by(covers.size, at => marker(findings, at + 1, covers[at]))
+  cover_notes = covers.map(cover => note(findings, cover))
   var page_notes = List<Html>()
   for area in findings.kept {
     page_notes.push("<p class='kept'>Kept at {report.position(area)}: not searched for covers.</p>")
@@ -65,7 +67,7 @@ fn section(findings: Findings) -> Html {
     <svg viewBox="0 0 {width} {height}" aria-hidden="true">
     <g class="kept">{findings.kept.map(outline)}</g>{markers}</svg>
     </div>
-    <div class="notes"><ol>{covers.map(note)}</ol>{page_notes}</div>
+    <div class="notes"><ol>{cover_notes}</ol>{page_notes}</div>
     </div>
     </section>
     """
