@@ -1,11 +1,38 @@
 // Cuts the kept openings of a stroke out of its final cover, so that their words can be read.
-import ./geometry { Rect, bounds_of, is_covered, minus, share_a_pixel }
-import ./ink { Surroundings, rim_width }
+import ./geometry { Rect, bounds_of, clipped, is_covered, minus, share_a_pixel }
+import ./ink { Mark, Surroundings, rim_width }
+import ./small_marks { is_dot_sized, is_low, print_of }
 import ./strokes { Thickness }
-import ./widening { marks_of_hidden_words }
 
 fn with_margin(rects: [Rect], page: Rect, thickness: Thickness) -> List<Rect> {
   rects.map(area => area.grown(rim_width(thickness), page))
+}
+
+// The bounds within `window` of each mark that may belong to the words under `shape`: the tips, and
+// the small marks that are just above or below it or a tip. A mark that could be either's counts,
+// unlike in widening, since keeping an opening mustn't uncover what may be hidden.
+fn marks_of_hidden_words(
+  window: Rect,
+  shape: [Rect],
+  around: Surroundings,
+  thickness: Thickness,
+) -> List<Rect> {
+  var tips = List<Rect>(), loose = List<Mark>()
+  for mark in around.marks {
+    inside = clipped(mark.runs, window)
+    if inside.is_empty() { continue }
+    if mark.is_touching { tips.push(bounds_of(inside)) } else { loose.push(mark) }
+  }
+
+  // A mark that overlaps a tip's bounds is beside that tip, and not above or below it.
+  (print, parts) = (print_of(loose, thickness), tips + shape)
+  small = loose.map(mark => bounds_of(mark.runs)).filter(mark => {
+    (is_low(mark, thickness) or is_dot_sized(mark, thickness)) and parts.any(part => {
+      print.owner_of(mark, part, with_tips: part) != :other_print and not mark.overlaps(part)
+    })
+  })
+
+  tips + clipped(small, window)
 }
 
 // A band along the whole of the nearest side, since a bump would show where a tall letter is.
@@ -34,8 +61,8 @@ fn clear_part(
 
   // A mark that's just outside a notch's mouth has its margin inside.
   window = bounds_of(opening).grown(rim_width(thickness), page)
-  bands = marks_of_hidden_words(window, shape, around, page, thickness)
-    .map(mark => band_over(mark, window))
+  bands =
+    marks_of_hidden_words(window, shape, around, thickness).map(mark => band_over(mark, window))
   minus(opening, with_margin(bands + shape, page, thickness))
 }
 

@@ -2,6 +2,7 @@
 import ./geometry { Rect, bounds_of, clipped }
 import ./ink { Mark, Surroundings, reach, rim_width }
 import ./runs { runs_of, without }
+import ./small_marks { Print, is_dot_sized, is_low, is_underscore, print_of }
 import ./strokes { Thickness }
 
 // Ink that runs on goes too far to be a letter's tip, or joins the next line of print. Some of it
@@ -31,52 +32,14 @@ fn pieces_by_box(mark: Mark, boxes: [Rect], thickness: Thickness) -> Map<Int, Li
   pieces
 }
 
-// What a cover's boxes are widened against. `letters` are the larger marks that don't touch it, and
-// `stems` are the strokes that come down from their tops.
-data Setting { page: Rect, thickness: Thickness, letters: List<Rect>, stems: List<Rect> }
-
-// They're measured a little way down, which is past a serif.
-fn stems_of(letter: Mark, thickness: Thickness) -> List<Rect> {
-  bounds = bounds_of(letter.runs)
-  row = bounds.top + min(thickness / 2, bounds.height() / 2)
-  letter.runs.filter(run => run.top == row).map(run => Rect { ..run, top: bounds.top })
-}
-
-fn setting_of(loose: [Mark], page: Rect, thickness: Thickness) -> Setting {
-  letters = loose.filter(mark => not is_dot_sized(bounds_of(mark.runs), thickness))
-  Setting {
-    page,
-    thickness,
-    letters: letters.map(letter => bounds_of(letter.runs)),
-    stems: letters.flat_map(letter => stems_of(letter, thickness)),
-  }
-}
-
-fn is_low(mark: Rect, thickness: Thickness) -> Bool { 2 * mark.height() <= thickness }
-
-// A tilde or a circumflex is as wide as a letter, but much flatter.
-fn is_dot_sized(mark: Rect, thickness: Thickness) -> Bool {
-  3 * max(mark.width(), mark.height()) <= 2 * thickness
-    or (is_low(mark, thickness) and mark.width() <= thickness)
-}
-
-fn is_just_above_or_below(mark: Rect, part: Rect, thickness: Thickness) -> Bool {
-  gap = max(part.top - mark.bottom, mark.top - part.bottom)
-  mark.shares_columns_with(part) and 0 <= gap <= thickness / 2
-}
-
-// Whether a mark that's as flat as an accent but wider is near one of a cover's parts.
-fn is_underscore(mark: Rect, parts: [Rect], thickness: Thickness) -> Bool {
-  is_low(mark, thickness)
-    and mark.width() > thickness
-    and parts.any(part => is_just_above_or_below(mark, part, thickness))
-}
+// What a cover's boxes are widened against.
+data Setting { page: Rect, thickness: Thickness, print: Print }
 
 // A mark that's level with whole letters above or below the box belongs to the next line of print,
 // which the marker only grazed. So the box stops at the body of that line.
 fn Setting.short_of_next_line(self, box: Rect, mark: Rect) -> Rect {
   var top: Int? = none, bottom: Int? = none
-  for letter in @letters {
+  for letter in @print.letters {
     middle = (letter.top + letter.bottom) / 2
     is_beside_mark = mark.top <= middle < mark.bottom
       and max(letter.left - mark.right, mark.left - letter.right) <= 2 * reach(@thickness)
@@ -112,34 +75,6 @@ fn Setting.follow(self, mark: Mark, boxes: [Rect]) -> (List<Rect>, Bool) {
   }
 
   (wider, is_whole)
-}
-
-// Whether a small mark is under the box, and is nearer to the letter that's under it.
-fn is_over_letter(dot: Rect, box: Rect, letter: Rect) -> Bool {
-  letter.shares_columns_with(dot) and 0 <= letter.top - dot.bottom < dot.top - box.bottom
-}
-
-// Whether a small mark could be a comma of the line above the box, or an accent in the line below.
-fn Setting.is_on_next_line(self, dot: Rect, box: Rect) -> Bool {
-  @letters.any(letter => {
-    is_comma = letter.bottom <= box.top
-      and letter.top < dot.top < letter.bottom
-      and 3 * (dot.left - letter.right).abs() <= @thickness
-    is_comma or is_over_letter(dot, box, letter)
-  })
-}
-
-// The dot of an i or a j is about round, and its stem is about as wide.
-fn Setting.dots_an_i(self, dot: Rect, box: Rect) -> Bool {
-  dot.width() <= min(3 * (dot.height() + 1) / 2, 2 * @thickness / 3)
-    and @stems.any(stem => stem.width() <= 2 * dot.width() and is_over_letter(dot, box, stem))
-}
-
-// Dots and accents float clear of their letters. One above may belong to a stem that sticks out
-// itself, so that gap is measured from the widened box.
-fn Setting.is_near(self, dot: Rect, box: Rect, wider: Rect) -> Bool {
-  gap = max(wider.top - dot.bottom, dot.top - box.bottom)
-  gap <= @thickness / 2 and dot.shares_columns_with(wider)
 }
 
 // Each piece of a mark goes to the nearest box. One that's over the thickness from them all is
@@ -200,7 +135,7 @@ pub fn widen(
     }
   }
 
-  setting = setting_of(loose, page, thickness)
+  setting = Setting { page, thickness, print: print_of(loose, thickness) }
   var over_tips = boxes.list(), over_other_print = boxes.list()
   var has_tips = around.has_ink_in_rim, runs_on = false
   for mark in around.marks {
@@ -223,14 +158,15 @@ pub fn widen(
   for mark in underscores { setting.take_in(mark, boxes, edit over_dots) }
   for dot in loose.map(mark => bounds_of(mark.runs)).filter(mark => is_dot_sized(mark, thickness)) {
     for at, box in boxes {
-      if not setting.is_near(dot, box, over_tips[at]) { continue }
-      if not setting.is_on_next_line(dot, box) {
-        has_tips = true
-        over_dots[at] = over_dots[at].joined(dot)
-      } else if is_low(dot, thickness)
-          and dot.is_within_width_of(cover)
-          and not setting.dots_an_i(dot, box) {
-        suspects.push(dot)
+      match setting.print.owner_of(dot, box, with_tips: over_tips[at]) {
+        :hidden_word => {
+          has_tips = true
+          over_dots[at] = over_dots[at].joined(dot)
+        }
+        :either => if is_low(dot, thickness) and dot.is_within_width_of(cover) {
+          suspects.push(dot)
+        }
+        :other_print => {}
       }
     }
   }
@@ -248,30 +184,4 @@ pub fn widen(
       if without(runs_of(suspects), over_dots).is_empty() { :has_tips } else { :has_stray_mark }
     },
   }
-}
-
-// The bounds within `window` of each mark that may belong to the words under `shape`: the tips, and
-// the dots and low marks that are near it or a tip. Only the dot of an i is taken for other print.
-pub fn marks_of_hidden_words(
-  window: Rect,
-  shape: [Rect],
-  around: Surroundings,
-  page: Rect,
-  thickness: Thickness,
-) -> List<Rect> {
-  var tips = List<Rect>(), loose = List<Mark>()
-  for mark in around.marks {
-    inside = clipped(mark.runs, window)
-    if inside.is_empty() { continue }
-    if mark.is_touching { tips.push(bounds_of(inside)) } else { loose.push(mark) }
-  }
-
-  (setting, parts) = (setting_of(loose, page, thickness), tips + shape)
-  small = loose.map(mark => bounds_of(mark.runs)).filter(mark => {
-    (is_low(mark, thickness) or is_dot_sized(mark, thickness)) and parts.any(part => {
-      is_just_above_or_below(mark, part, thickness) and not setting.dots_an_i(mark, part)
-    })
-  })
-
-  tips + clipped(small, window)
 }
