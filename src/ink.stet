@@ -10,6 +10,11 @@ import ./tones { covered }
 // touching the cover.
 pub fn rim_width(thickness: Thickness) -> Int { thickness / 8 + 1 }
 
+// A final cover's margin is for ink that's too faint to have been found.
+pub fn with_margin(rects: [Rect], page: Rect, thickness: Thickness) -> List<Rect> {
+  rects.map(area => area.grown(rim_width(thickness), page))
+}
+
 // How far ink is followed from a cover. It's about the size of a letter.
 pub fn reach(thickness: Thickness) -> Int { 2 * thickness }
 

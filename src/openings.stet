@@ -1,12 +1,8 @@
 // Cuts the kept openings of a stroke out of its final cover, so that their words can be read.
 import ./geometry { Rect, bounds_of, clipped, is_covered, minus, share_a_pixel }
-import ./ink { Mark, Surroundings, rim_width }
+import ./ink { Mark, Surroundings, rim_width, with_margin }
 import ./small_marks { is_dot_sized, is_low, print_of }
 import ./strokes { Thickness }
-
-fn with_margin(rects: [Rect], page: Rect, thickness: Thickness) -> List<Rect> {
-  rects.map(area => area.grown(rim_width(thickness), page))
-}
 
 // The bounds within `window` of each mark that may belong to the words under `shape`: the tips, and
 // the small marks that are just above or below it or a tip. A mark that could be either's counts,

@@ -1,14 +1,15 @@
 // Widens a cover's boxes over the parts of letters that stick out of it.
-import ./geometry { Rect, bounds_of, clipped }
-import ./ink { Mark, Surroundings, reach, rim_width }
-import ./runs { runs_of, without }
+import ./geometry { Rect, bounds_of, clipped, minus }
+import ./ink { Mark, Surroundings, reach, rim_width, with_margin }
 import ./small_marks { Print, is_dot_sized, is_low, is_underscore, print_of }
 import ./strokes { Thickness }
 
-// Ink that runs on goes too far to be a letter's tip, or joins the next line of print. Some of it
-// is left showing, so a person has to look at what it is. So is a stray mark, which is near enough
-// to be a hidden letter's, but could as well belong to the next line.
-pub type Edge = clean | has_tips | has_stray_mark | runs_on
+// What was found at a cover's edge. If several of these hold, it's the last of them.
+pub type Edge =
+  | clean           // no ink touches it, and no mark near it is a hidden word's
+  | has_tips        // parts of hidden letters stick out, and the final cover takes them all in
+  | has_stray_mark  // a mark that may be a hidden word's is left showing
+  | runs_on         // ink goes too far to be a tip, or joins the next line, so some is left showing
 
 pub data Widened { boxes: List<Rect>, edge: Edge }
 
@@ -32,8 +33,39 @@ fn pieces_by_box(mark: Mark, boxes: [Rect], thickness: Thickness) -> Map<Int, Li
   pieces
 }
 
-// What a cover's boxes are widened against.
-data Setting { page: Rect, thickness: Thickness, print: Print }
+// What a cover's boxes are widened against. The underscores and dots are those that don't touch it.
+data Setting {
+  page: Rect,
+  thickness: Thickness,
+  underscores: List<Mark>,
+  dots: List<Rect>,
+  print: Print,
+}
+
+// Underscores are left out of the print, or a descender or a dot would take one for the next line.
+// A line that reaches past the cover's end is a rule or an underline.
+fn setting_of(
+  shape: [Rect],
+  boxes: [Rect],
+  marks: [Mark],
+  page: Rect,
+  thickness: Thickness,
+) -> Setting {
+  (cover, parts) = (bounds_of(boxes), boxes + shape)
+  var underscores = List<Mark>(), others = List<Mark>()
+  for mark in marks {
+    if mark.is_touching { continue }
+    bounds = bounds_of(mark.runs)
+    if bounds.is_within_width_of(cover) and is_underscore(bounds, parts, thickness) {
+      underscores.push(mark)
+    } else {
+      others.push(mark)
+    }
+  }
+
+  dots = others.map(mark => bounds_of(mark.runs)).filter(mark => is_dot_sized(mark, thickness))
+  Setting { page, thickness, underscores, dots, print: print_of(others, thickness) }
+}
 
 // A mark that's level with whole letters above or below the box belongs to the next line of print,
 // which the marker only grazed. So the box stops at the body of that line.
@@ -77,6 +109,41 @@ fn Setting.follow(self, mark: Mark, boxes: [Rect]) -> (List<Rect>, Bool) {
   (wider, is_whole)
 }
 
+// Each box is joined with the one in the same place in `others`.
+fn join_each(edit boxes: [Rect], others: [Rect]) {
+  require others.size == boxes.size
+  claim every at in 0..boxes.size {
+    boxes[at].contains((old boxes)[at]) and boxes[at].contains(others[at])
+  }
+
+  for at in 0..boxes.size { boxes[at] = boxes[at].joined(others[at]) }
+}
+
+// A cover's boxes, grown over the ink that touches it. What runs on into other print is kept apart
+// from the tips, since it's neither evened out nor a place to look for dots.
+data Followed { over_tips: List<Rect>, over_other_print: List<Rect>, runs_on: Bool }
+
+fn Setting.follow_touching(self, marks: [Mark], boxes: [Rect]) -> Followed {
+  claim result.over_tips.size == boxes.size and result.over_other_print.size == boxes.size
+  claim every at in 0..boxes.size { result.over_other_print[at].contains(boxes[at]) }
+
+  var over_tips = boxes.list(), over_other_print = boxes.list(), runs_on = false
+  for mark in marks {
+    invariant every at in 0..boxes.size { over_other_print[at].contains(boxes[at]) }
+
+    if not mark.is_touching { continue }
+    (wider, is_whole) = @follow(mark, boxes)
+    if is_whole {
+      join_each(edit over_tips, wider)
+    } else {
+      runs_on = true
+      join_each(edit over_other_print, wider)
+    }
+  }
+
+  Followed { over_tips, over_other_print, runs_on }
+}
+
 // Each piece of a mark goes to the nearest box. One that's over the thickness from them all is
 // left, since there's room for print between.
 fn Setting.take_in(self, mark: Mark, boxes: [Rect], edit wider: [Rect]) {
@@ -86,14 +153,30 @@ fn Setting.take_in(self, mark: Mark, boxes: [Rect], edit wider: [Rect]) {
   }
 }
 
-// Each box is joined with the one in the same place in `others`.
-fn join_each(edit boxes: [Rect], others: [Rect]) {
-  require others.size == boxes.size
-  claim every at in 0..boxes.size {
-    boxes[at].contains((old boxes)[at]) and boxes[at].contains(others[at])
+// Returns the boxes grown over the hidden words' small marks too, and the marks that may be theirs,
+// whether or not they were taken in. A dot doesn't bring in further dots, or a cover would creep
+// across a speckled page.
+fn Setting.take_in_small_marks(self, boxes: [Rect], over_tips: [Rect]) -> (List<Rect>, List<Rect>) {
+  cover = bounds_of(boxes)
+  var wider = over_tips.list(), suspects = @underscores.flat_map(mark => mark.runs)
+  for mark in @underscores { @take_in(mark, boxes, edit wider) }
+  for dot in @dots {
+    for at, box in boxes {
+      match @print.owner_of(dot, box, with_tips: over_tips[at]) {
+        :hidden_word => {
+          wider[at] = wider[at].joined(dot)
+          suspects.push(dot)
+        }
+        // Covering it could cut into the next line, so at most it's reported.
+        :either => if is_low(dot, @thickness) and dot.is_within_width_of(cover) {
+          suspects.push(dot)
+        }
+        :other_print => {}
+      }
+    }
   }
 
-  for at in 0..boxes.size { boxes[at] = boxes[at].joined(others[at]) }
+  (wider, suspects)
 }
 
 // All of a cover's boxes go up and down by the same amount for tips, or their steps would show
@@ -111,6 +194,14 @@ fn even_out(edit wider: [Rect], boxes: [Rect], page: Rect) {
   }
 }
 
+// `suspects` are the small marks that may be a hidden word's, and `wider` are the widened boxes.
+fn edge_of(around: Surroundings, runs_on: Bool, suspects: [Rect], wider: [Rect]) -> Edge {
+  if runs_on { return :runs_on }
+  if not minus(suspects.list(), wider).is_empty() { return :has_stray_mark }
+  is_touched = around.has_ink_in_rim or around.marks.any(mark => mark.is_touching)
+  if is_touched or not suspects.is_empty() { :has_tips } else { :clean }
+}
+
 // `shape` is exactly the cover's pixels, and `boxes` fit over them.
 pub fn widen(
   shape: [Rect],
@@ -123,65 +214,13 @@ pub fn widen(
   claim result.boxes.size == boxes.size
   claim every at in 0..boxes.size { result.boxes[at].contains(boxes[at]) }
 
-  (cover, parts) = (bounds_of(boxes), boxes + shape)
-  var underscores = List<Mark>(), loose = List<Mark>()
-  for mark in around.marks {
-    if mark.is_touching { continue }
-    bounds = bounds_of(mark.runs)
-    if bounds.is_within_width_of(cover) and is_underscore(bounds, parts, thickness) {
-      underscores.push(mark)
-    } else {
-      loose.push(mark)
-    }
-  }
-
-  setting = Setting { page, thickness, print: print_of(loose, thickness) }
-  var over_tips = boxes.list(), over_other_print = boxes.list()
-  var has_tips = around.has_ink_in_rim, runs_on = false
-  for mark in around.marks {
-    invariant every at in 0..boxes.size { over_other_print[at].contains(boxes[at]) }
-
-    if not mark.is_touching { continue }
-    (wider, is_whole) = setting.follow(mark, boxes)
-    if is_whole {
-      has_tips = true
-      join_each(edit over_tips, wider)
-    } else {
-      runs_on = true
-      join_each(edit over_other_print, wider)
-    }
-  }
-
-  // A dot doesn't bring in further dots, or a cover would creep across a speckled page.
-  // A suspect may be a hidden letter's, so it's reported unless the boxes come to hold it.
-  var over_dots = copy over_tips, suspects = underscores.flat_map(mark => mark.runs)
-  for mark in underscores { setting.take_in(mark, boxes, edit over_dots) }
-  for dot in loose.map(mark => bounds_of(mark.runs)).filter(mark => is_dot_sized(mark, thickness)) {
-    for at, box in boxes {
-      match setting.print.owner_of(dot, box, with_tips: over_tips[at]) {
-        :hidden_word => {
-          has_tips = true
-          over_dots[at] = over_dots[at].joined(dot)
-        }
-        :either => if is_low(dot, thickness) and dot.is_within_width_of(cover) {
-          suspects.push(dot)
-        }
-        :other_print => {}
-      }
-    }
-  }
-
-  even_out(edit over_dots, boxes, page)
-  join_each(edit over_dots, over_other_print)
+  setting = setting_of(shape, boxes, around.marks, page, thickness)
+  followed = setting.follow_touching(around.marks, boxes)
+  var (wider, suspects) = setting.take_in_small_marks(boxes, followed.over_tips)
+  even_out(edit wider, boxes, page)
+  join_each(edit wider, followed.over_other_print)
   Widened {
-    // The margin is for ink that's too faint to have been found.
-    boxes: over_dots.map(box => box.grown(rim_width(thickness), page)),
-    edge: if runs_on {
-      :runs_on
-    } else if suspects.is_empty() {
-      if has_tips { :has_tips } else { :clean }
-    } else {
-      if without(runs_of(suspects), over_dots).is_empty() { :has_tips } else { :has_stray_mark }
-    },
+    boxes: with_margin(wider, page, thickness),
+    edge: edge_of(around, followed.runs_on, suspects, wider),
   }
 }
