@@ -1,11 +1,11 @@
 // Examines a page's covers, and makes the page that can be published.
 import ./areas { Area, BadLine, hidden_rects, kept_rects }
-import ./boxing { boxes_over }
+import ./drafts { Draft, draft_covers, starts_with_area }
 import ./erasures { erased_outside, has_opaque_paper, is_erased_at }
 import ./findings { Cover, Findings }
 import ./flattening { fill, flatten, paint, transparency_of }
-import ./gaps { kept_openings, with_bites_filled, with_gaps_filled }
-import ./geometry { Rect, bounds_of, clipped, is_beside, is_covered, is_inside, overlap }
+import ./gaps { with_bites_filled }
+import ./geometry { Rect, bounds_of, is_beside, is_covered, is_inside, overlap }
 import ./ink { Outline, Surroundings, final_threshold, is_touched, surroundings_of }
 import ./inspection { Inspection, inspect, is_flat }
 import ./openings { cuts_into, only_opens, with_openings_cut }
@@ -15,144 +15,12 @@ import ./page {
 }
 import ./picture { Picture }
 import ./runs { runs_of, stacked, without }
-import ./shades { Patch, Shade, gray_tone, settle_shades, spares_islands }
-import ./strokes { Thickness, dark_threshold, default_thickness, find_strokes, trimmed }
+import ./shades { Patch, gray_tone, settle_shades, spares_islands }
+import ./strokes { Thickness, default_thickness }
 import ./tones { covered, tones_ignore_listed, tones_of }
 import ./widening { widen }
 
 part proofs/redaction
-
-// A cover as it was given. `shape` is exactly its pixels, and `boxes` fit over them. Either can
-// reach into its kept openings, which are cut out last.
-data Draft {
-  line: Int?,
-  shape: List<Rect>,
-  boxes: List<Rect>,
-  openings: List<List<Rect>> = [],
-  shade: Shade = :black,
-}
-
-spec fn starts_with_area(draft: Draft, area: Rect) -> Bool {
-  draft.line is not none
-    and draft.shape.first() == area
-    and draft.boxes.size > 0
-    and draft.boxes[0].contains(area)
-}
-
-fn draft_listed(area: Area) -> Draft {
-  shade: Shade = if area.action == :gray { :gray } else { :black }
-  Draft { line: area.line, shape: [area.rect], boxes: [area.rect], shade }
-}
-
-spec fn follows_list(drafts: [Draft], listed: [Area]) -> Bool {
-  drafts.size >= listed.size and every at in 0..drafts.size {
-    if at < listed.size {
-      starts_with_area(drafts[at], listed[at].rect)
-        and if listed[at].action == :gray {
-          drafts[at].shade is :gray | :merged
-        } else {
-          drafts[at].shade == :black
-        }
-    } else {
-      drafts[at].shade == :black
-    }
-  }
-}
-
-// Listed areas that only touch each other are taken exactly as they were listed.
-fn draft_stroke(
-  stroke: [Rect],
-  listed: [Rect],
-  kept: [Rect],
-  tones: Rows,
-  dark_below: u8,
-  thickness: Thickness,
-) -> Draft {
-  bounds = bounds_of(stroke)
-  if without(stroke, listed.filter(area => area.overlaps(bounds))).is_empty() {
-    shape = stacked(stroke)
-    return Draft { line: none, shape, boxes: shape }
-  }
-
-  runs = with_gaps_filled(stroke, kept, thickness)
-  near = kept.filter(area => area.overlaps(bounds))
-  openings = kept_openings(trimmed(stroke, near, tones, dark_below), near, thickness)
-  Draft { line: none, shape: stacked(runs), boxes: boxes_over(runs, thickness), openings }
-}
-
-// Adds a stroke to the cover of a listed area.
-fn Draft.absorb(edit self, stroke: Draft) {
-  claim every area: Rect {
-    if starts_with_area(old self, area) { starts_with_area(self, area) }
-  }
-
-  claim @shade == old @shade
-
-  area = @shape[0]
-  @shape.append(stroke.shape.filter(part => not area.contains(part)))
-  @openings.append(stroke.openings)
-  for box in stroke.boxes {
-    if box.contains(@boxes[0]) {
-      @boxes[0] = box
-    } else if not @boxes[0].contains(box) {
-      @boxes.push(box)
-    }
-  }
-}
-
-// Whether any of the stroke is the thickness or more away from all of the areas.
-fn sticks_out(stroke: [Rect], areas: [Rect], thickness: Thickness) -> Bool {
-  near = clipped(areas.map(area => area.padded(thickness - 1)), bounds_of(stroke))
-  not without(stroke, near).is_empty()
-}
-
-// A stroke that overlaps a listed area becomes part of that cover, since people list areas roughly.
-fn draft_covers(areas: [Area], tones: Rows, thickness: Thickness) -> List<Draft> {
-  claim every area in areas {
-    if area.action != :keep {
-      any draft in result { starts_with_area(draft, area.rect) }
-    }
-  }
-
-  // The listed ones come first, in order, and only a `gray` area's is gray.
-  claim follows_list(result, areas.filter(area => area.action != :keep))
-
-  // None is merged unless a stroke sticks out of the gray areas.
-  claim if any draft in result { draft.shade == :merged } {
-    any stroke in find_strokes(tones, thickness, hidden_rects(areas), kept_rects(areas)) {
-      sticks_out(
-        stroke,
-        areas.filter(area => area.action == :gray).map(area => area.rect),
-        thickness,
-      )
-    }
-  }
-
-  (listed, kept) = (hidden_rects(areas), kept_rects(areas))
-  dark_below = dark_threshold(tones)
-  grays = areas.filter(area => area.action == :gray).map(area => area.rect)
-  var drafts = areas.filter(area => area.is_hidden()).map(draft_listed)
-  strokes = find_strokes(tones, thickness, listed, kept)
-  for runs in strokes {
-    // With this step, the proof doesn't need the longer search.
-    invariant follows_list(drafts, areas.filter(area => area.action != :keep))
-    invariant (any stroke in strokes { sticks_out(stroke, grays, thickness) })
-      or every draft in drafts { draft.shade != :merged }
-
-    stroke = draft_stroke(runs, listed, kept, tones, dark_below, thickness)
-    match listed.find_where(area => stroke.shape.any(part => part.overlaps(area))) {
-      some(at) => {
-        drafts[at].absorb(stroke)
-        if drafts[at].shade == :gray and sticks_out(runs, grays, thickness) {
-          drafts[at].shade = :merged
-        }
-      }
-      none => drafts.push(stroke)
-    }
-  }
-
-  drafts
-}
 
 // A cover that's sound keeps its outline, and any other is replaced by its widened boxes.
 fn judge(
@@ -176,7 +44,7 @@ fn judge(
 
   widened = widen(draft.shape, draft.boxes, around, page, thickness)
   cover = Cover {
-    line: draft.line,
+    line: draft.listed?.line,
     bounds: bounds_of(draft.shape),
     inspection,
     edge: widened.edge,
@@ -205,7 +73,7 @@ fn walls_of(
     var shape = stacked(without(runs_of(draft.shape), draft.openings.flatten()))
 
     // A listed area is a wall, even where it's in an opening.
-    if draft.line is not none { shape.push(draft.shape[0]) }
+    if draft.listed is some(area) { shape.push(area.rect) }
     Outline { ..outlines[at], shape }
   })
 
@@ -214,23 +82,23 @@ fn walls_of(
 }
 
 // A listed area stays the first box, in one piece.
-fn Draft.cut_open(
-  self,
+fn cut_open(
+  draft: Draft,
   boxes: [Rect],
   walls: Walls,
   page: Rect,
   thickness: Thickness,
 ) -> List<Rect> {
   claim every area: Rect {
-    if starts_with_area(self, area) and boxes.size > 0 and boxes[0].contains(area) {
+    if starts_with_area(draft, area) and boxes.size > 0 and boxes[0].contains(area) {
       result.size > 0 and result[0].contains(area)
     }
   }
 
-  claim only_opens(boxes, result, @openings)
+  claim only_opens(boxes, result, draft.openings)
 
-  cut = with_openings_cut(boxes, @openings, walls.shape, walls.around, page, thickness)
-  if @line is none or cut == boxes { cut } else { @shape[..1] + cut }
+  cut = with_openings_cut(boxes, draft.openings, walls.shape, walls.around, page, thickness)
+  if draft.listed is some(area) and cut != boxes { [area.rect] + cut } else { cut }
 }
 
 // Cuts a cover's kept openings out of it. `openings` are those of all the covers, since one can be
@@ -248,7 +116,7 @@ fn opened(
 
   found = walls else return cover
   if cover.is_sound() { return cover }
-  boxes = draft.cut_open(cover.boxes, found, page, thickness)
+  boxes = cut_open(draft, cover.boxes, found, page, thickness)
   Cover { ..cover, boxes, cuts_into_kept: cuts_into(openings, boxes, found.shape, page, thickness) }
 }
 

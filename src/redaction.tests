@@ -1,8 +1,9 @@
 import random
 import ./areas { Action }
 import ./drawing { deepened, draw, filled_page, inked_page }
-import ./geometry { rect }
+import ./geometry { clipped, rect }
 import ./png/hints { Hints }
+import ./strokes { find_strokes }
 
 fn examined(page: Page, marks: [(Action, Rect)] = [], thickness: Thickness = 8) -> Findings {
   areas = marks.map(((action, area)) => Area { line: 1, action, rect: area, page_name: "a.png" })
