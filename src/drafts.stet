@@ -1,20 +1,19 @@
 // Works out which covers a page has, from its list of areas and the strokes that are found on it.
 import ./areas { Area, hidden_rects, kept_rects }
 import ./boxing { boxes_over }
-import ./gaps { kept_openings, with_gaps_filled }
+import ./gaps { with_gaps_filled }
 import ./geometry { Rect, bounds_of, clipped }
 import ./page { Rows }
 import ./runs { stacked, without }
 import ./shades { Shade }
-import ./strokes { Thickness, dark_threshold, find_strokes, trimmed }
+import ./strokes { Thickness, find_strokes }
 
-// A cover as it was given. `shape` is exactly its pixels, and `boxes` fit over them. Either can
-// reach into its kept openings, which are cut out last.
+// A cover as it was given. `shape` is exactly its pixels, and `boxes` fit over them.
 pub data Draft {
   listed: Area?,  // none if the cover is unlisted
   shape: List<Rect>,
   boxes: List<Rect>,
-  openings: List<List<Rect>> = [],
+  strokes: List<List<Rect>> = [],  // as they were found, but for those that are only listed areas
   shade: Shade = :black,
 }
 
@@ -47,14 +46,7 @@ spec fn follows_list(drafts: [Draft], listed: [Area]) -> Bool {
 }
 
 // Listed areas that only touch each other are taken exactly as they were listed.
-fn draft_stroke(
-  stroke: [Rect],
-  listed: [Rect],
-  kept: [Rect],
-  tones: Rows,
-  dark_below: u8,
-  thickness: Thickness,
-) -> Draft {
+fn draft_stroke(stroke: [Rect], listed: [Rect], kept: [Rect], thickness: Thickness) -> Draft {
   bounds = bounds_of(stroke)
   if without(stroke, listed.filter(area => area.overlaps(bounds))).is_empty() {
     shape = stacked(stroke)
@@ -62,9 +54,12 @@ fn draft_stroke(
   }
 
   runs = with_gaps_filled(stroke, kept, thickness)
-  near = kept.filter(area => area.overlaps(bounds))
-  openings = kept_openings(trimmed(stroke, near, tones, dark_below), near, thickness)
-  Draft { listed: none, shape: stacked(runs), boxes: boxes_over(runs, thickness), openings }
+  Draft {
+    listed: none,
+    shape: stacked(runs),
+    boxes: boxes_over(runs, thickness),
+    strokes: [stroke.list()],
+  }
 }
 
 // Adds a stroke to the cover of a listed area.
@@ -77,7 +72,7 @@ fn Draft.absorb(edit self, stroke: Draft) {
 
   area = @listed?.rect else panic("only a listed cover takes in a stroke")
   @shape.append(stroke.shape.filter(part => not area.contains(part)))
-  @openings.append(stroke.openings)
+  @strokes.append(stroke.strokes)
   for box in stroke.boxes {
     if box.contains(@boxes[0]) {
       @boxes[0] = box
@@ -116,7 +111,6 @@ pub fn draft_covers(areas: [Area], tones: Rows, thickness: Thickness) -> List<Dr
   }
 
   (listed, kept) = (hidden_rects(areas), kept_rects(areas))
-  dark_below = dark_threshold(tones)
   grays = areas.filter(area => area.action == :gray).map(area => area.rect)
   var drafts = areas.filter(area => area.is_hidden()).map(draft_listed)
   strokes = find_strokes(tones, thickness, listed, kept)
@@ -126,7 +120,7 @@ pub fn draft_covers(areas: [Area], tones: Rows, thickness: Thickness) -> List<Dr
     invariant (any stroke in strokes { sticks_out(stroke, grays, thickness) })
       or every draft in drafts { draft.shade != :merged }
 
-    stroke = draft_stroke(runs, listed, kept, tones, dark_below, thickness)
+    stroke = draft_stroke(runs, listed, kept, thickness)
     match listed.find_where(area => stroke.shape.any(part => part.overlaps(area))) {
       some(at) => {
         drafts[at].absorb(stroke)

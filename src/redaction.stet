@@ -8,13 +8,12 @@ import ./gaps { with_bites_filled }
 import ./geometry { Rect, bounds_of, is_beside, is_covered, is_inside, overlap }
 import ./ink { Outline, Surroundings, final_threshold, is_touched, surroundings_of }
 import ./inspection { Inspection, inspect, is_flat }
-import ./openings { cuts_into, only_opens, with_openings_cut }
+import ./openings { find_openings }
 import ./page {
   Page, Rows, agree_outside, color_planes, has_only_colors_of, is_all_opaque, is_opaque_at,
   is_unseen_at, sample_at,
 }
 import ./picture { Picture }
-import ./runs { runs_of, stacked, without }
 import ./shades { Patch, gray_tone, settle_shades, spares_islands }
 import ./strokes { Thickness, default_thickness }
 import ./tones { covered, tones_ignore_listed, tones_of }
@@ -55,78 +54,11 @@ fn judge(
   if cover.is_sound() { Cover { ..cover, boxes: draft.shape } } else { cover }
 }
 
-// A draft's pixels, less its kept openings, and what's around those.
-data Walls { shape: List<Rect>, around: Surroundings }
-
-// It's empty if the page has no kept openings.
-fn walls_of(
-  drafts: [Draft],
-  outlines: [Outline],
-  tones: Rows,
-  page: Rect,
-  kept: [Rect],
-  thickness: Thickness,
-) -> List<Walls> {
-  if drafts.all(draft => draft.openings.is_empty()) { return [] }
-  open = List.filled_by(drafts.size, at => {
-    draft = drafts[at]
-    var shape = stacked(without(runs_of(draft.shape), draft.openings.flatten()))
-
-    // A listed area is a wall, even where it's in an opening.
-    if draft.listed is some(area) { shape.push(area.rect) }
-    Outline { ..outlines[at], shape }
-  })
-
-  around = surroundings_of(tones, page, open, thickness, kept)
-  List.filled_by(drafts.size, at => Walls { shape: open[at].shape, around: around[at] })
-}
-
-// A listed area stays the first box, in one piece.
-fn cut_open(
-  draft: Draft,
-  boxes: [Rect],
-  walls: Walls,
-  page: Rect,
-  thickness: Thickness,
-) -> List<Rect> {
-  claim every area: Rect {
-    if starts_with_area(draft, area) and boxes.size > 0 and boxes[0].contains(area) {
-      result.size > 0 and result[0].contains(area)
-    }
-  }
-
-  claim only_opens(boxes, result, draft.openings)
-
-  cut = with_openings_cut(boxes, draft.openings, walls.shape, walls.around, page, thickness)
-  if draft.listed is some(area) and cut != boxes { [area.rect] + cut } else { cut }
-}
-
-// Cuts a cover's kept openings out of it. `openings` are those of all the covers, since one can be
-// widened into another's.
-fn opened(
-  cover: Cover,
-  draft: Draft,
-  walls: read Walls?,
-  openings: [Rect],
-  page: Rect,
-  thickness: Thickness,
-) -> Cover {
-  claim result == Cover { ..cover, boxes: result.boxes, cuts_into_kept: result.cuts_into_kept }
-  claim only_opens(cover.boxes, result.boxes, draft.openings)
-
-  found = walls else return cover
-  if cover.is_sound() { return cover }
-  boxes = cut_open(draft, cover.boxes, found, page, thickness)
-  Cover { ..cover, boxes, cuts_into_kept: cuts_into(openings, boxes, found.shape, page, thickness) }
-}
-
 fn outlines_of(drafts: [Draft], inspections: [Inspection]) -> List<Outline> {
   List.filled_by(drafts.size, at => {
     Outline { shape: drafts[at].shape, is_solid: inspections[at].is_solid() }
   })
 }
-
-fn openings_of(drafts: [Draft]) -> List<Rect> { drafts.flat_map(draft => draft.openings.flatten()) }
 
 fn inspect_each(page: Page, drafts: [Draft]) -> List<Inspection> {
   drafts.map(draft => inspect(page, draft.shape))
@@ -138,12 +70,12 @@ fn covers_on(page: Page, areas: [Area], thickness: Thickness) -> List<Cover> {
   drafts = draft_covers(areas, tones, thickness)
   inspections = inspect_each(page, drafts)
   outlines = outlines_of(drafts, inspections)
-  (kept, openings) = (kept_rects(areas), openings_of(drafts))
-  walls = walls_of(drafts, outlines, tones, page.bounds(), kept, thickness)
+  kept = kept_rects(areas)
+  openings = find_openings(drafts, outlines, tones, page.bounds(), kept, thickness)
   around = surroundings_of(tones, page.bounds(), outlines, thickness, kept)
   List.filled_by(drafts.size, at => {
     cover = judge(page.bounds(), drafts[at], inspections[at], around[at], thickness)
-    opened(cover, drafts[at], walls.get(at), openings, page.bounds(), thickness)
+    if openings is some(found) { found.cut_out_of(cover, drafts[at], at) } else { cover }
   })
 }
 

@@ -3,6 +3,7 @@ import ./areas { Action }
 import ./drawing { deepened, draw, filled_page, inked_page }
 import ./geometry { clipped, rect }
 import ./png/hints { Hints }
+import ./runs { runs_of, without }
 import ./strokes { find_strokes }
 
 fn examined(page: Page, marks: [(Action, Rect)] = [], thickness: Thickness = 8) -> Findings {

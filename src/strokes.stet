@@ -1,6 +1,6 @@
 // Finds the dark strokes and boxes on a page. What tells them from print is that a square as thick
 // as the thinnest cover fits inside them, with room for the pinholes that a marker leaves.
-import ./geometry { Rect, bounds_of, clipped }
+import ./geometry { Rect, bounds_of }
 import ./page { Rows }
 import ./runs { add_runs, connected_shapes, without }
 import ./tones { paper_tone }
@@ -132,23 +132,6 @@ fn is_long_enough(shape: Rect, thickness: Thickness) -> Bool {
 
 // A cover's tones are below this.
 pub fn dark_threshold(tones: Rows) -> u8 { u8(Int(paper_tone(tones)) * 3 / 5) }
-
-// A square can reach over a pixel or two of paper, and take in the letter beyond. This gives back
-// such paper and print where they're kept.
-pub fn trimmed(stroke: [Rect], kept: [Rect], tones: Rows, dark_below: u8) -> List<Rect> {
-  loose = kept.flat_map(area => {
-    var dark = List<Rect>()
-    for run in clipped(stroke, area.padded(1)) {
-      mask = tones[run.top][run.left..run.right].map(tone => u8(tone < dark_below))
-      add_runs(edit dark, mask, run.left, run.top)
-    }
-
-    attached = connected_shapes(dark).filter(piece => not area.contains(bounds_of(piece)))
-    without(clipped(stroke, area), attached.flatten())
-  })
-
-  without(stroke, loose)
-}
 
 // Returns each stroke as its runs. A kept photo is spared even if a listed area, which is dark in
 // `tones`, sticks out of it.

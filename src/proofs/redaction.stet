@@ -33,16 +33,17 @@ pub fn covers_ignore_listed(
   (outlines, other_outlines) = (outlines_of(drafts, ones), outlines_of(drafts, others))
   prove outlines == other_outlines
   around = surroundings_of(tones, a.bounds(), outlines, thickness, kept_rects(areas))
-  walls = walls_of(drafts, outlines, tones, a.bounds(), kept_rects(areas), thickness)
-  openings = openings_of(drafts)
+  openings = find_openings(drafts, outlines, tones, a.bounds(), kept_rects(areas), thickness)
   prove every at in 0..first.size {
     cover = judge(a.bounds(), drafts[at], ones[at], around[at], thickness)
-    first[at] == opened(cover, drafts[at], walls.get(at), openings, a.bounds(), thickness)
+    first[at]
+      == if openings is some(found) { found.cut_out_of(cover, drafts[at], at) } else { cover }
   }
 
   prove every at in 0..first.size {
     cover = judge(a.bounds(), drafts[at], others[at], around[at], thickness)
-    second[at] == opened(cover, drafts[at], walls.get(at), openings, a.bounds(), thickness)
+    second[at]
+      == if openings is some(found) { found.cut_out_of(cover, drafts[at], at) } else { cover }
   }
 
   prove every at in 0..first.size {
