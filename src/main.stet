@@ -7,12 +7,13 @@ import io
 import printf
 import system
 import ./areas { Area, BadLine, parse_areas }
+import ./examination { are_same_covers, has_listed_shades, hides_listed }
 import ./findings { Findings }
 import ./formats { Refusal, read_picture }
 import ./pdf/writing as pdf { pdf_name, write_pdf }
 import ./picture { Picture }
 import ./png/writing { write_png }
-import ./redaction { are_same_covers, has_listed_shades, hides_listed, keeps_gray_from_black }
+import ./redaction { keeps_gray_from_black }
 import ./report
 import ./review { review_sheet }
 import ./strokes { Thickness }
@@ -102,7 +103,7 @@ fn examine(job: Job, picture: Picture) -> Findings {
     has_listed_shades(result.covers, job.areas) and keeps_gray_from_black(result.covers)
   }
 
-  redaction.examine(job.name, picture, job.areas, job.thickness) catch bad {
+  examination.examine(job.name, picture, job.areas, job.thickness) catch bad {
     fail line_failure(bad)
   }
 }
@@ -164,14 +165,14 @@ fn fix_page(job: Job) -> (Findings, List<u8>) {
 
   // Ink is looked for beside them on that same page.
   claim if succeeds {
-    any redaction.reexamine(_, seen) returned reported {
+    any examination.reexamine(_, seen) returned reported {
       reported == result.0 and any write_png(page, _) returned _ { page == seen }
     }
   }
 
   // The erased pixels that were found are reported.
   claim if succeeds {
-    any redaction.examine(_, _, _, _) returned found { found.erased == result.0.erased }
+    any examination.examine(_, _, _, _) returned found { found.erased == result.0.erased }
   }
 
   // Those covers take in every area that the job lists to be hidden.
@@ -184,7 +185,7 @@ fn fix_page(job: Job) -> (Findings, List<u8>) {
   findings = examine(job, picture)
   Picture { page, hints, .. } = take picture
   fixed = redaction.redact(page, findings.covers)
-  (redaction.reexamine(findings, fixed), write_png(fixed, hints))
+  (examination.reexamine(findings, fixed), write_png(fixed, hints))
 }
 
 // `writers` has the page that each name has gone to. A name isn't known until its page is read,

@@ -450,7 +450,7 @@ fn expect_told_where_to_look(page: Page, list: Str, out: Str) {
   sheet = read_file("{out}/review.html") else panic("it was written")
   (notes, outlines) = (sheet.split_text("<li>").list(), sheet.split_text("<g class=").list())
   picture = Picture { page, hints: Hints(), has_extra_data: false }
-  covers = redaction.examine("page.png", picture, parse_areas(list, ["page.png"]), none).covers
+  covers = examination.examine("page.png", picture, parse_areas(list, ["page.png"]), none).covers
   var exit_code = 0, touched = 0
   for at, cover in covers {
     is_touched = has_ink_beside(fixed, cover.boxes, covers.flat_map(other => other.boxes))

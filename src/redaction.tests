@@ -1,10 +1,16 @@
 import random
-import ./areas { Action }
+import ./areas { Action, Area }
 import ./drawing { deepened, draw, filled_page, inked_page }
+import ./examination { examine, reexamine }
+import ./findings { Findings }
 import ./geometry { clipped, rect }
+import ./inspection { inspect }
+import ./judging { uncut_covers }
+import ./picture { Picture }
 import ./png/hints { Hints }
 import ./runs { runs_of, without }
-import ./strokes { find_strokes }
+import ./strokes { Thickness, find_strokes }
+import ./tones { tones_of }
 
 fn examined(page: Page, marks: [(Action, Rect)] = [], thickness: Thickness = 8) -> Findings {
   areas = marks.map(((action, area)) => Area { line: 1, action, rect: area, page_name: "a.png" })
@@ -561,24 +567,6 @@ fn agree_on(a: Page, b: Page, runs: [Rect]) -> Bool {
 }
 
 fn is_black(page: Page, runs: [Rect]) -> Bool { agree_on(page, inked_page(200, 160, runs), runs) }
-
-// The final covers as they are before any opening is cut out of them.
-fn uncut_covers(page: Page, kept: Rect, thickness: Thickness) -> List<Cover> {
-  area = Area { line: 1, action: :keep, rect: kept, page_name: "a.png" }
-  drafts = draft_covers([area], tones_of(page), thickness)
-  inspections = inspect_each(page, drafts)
-  around = surroundings_of(
-    tones_of(page),
-    page.bounds(),
-    outlines_of(drafts, inspections),
-    thickness,
-    [kept],
-  )
-  List.filled_by(
-    drafts.size,
-    at => judge(page.bounds(), drafts[at], inspections[at], around[at], thickness),
-  )
-}
 
 test "a kept opening stays but for the margin, or is named, and hides what sticks into it" (
   seed: u32,

@@ -2,11 +2,12 @@
 import random
 import ./areas { Action, Area }
 import ./drawing { deepened, draw, filled_page }
+import ./examination { examine, reexamine }
 import ./geometry { rect }
 import ./page { Channel, Page }
 import ./picture { Picture }
 import ./png/hints { Hints }
-import ./redaction { examine, redact, reexamine }
+import ./redaction { redact }
 
 // The first `grays` of the areas are listed as gray.
 fn published(page: Page, listed: [Rect], grays: Int = 0) -> (Text, Page) {

@@ -3,13 +3,14 @@
 import random
 import ./areas { Area }
 import ./drawing { filled_page }
+import ./examination { examine, reexamine }
 import ./findings { Findings }
 import ./geometry { Rect, bounds_of, rect }
 import ./page { Page, Rows }
 import ./picture { Picture }
 import ./png/hints { Hints }
 import ./png/reading { read_png }
-import ./redaction { examine, redact, reexamine }
+import ./redaction { redact }
 import ./strokes { default_thickness }
 
 // samples/make_words.py gives its layout.

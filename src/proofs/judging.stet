@@ -1,4 +1,4 @@
-part of redaction
+part of judging
 
 // What's in the listed areas can't move a cover. Two pages that differ only there get the same
 // covers, in the same places and shades, as long as the same ones are solid. Nothing has to call
