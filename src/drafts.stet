@@ -2,7 +2,7 @@
 import ./areas { Area, hidden_rects, kept_rects }
 import ./boxing { boxes_over }
 import ./gaps { with_gaps_filled }
-import ./geometry { Rect, bounds_of, clipped }
+import ./geometry { Rect, bounds_of, clipped, holds_all }
 import ./page { Rows }
 import ./runs { stacked, without }
 import ./shades { Shade }
@@ -47,6 +47,8 @@ spec fn follows_list(drafts: [Draft], listed: [Area]) -> Bool {
 
 // Listed areas that only touch each other are taken exactly as they were listed.
 fn draft_stroke(stroke: [Rect], listed: [Rect], kept: [Rect], thickness: Thickness) -> Draft {
+  claim holds_all(result.shape, stroke)
+
   bounds = bounds_of(stroke)
   if without(stroke, listed.filter(area => area.overlaps(bounds))).is_empty() {
     shape = stacked(stroke)
@@ -69,6 +71,10 @@ fn Draft.absorb(edit self, stroke: Draft) {
   }
 
   claim @shade == old @shade
+  claim holds_all(@shape, old @shape)
+  claim every area: Rect {
+    if starts_with_area(old self, area) { holds_all(@shape, stroke.shape) }
+  }
 
   area = @listed?.rect else panic("only a listed cover takes in a stroke")
   @shape.append(stroke.shape.filter(part => not area.contains(part)))
@@ -99,14 +105,17 @@ pub fn draft_covers(areas: [Area], tones: Rows, thickness: Thickness) -> List<Dr
   // The listed ones come first, in order, and only a `gray` area's is gray.
   claim follows_list(result, areas.filter(area => area.action != :keep))
 
-  // None is merged unless a stroke sticks out of the gray areas.
-  claim if any draft in result { draft.shade == :merged } {
-    any stroke in find_strokes(tones, thickness, hidden_rects(areas), kept_rects(areas)) {
-      sticks_out(
-        stroke,
-        areas.filter(area => area.action == :gray).map(area => area.rect),
-        thickness,
-      )
+  // A `gray` area's stays gray, unless it takes in a stroke that sticks out of the gray areas.
+  claim every draft in result {
+    if draft.shade == :merged {
+      any stroke in find_strokes(tones, thickness, hidden_rects(areas), kept_rects(areas)) {
+        holds_all(draft.shape, stroke)
+          and sticks_out(
+            stroke,
+            areas.filter(area => area.action == :gray).map(area => area.rect),
+            thickness,
+          )
+      }
     }
   }
 
@@ -117,8 +126,13 @@ pub fn draft_covers(areas: [Area], tones: Rows, thickness: Thickness) -> List<Dr
   for runs in strokes {
     // With this step, the proof doesn't need the longer search.
     invariant follows_list(drafts, areas.filter(area => area.action != :keep))
-    invariant (any stroke in strokes { sticks_out(stroke, grays, thickness) })
-      or every draft in drafts { draft.shade != :merged }
+    invariant every draft in drafts {
+      if draft.shade == :merged {
+        any stroke in strokes {
+          holds_all(draft.shape, stroke) and sticks_out(stroke, grays, thickness)
+        }
+      }
+    }
 
     stroke = draft_stroke(runs, listed, kept, thickness)
     match listed.find_where(area => stroke.shape.any(part => part.overlaps(area))) {

@@ -1,6 +1,6 @@
 // Fills in the light gaps of a stroke. The search only finds what's dark, but a gap may be a letter
 // showing through, so it has to be inspected and painted as part of the cover.
-import ./geometry { Rect, bounds_of, rect }
+import ./geometry { Rect, bounds_of, holds_all, rect }
 import ./runs { connected_shapes, joined_across, runs_of, stacked, without }
 import ./strokes { Thickness }
 
@@ -69,6 +69,8 @@ pub fn with_cracks_filled(stroke: [Rect], thickness: Thickness) -> List<Rect> {
 
 // Returns the runs of the whole cover. A window that's within one of `kept` is left open.
 pub fn with_gaps_filled(stroke: [Rect], kept: [Rect], thickness: Thickness) -> List<Rect> {
+  claim holds_all(result, stroke)
+
   var runs = with_cracks_filled(stroke, thickness)
   runs = runs_of(runs + bites(runs, letter_size(thickness)))
   runs_of(runs + windows(runs, kept, thickness))

@@ -25,6 +25,13 @@ pub spec fn is_inside(bounds: Rect?, x: Int, y: Int) -> Bool {
   bounds is some(area) and is_covered([area], x, y)
 }
 
+// Whether each pixel of `inner` is in one of the rectangles.
+pub spec fn holds_all(rects: [Rect], inner: [Rect]) -> Bool {
+  every x: Int, y: Int {
+    if is_covered(inner, x, y) { is_covered(rects, x, y) }
+  }
+}
+
 pub spec fn overlap(first: [Rect], second: [Rect]) -> Bool {
   any one in first {
     any other in second {

@@ -1,7 +1,7 @@
 // A run is a rectangle that's one pixel high. A shape of any outline is kept as a list of runs,
 // from top to bottom and then from left to right.
 import graph { UnionFind }
-import ./geometry { Rect, rect }
+import ./geometry { Rect, holds_all, rect }
 
 // Adds the runs of 1s in a mask of 0s and 1s, whose first byte is the pixel at (left, y).
 pub fn add_runs(edit runs: List<Rect>, mask: [u8], left: Int, y: Int) {
@@ -15,12 +15,14 @@ pub fn add_runs(edit runs: List<Rect>, mask: [u8], left: Int, y: Int) {
 
 // Joins the runs of each row that overlap, or are at most `widest_gap` apart.
 pub fn joined_across(runs: [Rect], widest_gap: Int) -> List<Rect> {
+  claim holds_all(result, runs)
+
   var joined = List<Rect>()
   for run in runs {
     if edit joined.last() is some(last)
         and last.top == run.top
         and run.left - last.right <= widest_gap {
-      last.right = max(last.right, run.right)
+      last = last.joined(run)
     } else {
       joined.push(run)
     }
@@ -31,6 +33,8 @@ pub fn joined_across(runs: [Rect], widest_gap: Int) -> List<Rect> {
 
 // The pixels that are in any of the rectangles, which may overlap and be in any order.
 pub fn runs_of(rects: [Rect]) -> List<Rect> {
+  claim holds_all(result, rects)
+
   var runs = List<Rect>()
   for area in rects {
     for y in area.top..area.bottom { runs.push(Rect { ..area, top: y, bottom: y + 1 }) }
@@ -42,8 +46,14 @@ pub fn runs_of(rects: [Rect]) -> List<Rect> {
 
 // Returns the very same pixels, with each stack of equal runs as one rectangle.
 pub fn stacked(runs: [Rect]) -> List<Rect> {
+  claim holds_all(result, runs)
+
   var rects = List<Rect>(), latest = Map<(Int, Int), Size>()
   for run in runs {
+    invariant every sides, at in latest {
+      at < rects.size and sides == (rects[at].left, rects[at].right)
+    }
+
     if latest.get((run.left, run.right)) is some(at) and rects[at].bottom == run.top {
       rects[at].bottom = run.bottom
     } else {
