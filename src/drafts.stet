@@ -35,7 +35,7 @@ spec fn follows_list(drafts: [Draft], listed: [Area]) -> Bool {
     if at < listed.size {
       starts_with_area(drafts[at], listed[at].rect)
         and if listed[at].action == :gray {
-          drafts[at].shade is :gray | :merged
+          drafts[at].shade is :gray | :darkened
         } else {
           drafts[at].shade == :black
         }
@@ -107,7 +107,7 @@ pub fn draft_covers(areas: [Area], tones: Rows, thickness: Thickness) -> List<Dr
 
   // A `gray` area's stays gray, unless it takes in a stroke that sticks out of the gray areas.
   claim every draft in result {
-    if draft.shade == :merged {
+    if draft.shade == :darkened {
       any stroke in find_strokes(tones, thickness, hidden_rects(areas), kept_rects(areas)) {
         holds_all(draft.shape, stroke)
           and sticks_out(
@@ -127,7 +127,7 @@ pub fn draft_covers(areas: [Area], tones: Rows, thickness: Thickness) -> List<Dr
     // With this step, the proof doesn't need the longer search.
     invariant follows_list(drafts, areas.filter(area => area.action != :keep))
     invariant every draft in drafts {
-      if draft.shade == :merged {
+      if draft.shade == :darkened {
         any stroke in strokes {
           holds_all(draft.shape, stroke) and sticks_out(stroke, grays, thickness)
         }
@@ -139,7 +139,7 @@ pub fn draft_covers(areas: [Area], tones: Rows, thickness: Thickness) -> List<Dr
       some(at) => {
         drafts[at].absorb(stroke)
         if drafts[at].shade == :gray and sticks_out(runs, grays, thickness) {
-          drafts[at].shade = :merged
+          drafts[at].shade = :darkened
         }
       }
       none => drafts.push(stroke)

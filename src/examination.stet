@@ -1,5 +1,6 @@
 // Gathers a page's findings: first from the page as it was given, and then from the fixed one.
 import ./areas { Area, BadLine, hidden_rects, kept_rects }
+import ./drafts { draft_covers }
 import ./erasures { erased_outside, has_opaque_paper, is_erased_at }
 import ./findings { Cover, Findings }
 import ./flattening { fill, transparency_of }
@@ -22,7 +23,7 @@ pub spec fn hides_listed(findings: Findings, areas: [Area]) -> Bool {
   }
 }
 
-// Each `gray` area has a cover of its own that's gray, darkened or merged. Every other is black.
+// Each `gray` area has a cover of its own that's gray or darkened. Every other is black.
 pub spec fn has_listed_shades(covers: [Cover], areas: [Area]) -> Bool {
   listed = areas.filter(area => area.action != :keep)
   covers.size >= listed.size and every at in 0..covers.size {
@@ -88,11 +89,12 @@ pub fn examine(page_name: Str, picture: Picture, areas: [Area], chosen: Thicknes
   claim if succeeds { keeps_gray_from_black(result.covers) }
   claim if succeeds { has_listed_shades(result.covers, areas) }
 
-  // Gray covers that overlap none but each other aren't darkened.
+  // Covers that were drafted gray, and overlap none but each other, stay gray. `draft_covers`
+  // claims which those are.
   claim if succeeds {
-    asked = result.covers.map(cover => Patch {
-      boxes: cover.boxes,
-      shade: if cover.shade == :darkened { :gray } else { cover.shade },
+    drafts = draft_covers(areas, tones_of(picture.page, hidden_rects(areas)), result.thickness)
+    asked = List.filled_by(result.covers.size, at => {
+      Patch { boxes: result.covers[at].boxes, shade: drafts[at].shade }
     })
 
     spares_islands(asked, result.covers.map(cover => cover.shade))

@@ -385,6 +385,11 @@ test "a stroke that sticks out blackens every gray area on it, and any that over
   expect painted_tones(page_of_240([(bar, 0)]), marks) == [0, 0, 0, 96]
 }
 
+test "a gray area stays gray, though the agency's bar is elsewhere on the page" {
+  marks = [(Action.gray, rect(20, 70, 40, 12))]
+  expect painted_tones(page_of_240([(bar, 0)]), marks) == [96, 0]
+}
+
 test "a gray area that overlaps a hide area is black, whichever is listed first" {
   other = each(bar, rect(70, 24, 40, 12), rect(30, 22, 9, 4), wide_bar)
   marks: List<(Action, Rect)> = [(:gray, bar), (:hide, other)]

@@ -37,7 +37,7 @@ pub fn painting(cover: Cover) -> Str? {
   match cover.shade {
     :black => none
     :gray => "painted gray"
-    :darkened | :merged => "painted black, since it overlaps a black cover"
+    :darkened => "painted black, since it overlaps a black cover"
   }
 }
 

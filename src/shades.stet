@@ -1,9 +1,9 @@
 // Chooses the one color that each final cover is painted.
 import ./geometry { Rect, overlap, share_a_pixel }
 
-// A darkened cover was listed as gray, but is painted black since it overlaps a black one. So is
-// a merged one, since it takes in a stroke that's someone else's.
-pub type Shade = black | gray | darkened | merged
+// A darkened cover was listed as gray, but is painted black, since it takes in someone else's
+// stroke or overlaps a black cover.
+pub type Shade = black | gray | darkened
 
 // It's for every byte of a pixel, which makes 24,672 on a 16-bit page.
 pub const gray_tone: u8 = 96
