@@ -1,5 +1,6 @@
 // Draws pages for the other tests.
-import ./geometry { Rect }
+import random
+import ./geometry { Rect, rect }
 import ./page { Channel, Page, Plane }
 
 // A page whose planes each have one value all over.
@@ -24,9 +25,28 @@ pub fn draw(edit plane: Plane, area: Rect, value: u8) {
   for y in area.top..area.bottom { plane.rows[y][area.left..area.right].fill(value) }
 }
 
+// Gray paper, with a patch of each given tone on it.
+pub fn patched_page(
+  patches: [(Rect, u8)],
+  width: Int = 200,
+  height: Int = 100,
+  paper: u8 = 240,
+) -> Page {
+  var page = filled_page(width, height, [(:gray, paper)])
+  for (area, level) in patches { draw(edit page.planes[0], area, level) }
+  page
+}
+
+pub fn in_black(inks: [Rect]) -> List<(Rect, u8)> { inks.map(ink => (ink, u8(0))) }
+
 // Gray paper with black rectangles on it.
 pub fn inked_page(width: Int, height: Int, inks: [Rect]) -> Page {
-  var page = filled_page(width, height, [(:gray, 235)])
-  for area in inks { draw(edit page.planes[0], area, 0) }
-  page
+  patched_page(in_black(inks), width, height, paper: 235)
+}
+
+pub fn any_rect(edit rng: random.Rng, within: Rect, widest: Int, tallest: Int) -> Rect {
+  left = rng.between(within.left, within.right - 1)
+  top = rng.between(within.top, within.bottom - 1)
+  (width, height) = (min(within.right - left, widest), min(within.bottom - top, tallest))
+  rect(left, top, rng.between(1, width), rng.between(1, height))
 }

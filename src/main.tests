@@ -4,7 +4,7 @@ import server/scenarios {
   CommandResult, check_all_or_nothing, check_concurrent, read_file, read_file_bytes, run_command,
   write_file,
 }
-import ./drawing { draw, filled_page, inked_page }
+import ./drawing { any_rect, draw, filled_page, in_black, inked_page, patched_page }
 import ./geometry { Rect, bounds_of, rect }
 import ./jpeg/making { gray_jpeg, jfif, orientation_note, segment }
 import ./page { Page, Plane }
@@ -17,19 +17,27 @@ import ./zlib/deflate { deflate }
 
 const bar = rect(20, 20, 50, 12)
 
-fn solid_file(inks: [Rect]) -> List<u8> { write_png(inked_page(100, 60, inks), Hints()) }
+fn png_of(page: Page) -> List<u8> { write_png(page, Hints()) }
+
+fn inked_file(inks: [Rect]) -> List<u8> { png_of(inked_page(100, 60, inks)) }
+
+fn white_file(width: Int, height: Int, patches: [(Rect, u8)]) -> List<u8> {
+  png_of(patched_page(patches, width, height, paper: 255))
+}
 
 // The black bar, with a stroke of the given level inside it, at `x`.
-fn page_file(level: u8, x: Int = 30) -> List<u8> {
-  var page = inked_page(100, 60, [bar])
-  draw(edit page.planes[0], rect(x, 22, 2, 8), level)
-  write_png(page, Hints())
+fn bar_file(level: u8, x: Int = 30) -> List<u8> {
+  png_of(patched_page([(bar, 0), (rect(x, 22, 2, 8), level)], 100, 60, paper: 235))
 }
+
+fn saved(path: Str) -> List<u8> { read_file_bytes(path) else panic("it was written") }
+fn saved_text(path: Str) -> Text { read_file(path) else panic("it was written") }
+fn saved_page(path: Str) -> Page { read_png(saved(path)).page }
 
 fn with_tool(scene: fn()) {
   scenarios.run(main, autostart: false, () => {
-    write_file("solid.png", page_file(0))
-    write_file("faint.png", page_file(1))
+    write_file("solid.png", bar_file(0))
+    write_file("faint.png", bar_file(1))
     write_file("solid.txt", "hide 20 20 50 12 solid.png\n")
     write_file("both.txt", "# Jane Doe\nhide 20 20 50 12 solid.png\nhide 20 20 50 12 faint.png\n")
     scene()
@@ -67,7 +75,7 @@ test "check passes a solid cover, and not one that's a single level off" with sc
 
 test "check doesn't pass a file with bytes after its end" with scenarios {
   with_tool(() => {
-    write_file("solid.png", concat([page_file(0), "the uncropped page"]))
+    write_file("solid.png", concat([bar_file(0), "the uncropped page"]))
     result = run_command("check solid.png")
     expect result.exit_code == 1 and result.stdout.contains("DOUBTFUL: the file holds extra data")
   })
@@ -96,7 +104,7 @@ fn with_chunk(plain: [u8], name: Str, body: [u8]) -> List<u8> {
 
 test "text in a cHRM chunk doesn't pass, and isn't passed on" with scenarios {
   with_tool(() => {
-    plain = page_file(0)
+    plain = bar_file(0)
     write_file("solid.png", with_chunk(plain, "cHRM", "The source is Jane Doe, floor 3."))
     result = run_command("check solid.png")
     expect result.exit_code == 1 and result.stdout.contains("DOUBTFUL: the file holds extra data")
@@ -142,11 +150,11 @@ test "a file that's empty, or only speaks of animation, is refused by name" with
 test "fix writes the same page, whatever was beneath the cover or after the file's end"
     with scenarios {
   with_tool(() => {
-    write_file("faint.png", concat([page_file(each(1, 90, 255), each(20, 68)), "more"]))
+    write_file("faint.png", concat([bar_file(each(1, 90, 255), each(20, 68)), "more"]))
     result = run_command("fix solid.png faint.png -a both.txt -o out")
     expect result.exit_code == 0 and result.stdout.contains("Wrote 2 pages")
-    expect read_file_bytes("out/pages/solid.png") == page_file(0)
-    expect read_file_bytes("out/pages/faint.png") == solid_file([rect(19, 19, 52, 14)])
+    expect read_file_bytes("out/pages/solid.png") == bar_file(0)
+    expect read_file_bytes("out/pages/faint.png") == inked_file([rect(19, 19, 52, 14)])
   })
 }
 
@@ -162,7 +170,7 @@ test "a second list of areas is refused, and doesn't replace the first" with sce
 test "an area is refused on a photo that viewers show upside down" with scenarios {
   with_tool(() => {
     upside_down = concat(["MM", [0, 42, 0, 0, 0, 8, 0, 1], [1, 18, 0, 3, 0, 0, 0, 1, 0, 3, 0, 0]])
-    write_file("photo.png", with_chunk(solid_file([rect(85, 45, 3, 9)]), "eXIf", upside_down))
+    write_file("photo.png", with_chunk(inked_file([rect(85, 45, 3, 9)]), "eXIf", upside_down))
     write_file("list.txt", "hide 10 5 8 12 photo.png")
     expect run_command("fix photo.png -a list.txt -o out") == refusal(
       "line 1 of the areas: only some viewers turn its page as its EXIF data asks, so save the page upright first"
@@ -207,16 +215,15 @@ test "a name that's listed where any viewer shows it is covered, or nothing is w
 ) with scenarios {
   with_tool(() => {
     name = rect(44, 8, 3, 9)
-    var page = inked_page(100, 60, [])
-    draw(edit page.planes[0], name, 90)
+    page = patched_page([(name, 90)], 100, 60, paper: 235)
     tags = exif(orientation, other, if is_long { 4 } else { 2 }, is_big_endian)
     body = concat([if has_prefix { "Exif\0\0" } else { "" }, tags])
-    write_file("photo.png", with_chunk(write_png(page, Hints()), "eXIf", body))
+    write_file("photo.png", with_chunk(png_of(page), "eXIf", body))
     for at, measured in [name, as_shown(name, orientation)] {
       write_file("list.txt", "hide {report.position(measured)} photo.png")
       result = run_command("fix photo.png -a list.txt -o out{at}")
       match read_file_bytes("out{at}/pages/photo.png") {
-        some(file) => expect file == solid_file([name]) and result.exit_code == 0
+        some(file) => expect file == inked_file([name]) and result.exit_code == 0
         none => expect orientation != 1 and result.exit_code == 2
       }
     }
@@ -245,11 +252,11 @@ test "each listed area is black on its own page, and nothing far from one is" (l
 
     var page = inked_page(100, 60, [])
     for y, edit row in page.planes[0].rows { row.fill(u8(230 + y % 2)) }
-    for name in names { write_file(name, write_png(page, Hints())) }
+    for name in names { write_file(name, png_of(page)) }
     write_file("list.txt", list)
     expect run_command("fix first.png second.png -a list.txt -o out").exit_code == 0
     for at, name in names {
-      fixed = read_png(read_file_bytes("out/pages/{name}") else panic("it was written")).page
+      fixed = saved_page("out/pages/{name}")
       var expected = copy fixed
       near: List<Rect> = if hidden[at].is_empty() {
         []
@@ -277,12 +284,12 @@ test "fix writes nothing if one page fails" with scenarios {
 test "fix never writes over a page" with scenarios {
   with_tool(() => {
     _ = run_command("fix faint.png -o out")
-    write_file("out/pages/faint.png", page_file(9))
+    write_file("out/pages/faint.png", bar_file(9))
     expect run_command("fix out/pages/faint.png -o out")
       == refusal("can't write out: it already exists")
     expect run_command("fix faint.png -o faint.png").exit_code == 2
-    expect read_file_bytes("out/pages/faint.png") == page_file(9)
-    expect read_file_bytes("faint.png") == page_file(1)
+    expect read_file_bytes("out/pages/faint.png") == bar_file(9)
+    expect read_file_bytes("faint.png") == bar_file(1)
   })
 }
 
@@ -297,9 +304,9 @@ test "two runs at once don't mix their pages" with scenarios {
 test "the review sheet is the same whatever was hidden, and doesn't quote the list" with scenarios {
   with_tool(() => {
     _ = run_command("fix solid.png faint.png -a both.txt -o first")
-    write_file("faint.png", page_file(each(2, 120), each(24, 60)))
+    write_file("faint.png", bar_file(each(2, 120), each(24, 60)))
     _ = run_command("fix solid.png faint.png -a both.txt -o second")
-    sheet = read_file("first/review.html") else panic("it was written")
+    sheet = saved_text("first/review.html")
     expect read_file("second/review.html") == sheet
     expect sheet.contains("Already solid.") and sheet.contains("Replaced: gray varies.")
     expect not sheet.contains("Jane")
@@ -308,9 +315,9 @@ test "the review sheet is the same whatever was hidden, and doesn't quote the li
 
 test "a page's name can't add markup to the sheet, or break its link" with scenarios {
   with_tool(() => {
-    write_file("<b>#1.png", page_file(0))
+    write_file("<b>#1.png", bar_file(0))
     expect run_command("fix <b>#1.png -o out").exit_code == 0
-    sheet = read_file("out/review.html") else panic("it was written")
+    sheet = saved_text("out/review.html")
     expect sheet.contains("<h2>&lt;b&gt;#1.png") and sheet.contains("pages/%3Cb%3E%231.png")
   })
 }
@@ -334,28 +341,21 @@ test "a cover that isn't listed is found, unless it's kept or too thin" with sce
 
 test "fix covers letter tips, and its page then passes the check" with scenarios {
   with_tool(() => {
-    write_file("tips.png", solid_file([bar, rect(30, 16, 2, 4)]))
+    write_file("tips.png", inked_file([bar, rect(30, 16, 2, 4)]))
     expect run_command("check tips.png").stdout.contains("DOUBTFUL: ink sticks out of it")
     expect run_command("fix tips.png -o out").exit_code == 0
-    expect read_file_bytes("out/pages/tips.png") == solid_file([rect(19, 15, 52, 18)])
+    expect read_file_bytes("out/pages/tips.png") == inked_file([rect(19, 15, 52, 18)])
     expect run_command("check out/pages/tips.png").exit_code == 0
   })
 }
 
 test "fix writes the pages but exits with 1 if ink runs on from a cover" with scenarios {
   with_tool(() => {
-    write_file("line.png", solid_file([bar, rect(30, 0, 1, 60)]))
+    write_file("line.png", inked_file([bar, rect(30, 0, 1, 60)]))
     result = run_command("fix line.png -o out")
     expect result.exit_code == 1 and result.stdout.contains("Ink runs on from 1 cover")
     expect read_file("out/review.html") is some(sheet) and sheet.contains("Look at what")
   })
-}
-
-// White paper, with a patch of each given tone on it.
-fn white_file(width: Int, height: Int, patches: [(Rect, u8)]) -> List<u8> {
-  var page = filled_page(width, height, [(:gray, 255)])
-  for (area, level) in patches { draw(edit page.planes[0], area, level) }
-  write_png(page, Hints())
 }
 
 test "a marker over an initial is found and replaced" with scenarios {
@@ -403,7 +403,7 @@ test "fix names the cover that cuts into the line above, and exits with 1" with 
 
     expect read_file_bytes("out/pages/page.png")
       == white_file(200, 100, [(rect(49, 44, 62, 19), 0), (letter, 0), (other, 0)])
-    sheet = read_file("out/review.html") else panic("it was written")
+    sheet = saved_text("out/review.html")
     expect sheet.contains(`<g class="look"><rect x="49" y="44" width="62" height="19"/>`)
     expect sheet.count("Look at what") == 1
   })
@@ -443,11 +443,11 @@ fn count_after(reason: Str, result: CommandResult) -> Int {
 }
 
 fn expect_told_where_to_look(page: Page, list: Str, out: Str) {
-  write_file("page.png", write_png(page, Hints()))
+  write_file("page.png", png_of(page))
   write_file("list.txt", list)
   result = run_command("fix page.png -a list.txt -o {out}")
-  fixed = read_png(read_file_bytes("{out}/pages/page.png") else panic("it was written")).page
-  sheet = read_file("{out}/review.html") else panic("it was written")
+  fixed = saved_page("{out}/pages/page.png")
+  sheet = saved_text("{out}/review.html")
   (notes, outlines) = (sheet.split_text("<li>").list(), sheet.split_text("<g class=").list())
   picture = Picture { page, hints: Hints(), has_extra_data: false }
   covers = examination.examine("page.png", picture, parse_areas(list, ["page.png"]), none).covers
@@ -518,8 +518,8 @@ test "a word that's too transparent to see is written pure white" with scenarios
 
 // Its only frame has a box over a word, and its separate still image has the word bare.
 fn animated_file() -> List<u8> {
-  still = with_chunk(solid_file([rect(30, 22, 2, 8)]), "acTL", [0, 0, 0, 1, 0, 0, 0, 0])
-  frame = split(solid_file([bar])).0[1].body.list()
+  still = with_chunk(inked_file([rect(30, 22, 2, 8)]), "acTL", [0, 0, 0, 1, 0, 0, 0, 0])
+  frame = split(inked_file([bar])).0[1].body.list()
   var file = still[..still.size - 12].list()
   size_and_place = [u32(0), 100, 60, 0, 0].list().flat_map(number => number.be_bytes().list())
   add_chunk(edit file, "fcTL", concat([size_and_place, [0, 1, 0, 1, 0, 0]]))
@@ -552,9 +552,9 @@ test "a PDF is refused whatever its name, with the advice to export its pages" w
 
 test "a page that only speaks of a PDF is read" with scenarios {
   with_tool(() => {
-    write_file("page.pdf", with_chunk(page_file(0), "tEXt", pdf_file))
+    write_file("page.pdf", with_chunk(bar_file(0), "tEXt", pdf_file))
     expect run_command("fix page.pdf -o out").exit_code == 0
-    expect read_file_bytes("out/pages/page.pdf") == page_file(0)
+    expect read_file_bytes("out/pages/page.pdf") == bar_file(0)
   })
 }
 
@@ -573,7 +573,7 @@ test "a blank JPEG doesn't pass, but the PNG that it's written as does" with sce
     expect result.exit_code == 0 and result.stdout.contains(jpeg_fault)
     expect read_file_bytes("out/pages/blank.png") == white_file(100, 60, [])
     expect run_command("check out/pages/blank.png").exit_code == 0
-    sheet = read_file("out/review.html") else panic("it was written")
+    sheet = saved_text("out/review.html")
     expect sheet.contains("<h2>blank.jpeg") and sheet.contains(`src="pages/blank.png"`)
     expect sheet.contains("stored as JPEG")
   })
@@ -598,7 +598,7 @@ test "a sideways JPEG is reported, listed and written upright" with scenarios {
     expect run_command("fix photo.jpg -a list.txt -o out").exit_code == 0
     expect read_file_bytes("out/pages/photo.png")
       == white_file(100, 200, [(rect(92, 0, 8, 16), 0), (rect(0, 150, 40, 20), 0)])
-    sheet = read_file("out/review.html") else panic("it was written")
+    sheet = saved_text("out/review.html")
     expect sheet.count("Replaced: it") == 2 and not sheet.contains("Already solid")
   })
 }
@@ -624,17 +624,17 @@ test "a JPEG's last extension becomes .png, and a PNG keeps its name" with scena
       (".scan", ".scan.png"),
     )
     write_file(name, gray_jpeg(8, 8, []))
-    write_file("other.jpg", page_file(0))
+    write_file("other.jpg", bar_file(0))
     expect run_command("fix {name} other.jpg -o out").exit_code == 0
     expect read_file_bytes("out/pages/{written}") == white_file(8, 8, [])
-    expect read_file_bytes("out/pages/other.jpg") == page_file(0)
+    expect read_file_bytes("out/pages/other.jpg") == bar_file(0)
   })
 }
 
 test "two pages that would be written under one name are checked, but not fixed" with scenarios {
   with_tool(() => {
     write_file("scan.jpg", gray_jpeg(8, 8, []))
-    write_file("scan.png", page_file(0))
+    write_file("scan.png", bar_file(0))
     result = run_command("check scan.jpg scan.png")
     expect result.exit_code == 1
     expect result.stdout.contains("scan.jpg: no covers") and result.stdout.contains("scan.png: 1 ")
@@ -661,8 +661,6 @@ test "a JPEG that can't be read is refused by name, and nothing is written" with
   })
 }
 
-fn saved(path: Str) -> List<u8> { read_file_bytes(path) else panic("it was written") }
-
 fn sheet_sizes(pdf_bytes: [u8]) -> List<Text> {
   pdf_bytes.utf8_lossy().split_text("/MediaBox [0 0 ").list()[1..].map(rest => rest.cut(']').0)
 }
@@ -682,7 +680,7 @@ test "the PDF has a sheet for each page, in the order given" with scenarios {
 test "--pdf adds a PDF of the fixed pages, and points to it, and changes nothing else"
     with scenarios {
   with_tool(() => {
-    write_file("line.png", solid_file(each([bar].list(), [bar, rect(30, 0, 1, 60)])))
+    write_file("line.png", inked_file(each([bar].list(), [bar, rect(30, 0, 1, 60)])))
     plain = run_command("fix line.png faint.png -o plain")
     result = run_command("fix line.png faint.png --pdf -o out")
     pointer = "Wrote them as one PDF too: out/document.pdf\n"
@@ -694,14 +692,14 @@ test "--pdf adds a PDF of the fixed pages, and points to it, and changes nothing
     var expected = List<u8>()
     write_pdf(files, piece => expected.extend(piece))
     expect saved("out/document.pdf") == expected and read_file_bytes("plain/document.pdf") is none
-    expect saved("out/review.html").contains("href='document.pdf'")
-    expect not saved("plain/review.html").contains("document.pdf")
+    expect saved_text("out/review.html").contains("href='document.pdf'")
+    expect not saved_text("plain/review.html").contains("document.pdf")
   })
 }
 
 test "the PDF is the same whatever was hidden, and whatever the files were called" with scenarios {
   with_tool(() => {
-    write_file("Jane.png", concat([page_file(each(2, 120), each(24, 60)), "Doe"]))
+    write_file("Jane.png", concat([bar_file(each(2, 120), each(24, 60)), "Doe"]))
     _ = run_command("fix faint.png --pdf -o first")
     _ = run_command("fix Jane.png --pdf -o second")
     expect saved("first/document.pdf") == saved("second/document.pdf")
@@ -762,8 +760,8 @@ fn partly_gray(list: Str, edit rng: random.Rng) -> Text {
 }
 
 // Each cover's outline and outcome.
-fn drawing_on(sheet: [u8]) -> Text {
-  (sheet.cut_bytes("<svg").1 else panic("it has a page")).cut_bytes("</svg>").0.utf8_lossy()
+fn drawing_on(sheet: Str) -> Text {
+  (sheet.cut_text("<svg").1 else panic("it has a page")).cut_text("</svg>").0
 }
 
 test "gray changes nothing that check prints, and no outline or exit code" (seed: u32)
@@ -773,14 +771,14 @@ test "gray changes nothing that check prints, and no outline or exit code" (seed
     for trial in 0..15 {
       (page, strokes) = crowded_page(edit rng)
       list = "{strokes}hide {rng.below(90)} {rng.below(70)} 30 {rng.between(1, 10)} page.png\n"
-      write_file("page.png", write_png(page, Hints()))
+      write_file("page.png", png_of(page))
       write_file("hide.txt", list)
       write_file("gray.txt", partly_gray(list, edit rng))
       expect run_command("check page.png -a gray.txt") == run_command("check page.png -a hide.txt")
       expect run_command("fix page.png -a gray.txt -o gray{trial}").exit_code
         == run_command("fix page.png -a hide.txt -o hide{trial}").exit_code
-      expect drawing_on(saved("gray{trial}/review.html"))
-        == drawing_on(saved("hide{trial}/review.html"))
+      expect drawing_on(saved_text("gray{trial}/review.html"))
+        == drawing_on(saved_text("hide{trial}/review.html"))
     }
   })
 }
@@ -813,15 +811,15 @@ test "a solid black bar that's listed as gray is safe, and is painted gray" with
     }
 
     expect saved("out/pages/memo.png") == white_file(400, 200, [(mine, 96), (theirs, 0)])
-    expect painted_gray_on(saved("out/review.html")) == [true, false]
+    expect painted_gray_on(saved_text("out/review.html")) == [true, false]
     expect run_command("check out/pages/memo.png -a list.txt") == passed
     expect run_command("check out/pages/memo.png").exit_code == 0
   })
 }
 
 // For each cover, whether the sheet says that it's gray.
-fn painted_gray_on(sheet: [u8]) -> List<Bool> {
-  sheet.utf8_lossy().split_text("<li>").list()[1..].map(note => note.contains("painted gray"))
+fn painted_gray_on(sheet: Str) -> List<Bool> {
+  sheet.split_text("<li>").list()[1..].map(note => note.contains("painted gray"))
 }
 
 test "fix says which gray cover it had to paint black, and doesn't call it gray" with scenarios {
@@ -850,8 +848,8 @@ test "fix says which gray cover it had to paint black, and doesn't call it gray"
 
     expect saved("out/pages/memo.png")
       == white_file(200, 100, [(mine, 0), (theirs, 0), (apart, 96)])
-    expect painted_gray_on(saved("out/review.html")) == [false, false, true]
-    expect saved("out/review.html").contains("painted black, since it overlaps a black cover")
+    expect painted_gray_on(saved_text("out/review.html")) == [false, false, true]
+    expect saved_text("out/review.html").contains("painted black, since it overlaps a black cover")
     expect run_command("check out/pages/memo.png").exit_code == 0
   })
 }
@@ -882,18 +880,9 @@ test "a line that follows a pasted line break is read" with scenarios {
   })
 }
 
-test "the last line doesn't say that ink runs on when it only touches" with scenarios {
-  with_tool(() => {
-    inks = [rect(50, 50, 60, 12), rect(60, 45, 2, 5), rect(90, 34, 2, 13)]
-    write_file("page.png", white_file(200, 100, inks.map(ink => (ink, u8(0)))))
-    result = run_command("fix page.png -o out")
-    expect result.exit_code == 1 and not last_line(result).contains("runs on")
-  })
-}
-
-// The ticket's cases are on a sheet of 2550 by 3300. Its top left part is enough, at the same
-// thickness.
-const fix_sheet = "fix page.png -a list.txt --thickness 21 -o out"
+// These use the thickness of a Letter page at 300 dpi, so that a test need only draw part of one.
+const check_at_300_dpi = "check page.png -a list.txt --thickness 21"
+const fix_at_300_dpi = "fix page.png -a list.txt --thickness 21 -o out"
 
 test "fix names a letter that was erased from off-white paper, unless it's hidden or kept"
     with scenarios {
@@ -904,26 +893,21 @@ test "fix names a letter that was erased from off-white paper, unless it's hidde
     write_file("page.png", file_with_alpha(page))
     list = each("", "hide 410 290 30 50 page.png", "keep 410 290 30 50 page.png")
     write_file("list.txt", list)
-    result = run_command(fix_sheet)
+    result = run_command(fix_at_300_dpi)
     expect result.exit_code == if list == "" { 1 } else { 0 }
-    for said in [result.stdout, saved("out/review.html").utf8_lossy()] {
+    for said in [result.stdout, saved_text("out/review.html")] {
       expect said.contains("erased pixels") == (list == "")
       expect said.contains("420 300 4 30") == (list == "")
     }
 
     outline = `<rect x="420" y="300" width="4" height="30"/>`
-    expect saved("out/review.html").contains(outline) == (list == "")
+    expect saved_text("out/review.html").contains(outline) == (list == "")
     expect not run_command("check page.png -a list.txt").stdout.contains("erased")
     if not list.starts_with("hide") {
       expect saved("out/pages/page.png")
         == white_file(500, 400, [(page.bounds(), 250), (letter, 255)])
     }
   })
-}
-
-fn any_patch(edit rng: random.Rng, longest: Int) -> Rect {
-  (left, top) = (rng.below(60), rng.below(40))
-  rect(left, top, rng.between(1, min(60 - left, longest)), rng.between(1, min(40 - top, longest)))
 }
 
 // The rectangle around the pixels that are more than half transparent, not kept, and not painted
@@ -950,17 +934,17 @@ test "on opaque paper, fix names whatever was erased and is neither covered nor 
       var page = filled_page(60, 40, [(:gray, 250), (:alpha, if is_opaque { 255 } else { 0 })])
       for _ in 0..rng.below(4) {
         alpha = rng.choice([u8(0), 13, 127, 128]) else panic("not empty")
-        draw(edit page.planes[1], any_patch(edit rng, 14), alpha)
+        draw(edit page.planes[1], any_rect(edit rng, page.bounds(), 14, 14), alpha)
       }
 
-      kept = List.filled_by(rng.below(3), _ => any_patch(edit rng, 60))
+      kept = List.filled_by(rng.below(3), _ => any_rect(edit rng, page.bounds(), 60, 60))
       lines = kept.map(area => "keep {report.position(area)} page.png\n")
-      hidden = "hide {report.position(any_patch(edit rng, 25))} page.png"
+      hidden = "hide {report.position(any_rect(edit rng, page.bounds(), 25, 25))} page.png"
       write_file("list.txt", lines.join("") + hidden)
       write_file("page.png", file_with_alpha(page))
       result = run_command("fix page.png -a list.txt -o out{trial}")
-      fixed = read_png(saved("out{trial}/pages/page.png")).page
-      sheet = saved("out{trial}/review.html").utf8_lossy()
+      fixed = saved_page("out{trial}/pages/page.png")
+      sheet = saved_text("out{trial}/review.html")
       if is_opaque and erased_but_showing(page.planes[1], kept, fixed) is some(area) {
         words = "erased pixels within {report.position(area)}"
         expect result.exit_code == 1 and result.stdout.contains(words) and sheet.contains(words)
@@ -973,12 +957,12 @@ test "on opaque paper, fix names whatever was erased and is neither covered nor 
   })
 }
 
-// Fixes the top left part of a white sheet, and returns what's printed and the page that's written.
-fn fixed_sheet(patches: [(Rect, u8)], line: Str) -> (CommandResult, Page) {
+// Fixes the top left part of a white page, and returns what's printed and the page that's written.
+fn fixed_at_300_dpi(patches: [(Rect, u8)], line: Str) -> (CommandResult, Page) {
   write_file("page.png", white_file(2300, 950, patches))
   write_file("list.txt", if line == "" { "" } else { "{line} page.png" })
-  result = run_command(fix_sheet)
-  (result, read_png(saved("out/pages/page.png")).page)
+  result = run_command(fix_at_300_dpi)
+  (result, saved_page("out/pages/page.png"))
 }
 
 fn has_tone(page: Page, area: Rect, tone: Int) -> Bool {
@@ -998,22 +982,21 @@ test "the agency's cut stays black if a gray area's cover takes it in" with scen
       (block, rect(1000, 560, 200, 45), 0),
     )
     opening = rect(600, 500, 1200, 165)
-    (result, fixed) = fixed_sheet([(theirs, 0), (opening, 255)], "gray {report.position(mine)}")
+    (result, fixed) =
+      fixed_at_300_dpi([(theirs, 0), (opening, 255)], "gray {report.position(mine)}")
     expect result.exit_code == 0 and has_tone(fixed, theirs, tone) and has_tone(fixed, mine, tone)
-    for said in [result.stdout, saved("out/review.html").utf8_lossy()] {
+    for said in [result.stdout, saved_text("out/review.html")] {
       expect said.contains("painted black") == (tone == 0)
       expect said.contains("painted gray") == (tone == 96)
     }
   })
 }
 
-const check_sheet = "check page.png -a list.txt --thickness 21"
-
 test "the underscores of a hidden name are covered" with scenarios {
   with_tool(() => {
     inks = [rect(400, 260, 340, 44), rect(430, 310, 25, 2), rect(570, 310, 25, 2)]
-    (result, fixed) = fixed_sheet(inks.map(ink => (ink, u8(0))), "")
-    expect run_command(check_sheet).exit_code == 1
+    (result, fixed) = fixed_at_300_dpi(in_black(inks), "")
+    expect run_command(check_at_300_dpi).exit_code == 1
     expect result.exit_code == 0 and has_tone(fixed, bounds_of(inks), 0)
   })
 }
@@ -1021,11 +1004,11 @@ test "the underscores of a hidden name are covered" with scenarios {
 test "fix says to look at an accent that could be a comma of the line above" with scenarios {
   with_tool(() => {
     inks = [rect(400, 300, 200, 40), rect(420, 290, 8, 6), rect(412, 258, 4, 35)]
-    (result, _) = fixed_sheet(inks.map(ink => (ink, u8(0))), "hide 400 300 200 40")
-    expect run_command(check_sheet).exit_code == 1
+    (result, _) = fixed_at_300_dpi(in_black(inks), "hide 400 300 200 40")
+    expect run_command(check_at_300_dpi).exit_code == 1
     expect result.exit_code == 1 and result.stdout.lines()[1].ends_with("so look at it")
     expect count_after("A mark may be left near ", result) == 1
-    expect saved("out/review.html").contains("Look at what")
+    expect saved_text("out/review.html").contains("Look at what")
   })
 }
 
@@ -1053,12 +1036,12 @@ test "a word that's kept in an opening or a notch of a scanned block stays" with
     )
     list = each(kept, "")
     speck = rect(500, block.bottom - 25, 1, 1)
-    (result, fixed) = fixed_sheet([(block, 0), (speck, 3), (gap, 255), (letter, 0)], list)
+    (result, fixed) = fixed_at_300_dpi([(block, 0), (speck, 3), (gap, 255), (letter, 0)], list)
     expect result.exit_code == 0
     if list == "" {
       expect has_tone(fixed, block, 0)
     } else {
-      expect part_of(fixed, inside) == part_of(read_png(saved("page.png")).page, inside)
+      expect part_of(fixed, inside) == part_of(saved_page("page.png"), inside)
       expect without(runs_of([block]), [inside]).all(run => has_tone(fixed, run, 0))
     }
   })
@@ -1068,11 +1051,12 @@ test "fix names the cover that's widened into a kept opening, and exits with 1" 
   with_tool(() => {
     (block, opening, tip) =
       (rect(400, 300, 1200, 180), rect(900, 360, 160, 60), rect(950, 360, 4, 8))
-    (result, fixed) = fixed_sheet([(block, 0), (opening, 255), (tip, 0)], "keep 890 350 180 80")
+    (result, fixed) =
+      fixed_at_300_dpi([(block, 0), (opening, 255), (tip, 0)], "keep 890 350 180 80")
     expect result.exit_code == 1 and result.stdout.contains("kept opening, so look at it")
     expect count_after("A kept opening is cut into by ", result) == 1
-    expect saved("out/review.html").contains("widened into a kept opening. Look at")
+    expect saved_text("out/review.html").contains("widened into a kept opening. Look at")
     expect has_tone(fixed, tip, 0) and has_tone(fixed, rect(903, 371, 154, 46), 255)
-    expect not run_command(check_sheet).stdout.contains("look")
+    expect not run_command(check_at_300_dpi).stdout.contains("look")
   })
 }

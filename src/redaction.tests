@@ -1,8 +1,7 @@
 import random
-import ./areas { Action, Area }
-import ./drawing { deepened, draw, filled_page, inked_page }
-import ./examination { examine, reexamine }
-import ./findings { Findings }
+import ./areas { Action }
+import ./drawing { any_rect, deepened, draw, filled_page, inked_page, patched_page }
+import ./examination { examine, examined, listed_as, reexamine }
 import ./geometry { clipped, rect }
 import ./inspection { inspect }
 import ./judging { uncut_covers }
@@ -11,11 +10,6 @@ import ./png/hints { Hints }
 import ./runs { runs_of, without }
 import ./strokes { Thickness, find_strokes }
 import ./tones { tones_of }
-
-fn examined(page: Page, marks: [(Action, Rect)] = [], thickness: Thickness = 8) -> Findings {
-  areas = marks.map(((action, area)) => Area { line: 1, action, rect: area, page_name: "a.png" })
-  examine("a.png", Picture { page, hints: Hints(), has_extra_data: false }, areas, thickness)
-}
 
 const bar = rect(20, 20, 60, 12)
 
@@ -34,14 +28,8 @@ test "one odd pixel anywhere in an unlisted bar makes it doubtful" {
 
 const wide_bar = rect(20, 20, 120, 30)
 
-fn page_of_240(patches: [(Rect, u8)]) -> Page {
-  var page = filled_page(200, 100, [(:gray, 240)])
-  for (area, level) in patches { draw(edit page.planes[0], area, level) }
-  page
-}
-
 fn expect_replaced_in_full(patches: [(Rect, u8)], thickness: Thickness) {
-  page = page_of_240([(wide_bar, u8(0))] + patches)
+  page = patched_page([(wide_bar, u8(0))] + patches)
   findings = examined(page, [], thickness)
   expect not findings.is_safe()
   expect inspect(redact(page, findings.covers), [wide_bar]).is_solid()
@@ -75,7 +63,7 @@ test "a bar with a window is replaced in full, or if a wall is thin, is reported
   (width, height) = (rng.between(1, 100), rng.between(1, 28))
   (x, y) = (any_offset(edit rng, 118 - width), any_offset(edit rng, 28 - height))
   window = rect(21 + x, 21 + y, width, height)
-  page = page_of_240([(wide_bar, 0), (window, each(u8(rng.between(1, 255)), 240))])
+  page = patched_page([(wide_bar, 0), (window, each(u8(rng.between(1, 255)), 240))])
   findings = examined(page, [], 6)
   has_thin_wall = not wide_bar.contains(window.grown(6, page.bounds()))
   expect not findings.is_safe()
@@ -85,7 +73,7 @@ test "a bar with a window is replaced in full, or if a wall is thin, is reported
 
 test "a solid border, a step and a kept window are safe, and stay as they are" {
   window = rect(50, 28, 40, 14)
-  page = page_of_240(
+  page = patched_page(
     each(
       [(rect(0, 0, 200, 100), u8(0)), (rect(10, 10, 180, 80), u8(240))],
       [(wide_bar, u8(0)), (rect(20, 20, 40, 15), u8(240))],
@@ -122,14 +110,14 @@ test "keep spares a stroke that's wholly inside it, but never a listed area" {
 
 test "a kept photo is spared though a listed area sticks out of it" {
   photo = rect(10, 10, 60, 80)
-  findings = examined(page_of_240([(photo, 40)]), [(:keep, photo), (:hide, rect(60, 40, 60, 12))])
+  findings = examined(patched_page([(photo, 40)]), [(:keep, photo), (:hide, rect(60, 40, 60, 12))])
   expect findings.covers.map(cover => cover.bounds) == [rect(60, 40, 60, 12)]
 }
 
 test "listed areas that touch are inspected together, and what they surround is left alone" {
   ring = [rect(20, 20, 120, 14), rect(20, 34, 50, 14), rect(90, 34, 50, 14), rect(20, 48, 120, 14)]
-  page = page_of_240([(ring[0], 0), (ring[1], 0), (ring[2], 1), (ring[3], 0)])
-  findings = examined(page, ring.map(area => (Action.hide, area)))
+  page = patched_page([(ring[0], 0), (ring[1], 0), (ring[2], 1), (ring[3], 0)])
+  findings = examined(page, listed_as(:hide, ring))
   expect not findings.is_safe()
   expect findings.covers.all(
     cover => not cover.boxes.any(box => box.overlaps(rect(72, 36, 16, 10)))
@@ -141,7 +129,7 @@ fn messy_page(edit rng: random.Rng) -> Page {
   var page = filled_page(70, 50, [(:red, 240), (:green, 235), (:blue, 220), (:alpha, 255)])
   if rng.chance(0.3) { page = deepened(page) }
   for _ in 0..rng.below(9) {
-    area = any_rect(edit rng)
+    area = any_rect(edit rng, page.bounds(), 40, 16)
     for edit plane in page.planes {
       if plane.channel != :alpha or rng.chance(0.1) {
         draw(edit plane, area, u8(rng.below(3) * 60))
@@ -152,18 +140,13 @@ fn messy_page(edit rng: random.Rng) -> Page {
   page
 }
 
-fn any_rect(edit rng: random.Rng) -> Rect {
-  (left, top) = (rng.below(70), rng.below(50))
-  rect(left, top, 1 + rng.below(min(70 - left, 40)), 1 + rng.below(min(50 - top, 16)))
-}
-
 fn pixel(page: Page, x: Int, y: Int) -> List<u8> { page.planes.map(plane => plane.rows[y][x]) }
 
 test "the rules hold at every pixel of a messy page" (seed: u32) {
   var rng = random.new(seed)
   page = messy_page(edit rng)
-  listed = List.filled_by(rng.below(3), _ => any_rect(edit rng))
-  findings = examined(page, listed.map(area => (Action.hide, area)))
+  listed = List.filled_by(rng.below(3), _ => any_rect(edit rng, page.bounds(), 40, 16))
+  findings = examined(page, listed_as(:hide, listed))
   covers = findings.covers
   fixed = redact(page, covers)
   colors = page.planes.count(plane => plane.channel != :alpha)
@@ -222,26 +205,26 @@ test "a stroke is told from the paper, whatever its grain and the margin beside 
 test "tips stick out of a caption's cover, though there are dark photos above and below it" {
   (caption, tip) = (rect(40, 44, 120, 10), rect(60, 41, 2, 3))
   photos = [rect(0, 0, 200, 38), rect(0, 60, 200, 40)]
-  page = page_of_240([(photos[0], 40), (photos[1], 40), (caption, 0), (tip, 50)])
+  page = patched_page([(photos[0], 40), (photos[1], 40), (caption, 0), (tip, 50)])
   findings = examined(page, [(:keep, photos[0]), (:keep, photos[1])])
   expect not findings.is_safe()
     and inspect(redact(page, findings.covers), [caption, tip]).is_solid()
 }
 
 test "no kept area that's clear of a cover changes how it's widened over a tip" (seed: u32) {
-  var rng = random.new(seed), page = page_of_240([])
+  var rng = random.new(seed), page = patched_page([])
   (caption, tip) = (rect(70, 44, 60, 10), rect(rng.between(70, 128), each(41, 54), 2, 3))
   draw(edit page.planes[0], caption, 0)
   draw(edit page.planes[0], tip, u8(rng.between(0, 190)))
-  var marks: List<(Action, Rect)> = if rng.chance(0.5) { [(:hide, caption)] } else { [] }
-  alone = examined(page, marks).covers
+  var listed: List<(Action, Rect)> = if rng.chance(0.5) { [(:hide, caption)] } else { [] }
+  alone = examined(page, listed).covers
   sides = [rect(0, 0, 200, 37), rect(0, 61, 200, 39), rect(0, 41, 65, 16), rect(135, 41, 65, 16)]
   for photo in rng.sample(sides, rng.between(1, 4)) {
     draw(edit page.planes[0], photo, u8(rng.below(256)))
-    marks.push((:keep, photo))
+    listed.push((:keep, photo))
   }
 
-  expect examined(page, marks).covers == alone
+  expect examined(page, listed).covers == alone
   expect alone.map(cover => cover.edge) == [:has_tips]
 }
 
@@ -249,13 +232,13 @@ test "tips are seen though all the paper around a listed area is kept" {
   split = each(10, 60, 100)
   (caption, tip) = (rect(70, 44, 60, 10), rect(90, 41, 2, 3))
   kept = [rect(0, 0, split, 100), rect(split, 0, 200 - split, 100)]
-  marks = kept.map(area => (Action.keep, area)) + [(Action.hide, caption)]
-  findings = examined(page_of_240([(caption, 0), (tip, 50)]), marks)
+  listed = listed_as(:keep, kept) + [(Action.hide, caption)]
+  findings = examined(patched_page([(caption, 0), (tip, 50)]), listed)
   expect findings.covers.map(cover => cover.edge) == [:has_tips]
 }
 
 test "a marker stroke that's scanned as black with a quarter of white dots is replaced" {
-  var page = page_of_240([(wide_bar, 0)])
+  var page = patched_page([(wide_bar, 0)])
   for y in wide_bar.top..wide_bar.bottom by 2 {
     for x in wide_bar.left..wide_bar.right by 2 { page.planes[0].rows[y][x] = 240 }
   }
@@ -266,8 +249,8 @@ test "a marker stroke that's scanned as black with a quarter of white dots is re
 }
 
 // For each cover, whether ink touches it on the fixed page.
-fn touches(page: Page, marks: [(Action, Rect)] = []) -> List<Bool> {
-  findings = examined(page, marks, 6)
+fn touches(page: Page, listed: [(Action, Rect)] = []) -> List<Bool> {
+  findings = examined(page, listed, 6)
   reexamine(findings, redact(page, findings.covers)).covers.map(cover => cover.is_touched)
 }
 
@@ -275,14 +258,14 @@ fn touches(page: Page, marks: [(Action, Rect)] = []) -> List<Bool> {
 const tipped_bar: List<(Rect, u8)> = [(bar, 0), (rect(30, 15, 2, 5), 0)]
 
 test "ink touches a final cover along a side or at a corner, but not from a pixel away" {
-  expect touches(page_of_240(tipped_bar + [(each(rect(60, 2, 2, 12), rect(81, 2, 2, 12)), 0)]))
+  expect touches(patched_page(tipped_bar + [(each(rect(60, 2, 2, 12), rect(81, 2, 2, 12)), 0)]))
     == [true]
-  expect touches(page_of_240(tipped_bar + [(each(rect(60, 1, 2, 12), rect(82, 2, 2, 12)), 0)]))
+  expect touches(patched_page(tipped_bar + [(each(rect(60, 1, 2, 12), rect(82, 2, 2, 12)), 0)]))
     == [false]
 }
 
 test "another final cover isn't ink" {
-  expect touches(page_of_240(tipped_bar + [(rect(50, 2, 30, each(12, 14)), 0)])) == [false, false]
+  expect touches(patched_page(tipped_bar + [(rect(50, 2, 30, each(12, 14)), 0)])) == [false, false]
 }
 
 test "an erased line that's written white isn't ink" {
@@ -294,9 +277,9 @@ test "an erased line that's written white isn't ink" {
 
 test "a dark kept photo is ink for a cover that reaches it, and paper for one that's inside it" {
   photo = rect(0, 0, 200, 14)
-  expect touches(page_of_240(tipped_bar + [(photo, 40)]), [(:keep, photo)]) == [true]
+  expect touches(patched_page(tipped_bar + [(photo, 40)]), [(:keep, photo)]) == [true]
   whole = rect(0, 0, 200, 100)
-  expect touches(page_of_240([(whole, 40)]), [(:keep, whole), (:hide, bar)]) == [false]
+  expect touches(patched_page([(whole, 40)]), [(:keep, whole), (:hide, bar)]) == [false]
 }
 
 test "ink is seen in the only row that a final cover leaves" {
@@ -311,7 +294,8 @@ test "ink is seen in the only row that a final cover leaves" {
 // enough to be a cover.
 fn unseen_scribbles(is_deep: Bool, edit rng: random.Rng) -> Page {
   var page = filled_page(70, 50, [(:red, 0), (:green, 0), (:blue, 0), (:alpha, 0)])
-  for area in [page.bounds()] + List.filled_by(rng.below(6), _ => any_rect(edit rng)) {
+  for area in [page.bounds()]
+      + List.filled_by(rng.below(6), _ => any_rect(edit rng, page.bounds(), 40, 16)) {
     for edit plane in page.planes {
       draw(edit plane, area, u8(rng.below(if plane.channel == :alpha { 13 } else { 256 })))
     }
@@ -357,8 +341,8 @@ test "nothing on a JPEG is safe, though it's fixed just as a PNG of its pixels i
 }
 
 // The tone that each final cover is painted, which has to be the same all over it.
-fn painted_tones(page: Page, marks: [(Action, Rect)]) -> List<u8> {
-  covers = examined(page, marks).covers
+fn painted_tones(page: Page, listed: [(Action, Rect)]) -> List<u8> {
+  covers = examined(page, listed).covers
   fixed = redact(page, covers)
   covers.map(cover => {
     expect inspect(fixed, cover.boxes).is_solid()
@@ -367,49 +351,50 @@ fn painted_tones(page: Page, marks: [(Action, Rect)]) -> List<u8> {
 }
 
 test "a gray area's cover takes in the tips and the stroke that touch it, all in one tone" {
-  page = page_of_240(tipped_bar)
+  page = patched_page(tipped_bar)
   (area, tone) = each(
     (bar, u8(96)),
     (rect(22, 22, 51, 8), u8(96)),
     (rect(22, 22, 30, 8), u8(0)),
     (rect(80, 20, 30, 12), u8(0)),
   )
-  marks = [(Action.gray, area)]
-  expect painted_tones(page, marks) == [tone]
-  expect pixel(redact(page, examined(page, marks).covers), 30, 15) == [tone]
+  listed = [(Action.gray, area)]
+  expect painted_tones(page, listed) == [tone]
+  expect pixel(redact(page, examined(page, listed).covers), 30, 15) == [tone]
 }
 
 test "a stroke that sticks out blackens every gray area on it, and any that overlaps those" {
   areas = [rect(20, 20, 20, 12), rect(60, 20, 20, 12), rect(70, 28, 40, 6), rect(20, 70, 20, 12)]
-  marks = areas.map(area => (Action.gray, area))
-  expect painted_tones(page_of_240([(bar, 0)]), marks) == [0, 0, 0, 96]
+  listed = listed_as(:gray, areas)
+  expect painted_tones(patched_page([(bar, 0)]), listed) == [0, 0, 0, 96]
 }
 
 test "a gray area stays gray, though the agency's bar is elsewhere on the page" {
-  marks = [(Action.gray, rect(20, 70, 40, 12))]
-  expect painted_tones(page_of_240([(bar, 0)]), marks) == [96, 0]
+  listed = [(Action.gray, rect(20, 70, 40, 12))]
+  expect painted_tones(patched_page([(bar, 0)]), listed) == [96, 0]
 }
 
 test "a gray area that overlaps a hide area is black, whichever is listed first" {
   other = each(bar, rect(70, 24, 40, 12), rect(30, 22, 9, 4), wide_bar)
-  marks: List<(Action, Rect)> = [(:gray, bar), (:hide, other)]
-  expect painted_tones(page_of_240([]), each(marks, marks.reversed())) == [0, 0]
+  listed: List<(Action, Rect)> = [(:gray, bar), (:hide, other)]
+  expect painted_tones(patched_page([]), each(listed, listed.reversed())) == [0, 0]
 }
 
 test "a gray cover is black if its margin overlaps an unlisted one's, and not if they only meet" {
   (top, tone) = each((35, u8(0)), (36, 96))
-  page = page_of_240([(rect(20, top, 60, 12), 0), (rect(30, 40, 1, 1), 1), (rect(30, 22, 2, 8), 0)])
+  page =
+    patched_page([(rect(20, top, 60, 12), 0), (rect(30, 40, 1, 1), 1), (rect(30, 22, 2, 8), 0)])
   expect painted_tones(page, [(:gray, bar)]) == [tone, 0]
 }
 
 // A pixel at a time, black floods each cover that it reaches, from the black covers and from the
 // strokes that stick out of the gray areas. The listed covers come first.
-fn model_tones(page: Page, covers: [Cover], marks: [(Action, Rect)]) -> List<u8> {
+fn model_tones(page: Page, covers: [Cover], listed: [(Action, Rect)]) -> List<u8> {
   var tones = List.filled(covers.size, u8(0)), meetings = Set<List<Int>>()
-  listed = marks.map(((_, area)) => area)
-  grays = marks.filter(((action, _)) => action == :gray).map(((_, area)) => area)
-  stroke_runs = find_strokes(tones_of(page, listed), 8, listed).flatten()
-  for at, (action, _) in marks {
+  areas = listed.map(((_, area)) => area)
+  grays = listed.filter(((action, _)) => action == :gray).map(((_, area)) => area)
+  stroke_runs = find_strokes(tones_of(page, areas), 8, areas).flatten()
+  for at, (action, _) in listed {
     if action != :gray { continue }
     held = stroke_runs.filter(run => covers[at].boxes.any(box => box.overlaps(run)))
     if held.all(run => sticks_out_by(run, grays) < 8) { tones[at] = 96 }
@@ -438,23 +423,26 @@ fn model_tones(page: Page, covers: [Cover], marks: [(Action, Rect)]) -> List<u8>
 test "on a messy page, gray lines change nothing but the tone of whole covers" (seed: u32) {
   var rng = random.new(seed)
   page = messy_page(edit rng)
-  marks = List.filled_by(rng.below(5), _ => {
-    (if rng.chance(0.7) { Action.gray } else { Action.hide }, any_rect(edit rng))
+  listed = List.filled_by(rng.below(5), _ => {
+    (
+      if rng.chance(0.7) { Action.gray } else { Action.hide },
+      any_rect(edit rng, page.bounds(), 40, 16),
+    )
   })
 
-  plain = examined(page, marks.map(((_, area)) => (Action.hide, area))).covers
-  covers = examined(page, marks).covers
+  plain = examined(page, listed.map(((_, area)) => (Action.hide, area))).covers
+  covers = examined(page, listed).covers
   expect covers.map(cover => Cover { ..cover, shade: :black }) == plain
 
   var expected = redact(page, plain)
-  tones = model_tones(page, plain, marks)
+  tones = model_tones(page, plain, listed)
   for at, cover in plain {
     for edit plane in expected.planes {
       for box in cover.boxes { draw(edit plane, box, tones[at]) }
     }
   }
 
-  expect redact(page, covers) == expected and painted_tones(page, marks) == tones
+  expect redact(page, covers) == expected and painted_tones(page, listed) == tones
 }
 
 // How far a pixel is from the nearest of the areas, along the axis where it's farther.
@@ -492,9 +480,9 @@ test "a stroke that sticks out of the gray areas by the thickness is black, and 
 ) {
   var rng = random.new(seed)
   stroke = rect(50, 30, rng.between(12, 80), rng.between(8, 40))
-  page = page_of_240([(stroke, 0), (rect(51, 31, 1, 1), u8(rng.below(2)))])
+  page = patched_page([(stroke, 0), (rect(51, 31, 1, 1), u8(rng.below(2)))])
   grays = List.filled_by(rng.between(1, 3), _ => area_near(stroke, edit rng))
-  fixed = redact(page, examined(page, grays.map(area => (Action.gray, area))).covers)
+  fixed = redact(page, examined(page, listed_as(:gray, grays)).covers)
   expect inspect(fixed, [stroke]).is_solid()
   if sticks_out_by(stroke, grays) >= 8 {
     expect pixel(fixed, 50, 30) == [0]
@@ -624,9 +612,9 @@ test "a kept opening stays but for the margin, or is named, and hides what stick
 }
 
 // The block with a kept window, at a thickness of 16. Its margin is 3.
-fn kept_window(window: Rect, inks: [Rect], marks: [(Action, Rect)] = []) -> (List<Cover>, Page) {
+fn kept_window(window: Rect, inks: [Rect], listed: [(Action, Rect)] = []) -> (List<Cover>, Page) {
   page = block_with(window, inks)
-  covers = examined(page, marks + [(Action.keep, window)], 16).covers
+  covers = examined(page, listed + [(Action.keep, window)], 16).covers
   (covers, redact(page, covers))
 }
 

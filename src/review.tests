@@ -1,22 +1,15 @@
 // Each test changes what's hidden on a page, and expects the same sheet and the same fixed page.
 import random
-import ./areas { Action, Area }
-import ./drawing { deepened, draw, filled_page }
-import ./examination { examine, reexamine }
+import ./drawing { any_rect, deepened, draw, filled_page }
+import ./examination { examined, listed_as, reexamine }
 import ./geometry { rect }
 import ./page { Channel, Page }
-import ./picture { Picture }
-import ./png/hints { Hints }
 import ./redaction { redact }
 
 // The first `grays` of the areas are listed as gray.
 fn published(page: Page, listed: [Rect], grays: Int = 0) -> (Text, Page) {
-  areas = List.filled_by(listed.size, at => {
-    action: Action = if at < grays { :gray } else { :hide }
-    Area { line: 1, action, rect: listed[at], page_name: "a.png" }
-  })
-
-  findings = examine("a.png", Picture { page, hints: Hints(), has_extra_data: false }, areas, none)
+  findings =
+    examined(page, listed_as(:gray, listed[..grays]) + listed_as(:hide, listed[grays..]), none)
   fixed = redact(page, findings.covers)
   (review_sheet([reexamine(findings, fixed)]), fixed)
 }
@@ -50,13 +43,6 @@ test "what's in a listed area isn't taken for the paper" {
   expect published(page, listed) == before
 }
 
-fn any_rect(edit rng: random.Rng, within: Rect) -> Rect {
-  left = rng.between(within.left, within.right - 1)
-  top = rng.between(within.top, within.bottom - 1)
-  (width, height) = (min(within.right - left, 70), min(within.bottom - top, 30))
-  rect(left, top, rng.between(1, width), rng.between(1, height))
-}
-
 fn any_level(edit rng: random.Rng) -> u8 {
   if rng.chance(0.5) { 0 } else { u8(rng.below(256)) }
 }
@@ -82,7 +68,7 @@ fn with_new_secrets(take page: Page, listed: [Rect], edit rng: random.Rng) -> Pa
     paint_over(edit page, area, any_level(edit rng))
     for _ in 0..rng.below(6) {
       alpha = if rng.chance(0.8) { 255 } else { max(any_level(edit rng), 1) }
-      paint_over(edit page, any_rect(edit rng, area), any_level(edit rng), alpha)
+      paint_over(edit page, any_rect(edit rng, area, 70, 30), any_level(edit rng), alpha)
     }
   }
 
@@ -104,11 +90,11 @@ test "nothing in a listed area changes the sheet or the page, but for its kinds 
   var rng = random.new(seed), page = blank_page(format, is_deep)
   for _ in 0..rng.below(16) {
     alpha = if rng.chance(0.9) { 255 } else { max(any_level(edit rng), 1) }
-    paint_over(edit page, any_rect(edit rng, page.bounds()), any_level(edit rng), alpha)
+    paint_over(edit page, any_rect(edit rng, page.bounds(), 70, 30), any_level(edit rng), alpha)
   }
 
   listed = List
-    .filled_by(rng.between(1, 3), _ => any_rect(edit rng, page.bounds()))
+    .filled_by(rng.between(1, 3), _ => any_rect(edit rng, page.bounds(), 70, 30))
     .map(area => area.grown(2, page.bounds()))
   for grays in [0, rng.between(1, listed.size)] {
     expect published(with_new_secrets(page, listed, edit rng), listed, grays)
@@ -122,12 +108,15 @@ test "no dark detail in an unlisted cover changes the sheet or the page" (
   is_deep: Bool,
 ) {
   var rng = random.new(seed), page = blank_page(format, is_deep)
-  for _ in 0..rng.below(10) { paint_over(edit page, any_rect(edit rng, page.bounds()), 0) }
-  bar = any_rect(edit rng, page.bounds()).grown(12, page.bounds())
+  for _ in 0..rng.below(10) {
+    paint_over(edit page, any_rect(edit rng, page.bounds(), 70, 30), 0)
+  }
+
+  bar = any_rect(edit rng, page.bounds(), 70, 30).grown(12, page.bounds())
   results = List.filled_by(2, _ => {
     paint_over(edit page, bar, u8(rng.below(100)))
     for _ in 0..6 {
-      paint_over(edit page, any_rect(edit rng, bar), u8(rng.below(100)))
+      paint_over(edit page, any_rect(edit rng, bar, 70, 30), u8(rng.below(100)))
     }
 
     paint_over(edit page, rect(bar.left, bar.top, 1, 1), u8(100 + rng.below(28)))

@@ -1,17 +1,14 @@
 // Scans three lines of real type, with a marker stroke over some words of the middle one. The ink
 // of those words is tracked by itself, so what has to be hidden is known without any search.
 import random
-import ./areas { Area }
 import ./drawing { filled_page }
-import ./examination { examine, reexamine }
+import ./examination { examined, listed_as, reexamine }
 import ./findings { Findings }
 import ./geometry { Rect, bounds_of, rect }
 import ./page { Page, Rows }
-import ./picture { Picture }
-import ./png/hints { Hints }
 import ./png/reading { read_png }
 import ./redaction { redact }
-import ./strokes { default_thickness }
+import ./strokes { Thickness, default_thickness }
 
 // samples/make_words.py gives its layout.
 const words_file: [u8] = embed "samples/words.png"
@@ -123,12 +120,8 @@ fn scan(dpi: Int, line_pitch: Int, edit rng: random.Rng) -> Scan {
   Scan { page, dpi, ink: Sheet { visible, secret, marker } }
 }
 
-// The thickness is the one that a whole sheet of A4 would get.
-fn examined(page: Page, dpi: Int, listed: [Rect]) -> Findings {
-  areas = listed.map(area => Area { line: 1, action: :hide, rect: area, page_name: "a.png" })
-  thickness = default_thickness(rect(0, 0, 8 * dpi, 117 * dpi / 10))
-  examine("a.png", Picture { page, hints: Hints(), has_extra_data: false }, areas, thickness)
-}
+// It's the one that a whole sheet of A4 would get.
+fn Scan.thickness(self) -> Thickness { default_thickness(rect(0, 0, 8 * @dpi, 117 * @dpi / 10)) }
 
 fn inked_pixels(layer: Rows) -> List<Rect> {
   var pixels = List<Rect>()
@@ -171,8 +164,8 @@ test "no trace of a covered word's ink is left on a scan" (
   set_time_limit(120s)
   var rng = random.new(seed)
   given = scan(resolution.dpi, line_pitch, edit rng)
-  for listed in [List<Rect>(), [roughly_listed(given, edit rng)]] {
-    findings = examined(given.page, given.dpi, listed)
+  for areas in [List<Rect>(), [roughly_listed(given, edit rng)]] {
+    findings = examined(given.page, listed_as(:hide, areas), given.thickness())
     fixed = redact(given.page, findings.covers).planes[0].rows
     expect findings.covers.size == 1 and not findings.is_safe()
     expect inked_pixels(given.ink.secret).filter(pixel => fixed[pixel.top][pixel.left] != 0) == []
@@ -186,16 +179,16 @@ test "on a well-spaced scan no other word is touched, and the fixed page passes"
   set_time_limit(120s)
   var rng = random.new(seed)
   given = scan(resolution.dpi, 85, edit rng)
-  findings = examined(given.page, given.dpi, [])
+  findings = examined(given.page, [], given.thickness())
   expect inked_pixels(given.ink.visible).filter(pixel => is_under(findings, pixel)) == []
   written = redact(given.page, findings.covers)
-  expect examined(written, given.dpi, []).is_safe()
+  expect examined(written, [], given.thickness()).is_safe()
   expect not reexamine(findings, written).covers.any(cover => cover.is_touched)
 
   // At a lower resolution, the corners of a skewed stroke's bounds come too near the other lines.
-  listed = [roughly_listed(given, edit rng)]
-  fixed = redact(given.page, examined(given.page, given.dpi, listed).covers)
-  if resolution == :high { expect examined(fixed, given.dpi, listed).is_safe() }
+  listed = listed_as(:hide, [roughly_listed(given, edit rng)])
+  fixed = redact(given.page, examined(given.page, listed, given.thickness()).covers)
+  if resolution == :high { expect examined(fixed, listed, given.thickness()).is_safe() }
 }
 
 type Dithering = diffused | ordered
@@ -232,7 +225,7 @@ test "a dithered scan loses every dot of a covered word, and no other word is to
   var rng = random.new(seed)
   given = scan(resolution.dpi, 85, edit rng)
   page = dithered(given.page, dithering)
-  findings = examined(page, given.dpi, [])
+  findings = examined(page, [], given.thickness())
   dots =
     inked_pixels(given.ink.secret).filter(pixel => page.planes[0].rows[pixel.top][pixel.left] == 0)
   expect not findings.is_safe()
