@@ -50,3 +50,11 @@ pub fn any_rect(edit rng: random.Rng, within: Rect, widest: Int, tallest: Int) -
   (width, height) = (min(within.right - left, widest), min(within.bottom - top, tallest))
   rect(left, top, rng.between(1, width), rng.between(1, height))
 }
+
+// The places next to an end are tried as often as all the others.
+pub fn any_offset(edit rng: random.Rng, room: Int) -> Int {
+  rng.choice([0, min(1, room), rng.between(0, room), max(room - 1, 0), room])
+    else panic("not empty")
+}
+
+pub fn pixel(page: Page, x: Int, y: Int) -> List<u8> { page.planes.map(plane => plane.rows[y][x]) }
