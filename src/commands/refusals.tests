@@ -47,6 +47,47 @@ test "a second list of areas is refused, and doesn't replace the first" with sce
   })
 }
 
+test "the command line is checked before any page is read" with scenarios {
+  with_tool(() => {
+    for name in ["memo.png", "a/memo.png", "b/memo.png", "two.txt"] { write_file(name, "") }
+    write_file("one.txt", "hide 10 10 40 20 memo.png\n")
+    (command, message) = each(
+      ("check a/memo.png b/memo.png", "two pages are named memo.png"),
+      ("fix memo.png --areas one.txt --areas two.txt --out fixed", "was given twice"),
+      ("check memo.png --thickness 256", "255"),
+      ("fix memo.png", "needed"),
+    )
+    result = run_command(command)
+    expect result.exit_code == 2 and result.stdout == "" and result.stderr.contains(message)
+  })
+}
+
+test "a listed page's name has no folder, and no comment after it" with scenarios {
+  with_tool(() => {
+    for name in ["memo.png", "a/memo.png"] { write_file(name, "") }
+    (command, name) = each(
+      ("check a/memo.png --areas list.txt", "a/memo.png"),
+      ("fix memo.png --areas list.txt --out fixed", "memo.png # the source"),
+    )
+    write_file("list.txt", "hide 10 10 40 20 {name}\n")
+    expect run_command(command)
+      == refusal("line 1 of the areas: its page isn't one of those that were given")
+  })
+}
+
+test "a fraction is refused under its line's number, in a list from Windows" with scenarios {
+  with_tool(() => {
+    write_file("page 1.png", "")
+    write_file(
+      "list.txt",
+      "\u{feff}# note\r\n\r\n  hide 10 10 40 20 page 1.png\r\nkeep 5 5 1.5 9 page 1.png\r\n",
+    )
+    expect run_command("check 'page 1.png' --areas list.txt") == refusal(
+      "line 4 of the areas: X, Y, WIDTH and HEIGHT must be whole numbers of pixels, and the last two can't be 0"
+    )
+  })
+}
+
 test "a gray line is refused as a hide line is, and a mistaken one is told all three words"
     with scenarios {
   with_tool(() => {
