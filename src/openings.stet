@@ -8,7 +8,7 @@ import ./geometry { Rect, bounds_of, clipped, is_covered, minus, share_a_pixel }
 import ./ink { Mark, Outline, Surroundings, rim_width, surroundings_of, with_margin }
 import ./page { Rows }
 import ./runs { add_runs, connected_shapes, runs_of, stacked, without }
-import ./small_marks { is_dot_sized, is_low, print_of }
+import ./small_marks { is_dot_sized, is_just_above_or_below, is_low, print_of }
 import ./strokes { Thickness, dark_threshold }
 
 type Opening = List<Rect>
@@ -154,11 +154,11 @@ fn marks_of_hidden_words(window: Rect, walls: Walls, thickness: Thickness) -> Li
     if mark.is_touching { tips.push(bounds_of(inside)) } else { loose.push(mark) }
   }
 
-  // A mark that overlaps a tip's bounds is beside that tip, and not above or below it.
   (print, parts) = (print_of(loose, thickness), tips + walls.shape)
   small = loose.map(mark => bounds_of(mark.runs)).filter(mark => {
     (is_low(mark, thickness) or is_dot_sized(mark, thickness)) and parts.any(part => {
-      print.owner_of(mark, part, with_tips: part) != :other_print and not mark.overlaps(part)
+      is_just_above_or_below(mark, part, thickness)
+        and print.owner_of(mark, part, with_tips: part) != :other_print
     })
   })
 

@@ -21,12 +21,18 @@ fn is_near(mark: Rect, part: Rect, thickness: Thickness) -> Bool {
   mark.shares_columns_with(part) and gap <= thickness / 2
 }
 
+// Only widening counts a mark that overlaps a part, and only a dot, since a box can take in paper
+// beside a slanted stroke. Any other such mark is level with the part, and may be its neighbor's.
+pub fn is_just_above_or_below(mark: Rect, part: Rect, thickness: Thickness) -> Bool {
+  is_near(mark, part, thickness) and not mark.overlaps(part)
+}
+
 // Whether a mark that's as flat as an accent but wider is just above or below one of a cover's
 // parts. No other print is needed to tell, since it's too wide to be a comma or the dot of an i.
 pub fn is_underscore(mark: Rect, parts: [Rect], thickness: Thickness) -> Bool {
   is_low(mark, thickness)
     and mark.width() > thickness
-    and parts.any(part => is_near(mark, part, thickness) and not mark.overlaps(part))
+    and parts.any(part => is_just_above_or_below(mark, part, thickness))
 }
 
 // The print around a cover, which a small mark may belong to instead. `letters` are the larger
