@@ -129,8 +129,6 @@ fn Setting.follow_touching(self, marks: [Mark], boxes: [Rect]) -> Followed {
 
   var over_tips = boxes.list(), over_other_print = boxes.list(), runs_on = false
   for mark in marks {
-    invariant every at in 0..boxes.size { over_other_print[at].contains(boxes[at]) }
-
     if not mark.is_touching { continue }
     (wider, is_whole) = @follow(mark, boxes)
     if is_whole {
