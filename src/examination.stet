@@ -123,6 +123,13 @@ pub fn examine(page_name: Str, picture: Picture, areas: [Area], chosen: Thicknes
     erased_outside(page, hidden_rects(areas), covers.flat_map(cover => cover.boxes) + kept)
   }
 
+  // With this step, the proof about erased pixels doesn't need the longer search.
+  prove every x: Int, y: Int {
+    if is_covered(covers.flat_map(cover => cover.boxes) + kept, x, y) {
+      is_covered(kept, x, y) or any cover in covers { is_covered(cover.boxes, x, y) }
+    }
+  }
+
   Findings {
     page_name,
     bounds: page.bounds(),
